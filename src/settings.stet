@@ -1,0 +1,47 @@
+// What the user chooses, and which choices make sense together.
+
+// Margins are in the same unit as readings. The defaults suit signal strength in dB, read at least
+// every few seconds.
+pub data Settings {
+  // Every pair starts with this margin in both directions.
+  margin: Int = 3,
+  min_margin: Int = -6,
+  max_margin: Int = 12,
+  margin_step: Int = 1,
+
+  // The least that the margins for the two directions of a pair may add up to.
+  min_margin_sum: Int = 2,
+
+  // Every pair starts with this waiting time in both directions.
+  wait: Duration = 1s,
+  min_wait: Duration = 0s,
+  max_wait: Duration = 4s,
+  wait_step: Duration = 250ms,
+
+  // How long a reading counts for, unless a newer one replaces it.
+  reading_lifetime: Duration = 5s,
+
+  // Two events that are further apart than this are taken to be unrelated.
+  judging_window: Duration = 5s,
+}
+
+pub table BadSettings | rule: Str {
+  margin              | "margin must be between min_margin and max_margin"
+  min_margin_sum      | "min_margin_sum must be at least 1, and at most twice margin"
+  wait                | "wait must be between min_wait and max_wait, and min_wait can't be negative"
+  step                | "margin_step and wait_step can't be negative"
+  period              | "reading_lifetime and judging_window must be more than zero"
+}
+
+pub BadSettings is Shown {
+  fn text(self) -> Text { @rule }
+}
+
+pub fn Settings.problem(self) -> BadSettings? {
+  if not (@min_margin <= @margin <= @max_margin) { return :margin }
+  if not (1 <= @min_margin_sum <= i128(@margin) + @margin) { return :min_margin_sum }
+  if not (0s <= @min_wait <= @wait <= @max_wait) { return :wait }
+  if @margin_step < 0 or @wait_step < 0s { return :step }
+  if @reading_lifetime <= 0s or @judging_window <= 0s { return :period }
+  none
+}
