@@ -5,9 +5,11 @@ pub module
 must not panic
 
 import ./src/settings
+import ./src/signals
 import ./src/tunings
 
 pub type Settings = settings.Settings
 pub type BadSettings = settings.BadSettings
+pub type Reading = signals.Reading
 pub type Route = tunings.Route
 pub type Tuning = tunings.Tuning

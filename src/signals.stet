@@ -1,0 +1,79 @@
+// The latest reading of each provider, and how long each rival has led the one in use.
+
+import ./tunings { Route, Tunings }
+
+// Higher is better, in any unit that all the providers share.
+pub data Reading { provider: Text, quality: Int }
+
+pub data Signal { quality: Int, heard_at: Duration, leading_since: Duration? }
+
+pub type Signals { pub readonly heard: Map<Text, Signal> }
+
+pub fn Signals.new() -> Signals { Signals { heard: Map() } }
+
+pub fn Signals.quality(self, provider: Str) -> Int? { @heard.get(provider)?.quality }
+
+// Returns the provider that reads highest. A tie goes to the name that sorts first.
+pub fn Signals.best(self) -> Text? { @best_where(_ => true) }
+
+pub fn Signals.forget_before(edit self, cutoff: Duration) {
+  @heard.retain((_, signal) => signal.heard_at >= cutoff)
+}
+
+pub fn Signals.record(edit self, now: Duration, reading: Reading) {
+  leading_since = @heard.get(reading.provider)?.leading_since
+  @heard[reading.provider] = Signal { quality: reading.quality, heard_at: now, leading_since }
+}
+
+pub fn Signals.restart_leads(edit self) {
+  for _, edit signal in @heard { signal.leading_since = none }
+}
+
+// Starts the clock for each rival that has just taken the lead, and resets it for each that lost
+// it.
+pub fn Signals.track_leads(edit self, now: Duration, current: Str, tunings: Tunings) {
+  for rival in @heard.keys() {
+    is_leading = @leads(rival, current, tunings)
+    edit signal = @heard[rival]
+    signal.leading_since = if is_leading { signal.leading_since else now } else { none }
+  }
+}
+
+// Returns the best of the rivals that have led for long enough.
+pub fn Signals.due_rival(self, current: Str, tunings: Tunings) -> Text? {
+  @best_where(rival => @is_due(rival, current, tunings))
+}
+
+pub fn Signals.is_due(self, rival: Str, current: Str, tunings: Tunings) -> Bool {
+  @leads(rival, current, tunings)
+    and @led_for(rival, current) >= tunings.get(Route { from: current, to: rival }).wait
+}
+
+pub fn Signals.leads(self, rival: Str, current: Str, tunings: Tunings) -> Bool {
+  ours = @quality(current) else return false
+  theirs = @quality(rival) else return false
+  rival != current and i128(theirs) - ours >= tunings.get(Route { from: current, to: rival }).margin
+}
+
+// A lead counts only up to the older of the two readings that show it. Otherwise one freak reading
+// would cause a switch just by not being replaced.
+pub fn Signals.led_for(self, rival: Str, current: Str) -> Duration {
+  ours = @heard.get(current) else return 0s
+  theirs = @heard.get(rival) else return 0s
+  since = theirs.leading_since else return 0s
+  max(min(ours.heard_at, theirs.heard_at) - since, 0s)
+}
+
+fn Signals.best_where(self, is_allowed: fn(Str) -> Bool) -> Text? {
+  var best: Reading? = none
+  for provider, signal in @heard {
+    if best is some(other) and not outranks(provider, signal.quality, other) { continue }
+    if is_allowed(provider) { best = Reading { provider, quality: signal.quality } }
+  }
+
+  best?.provider
+}
+
+fn outranks(provider: Str, quality: Int, other: Reading) -> Bool {
+  quality > other.quality or (quality == other.quality and provider < other.provider)
+}
