@@ -1,0 +1,88 @@
+// Decides which decision, if any, is to blame for how the device came to be where it is.
+
+import ./tunings { Route }
+
+// A switch that the tuner advised. The alternatives are the other rivals that it could hear then.
+pub data Switch { route: Route, started_at: Duration, alternatives: List<Text> }
+
+pub data Arrival { switch: Switch, at: Duration }
+
+// The device's time on one provider.
+pub data Stay {
+  provider: Text,
+
+  // This is none unless the device got here by a switch that the tuner advised.
+  arrival: Arrival? = none,
+
+  // When the caller last canceled a switch, or came here by one that wasn't advised.
+  overruled_at: Duration? = none,
+}
+
+// A lost connection, with the providers that could be heard when it happened.
+pub data Dropout { at: Duration, heard: List<Text> }
+
+// A stay, and all that has happened since to end it. A switch that ends in a dropout is one
+// failure, so the two are judged together.
+pub data Episode { stay: Stay, attempt: Switch? = none, dropout: Dropout? = none }
+
+pub type Verdict = early | late | misdirected
+
+pub type Evidence =
+  // The switch never completed.
+  | not_completed
+  // The switch completed, and the device began to leave again after this long.
+  | left_after(Duration)
+  // The switch completed, and the connection dropped after this long.
+  | dropped_after(Duration)
+  // The connection dropped before a switch could be made.
+  | dropped_first
+
+// For a late verdict, the route is the switch that should have been made sooner.
+pub data Blame { route: Route, verdict: Verdict, evidence: Evidence, ended_on: Text }
+
+// Judges an episode that has just ended with the device on `ended_on`. Several decisions may have
+// played a part, and the first of the rules below that fits picks one.
+pub fn judge(episode: Episode, ended_on: Str, now: Duration, window: Duration) -> Blame? {
+  // After a long outage, where the device turns up says nothing about where it should have been.
+  if episode.dropout is some(dropout) and now - dropout.at > window { return none }
+
+  recent = recent_switch(episode, now, window)
+  if recent is some((switch, evidence)) and ended_on == switch.route.from {
+    return Blame { route: switch.route, verdict: :early, evidence, ended_on }
+  }
+
+  if episode.attempt is some(switch) and ended_on != switch.route.to {
+    verdict: Verdict = if ended_on == switch.route.from { :early } else { :misdirected }
+    return Blame { route: switch.route, verdict, evidence: :not_completed, ended_on }
+  }
+
+  // Moving on quickly is no mistake if the next provider couldn't be heard at the time.
+  if recent is some((switch, evidence)) and switch.alternatives.has(ended_on) {
+    return Blame { route: switch.route, verdict: :misdirected, evidence, ended_on }
+  }
+
+  dropout = try episode.dropout
+  if ended_on == episode.stay.provider {
+    // The new provider wasn't ready. That's only a mistake if the old one was still there.
+    (switch, evidence) = try recent
+    if not dropout.heard.has(switch.route.from) { return none }
+    return Blame { route: switch.route, verdict: :early, evidence, ended_on }
+  }
+
+  // No margin would have helped if the rival was never heard, or the caller had taken over.
+  if episode.attempt is none and not dropout.heard.has(ended_on) { return none }
+  if episode.stay.overruled_at is some(at) and dropout.at - at <= window { return none }
+  route = Route { from: episode.stay.provider, to: ended_on }
+  Blame { route, verdict: :late, evidence: :dropped_first, ended_on }
+}
+
+// Returns the switch that began the stay and how the stay ended, if it lasted no longer than the
+// window. The time that the next switch took doesn't count, so a slow one can't hide a quick
+// return.
+fn recent_switch(episode: Episode, now: Duration, window: Duration) -> (Switch, Evidence)? {
+  arrival = try episode.stay.arrival
+  stayed = (episode.attempt?.started_at else episode.dropout?.at else now) - arrival.at
+  if stayed > window { return none }
+  was_cut_off = episode.attempt is none and episode.dropout is not none
+  (arrival.switch, if was_cut_off { :dropped_after(stayed) } else { :left_after(stayed) })
+}

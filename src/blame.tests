@@ -1,0 +1,82 @@
+fn switch_of(from: Str, to: Str, started_at: Duration) -> Switch {
+  alternatives: List<Text> = ["a", "b", "c"]
+  Switch {
+    route: Route { from, to },
+    started_at,
+    alternatives: alternatives.filter(name => name != from and name != to),
+  }
+}
+
+// The device came to b from a at 10s. It could hear c then, but not d.
+const on_b = Stay { provider: "b", arrival: Arrival { switch: switch_of("a", "b", 9s), at: 10s } }
+
+fn dropped(at: Duration, take heard: List<Text> = ["a", "b", "c", "d"]) -> Episode {
+  Episode { stay: on_b, dropout: Dropout { at, heard } }
+}
+
+fn leaving(to: Str, at: Duration) -> Episode {
+  Episode { stay: on_b, attempt: switch_of("b", to, at) }
+}
+
+fn leaving_and_dropped(to: Str, at: Duration) -> Episode {
+  Episode { ..leaving(to, at), dropout: Dropout { at, heard: [] } }
+}
+
+fn ruling(episode: Episode, ended_on: Str, now: Duration) -> Text {
+  blame = judge(episode, ended_on, now, 5s) else return "nobody"
+  "{blame.route.from}>{blame.route.to} {blame.verdict.name}"
+}
+
+test "a quick return is early, however long the way back takes" {
+  expect ruling(leaving("a", 15s), "a", 60s) == "a>b early"
+  expect ruling(leaving("a", 15001ms), "a", 16s) == "nobody"
+  expect ruling(Episode { stay: on_b }, "a", 12s) == "a>b early"
+}
+
+test "moving on quickly is misdirected, if the device could have gone straight there" {
+  expect ruling(leaving("c", 12s), "c", 13s) == "a>b misdirected"
+  expect ruling(leaving("d", 12s), "d", 13s) == "nobody"
+  expect ruling(leaving("c", 20s), "c", 21s) == "nobody"
+}
+
+test "a switch that fails is judged by where the device ends up" {
+  episode = each(leaving("c", 20s), leaving_and_dropped("c", 20s))
+  expect ruling(episode, "b", 21s) == "b>c early"
+  expect ruling(episode, "d", 21s) == "b>c misdirected"
+}
+
+test "a dropout soon after a switch is judged by where the device reconnects" {
+  expect ruling(dropped(12s), "a", 13s) == "a>b early"
+  expect ruling(dropped(12s), "b", 13s) == "a>b early"
+  expect ruling(dropped(12s, ["b"]), "b", 13s) == "nobody"
+  expect ruling(dropped(12s), "c", 13s) == "a>b misdirected"
+  expect ruling(dropped(12s), "d", 13s) == "b>d late"
+}
+
+test "a dropout after a long stay is late, if the rival could be heard" {
+  expect ruling(dropped(20s), "a", 21s) == "b>a late"
+  expect ruling(dropped(20s, ["b"]), "a", 21s) == "nobody"
+  expect ruling(dropped(20s), "b", 21s) == "nobody"
+  expect ruling(leaving_and_dropped("c", 20s), "c", 21s) == "b>c late"
+}
+
+test "a dropout during a quick return blames the first switch, and not the return" {
+  expect ruling(leaving_and_dropped("a", 12s), "a", 13s) == "a>b early"
+}
+
+test "a long outage is nobody's fault" {
+  expect ruling(dropped(20s), "c", 25s) == "b>c late"
+  expect ruling(dropped(20s), "c", 25001ms) == "nobody"
+  expect ruling(dropped(12s), "a", 1h) == "nobody"
+}
+
+test "the tuner isn't late when it has just been overruled" {
+  overruled = Stay { provider: "b", overruled_at: 15s }
+  expect ruling(Episode { ..dropped(20s), stay: overruled }, "c", 22s) == "nobody"
+  expect ruling(Episode { ..dropped(21s), stay: overruled }, "c", 22s) == "b>c late"
+}
+
+test "the evidence says how the stay ended" {
+  expect judge(dropped(12s), "a", 13s, 5s)?.evidence == :dropped_after(2s)
+  expect judge(leaving("a", 11s), "a", 13s, 5s)?.evidence == :left_after(1s)
+}
