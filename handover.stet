@@ -7,12 +7,21 @@ pub module
 
 must not panic
 
+import ./src/adjustment
 import ./src/settings
 import ./src/signals { Signals }
 import ./src/tunings { Tunings }
+import ./src/blame
+
+pub type Evidence = blame.Evidence
+
+pub type Verdict = blame.Verdict
+
+pub type Blame = blame.Blame
 
 pub type Settings = settings.Settings
 pub type BadSettings = settings.BadSettings
+pub type Adjustment = adjustment.Adjustment
 pub type Reading = signals.Reading
 pub type Route = tunings.Route
 pub type Tuning = tunings.Tuning

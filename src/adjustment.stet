@@ -1,0 +1,69 @@
+// What's done about a decision that was blamed, and how that's explained.
+
+import ./blame { Blame }
+import ./tunings { Tuning, Tunings }
+
+// Interpolate one in a string to get its explanation.
+pub data Adjustment {
+  blame: Blame,
+
+  // The tuning of the blamed route. These are equal if it was already at its limits.
+  before: Tuning,
+  after: Tuning,
+
+  // The margin for the way back, which only changes to keep up the pair's sum.
+  back_margin_before: Int,
+  back_margin_after: Int,
+}
+
+pub fn adjust(edit tunings: Tunings, take blame: Blame) -> Adjustment {
+  require if blame.verdict == :late { blame.route.from != blame.route.to }
+
+  route = blame.route
+  before = tunings.get(route)
+  back_margin_before = tunings.get(route.reversed()).margin
+  match blame.verdict {
+    :early | :misdirected => tunings.raise(route)
+    :late => tunings.lower(route)
+  }
+
+  Adjustment {
+    blame,
+    before,
+    after: tunings.get(route),
+    back_margin_before,
+    back_margin_after: tunings.get(route.reversed()).margin,
+  }
+}
+
+pub Adjustment is Shown {
+  fn text(self) -> Text {
+    route = @blame.route
+    var text = "The switch from {route.from} to {route.to} was {@blame.verdict.name}: "
+    text += "{describe_evidence(@blame)}. "
+    text += "Its margin {describe_change(@before.margin, @after.margin)}, "
+    text += "and its wait {describe_change(@before.wait, @after.wait)}."
+    if @back_margin_after != @back_margin_before {
+      text += " The margin for the way back "
+      text += "{describe_change(@back_margin_before, @back_margin_after)}, to prevent bouncing."
+    }
+
+    text
+  }
+}
+
+fn describe_evidence(blame: Blame) -> Text {
+  ended_on = blame.ended_on
+  match blame.evidence {
+    :not_completed => "it never completed, and the device ended up on {ended_on}"
+    :left_after(stayed) => "the device left for {ended_on} after only {stayed}"
+    :dropped_after(stayed) => "the connection dropped after {stayed}, and came back on {ended_on}"
+    :dropped_first => "the connection dropped first, and came back on {ended_on}"
+  }
+}
+
+fn describe_change<T: Ordered + Shown>(before: T, after: T) -> Text {
+  if before < after { return "rose from {before} to {after}" }
+  if after < before { return "fell from {before} to {after}" }
+  "stays at {before}, as far as the settings allow"
+}
