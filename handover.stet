@@ -8,23 +8,20 @@ pub module
 must not panic
 
 import ./src/adjustment
+import ./src/blame { Dropout, Episode, Stay, Switch }
 import ./src/settings
 import ./src/signals { Signals }
 import ./src/tunings { Tunings }
-import ./src/blame
-
-pub type Evidence = blame.Evidence
-
-pub type Verdict = blame.Verdict
-
-pub type Blame = blame.Blame
 
 pub type Settings = settings.Settings
 pub type BadSettings = settings.BadSettings
-pub type Adjustment = adjustment.Adjustment
 pub type Reading = signals.Reading
 pub type Route = tunings.Route
 pub type Tuning = tunings.Tuning
+pub type Adjustment = adjustment.Adjustment
+pub type Blame = blame.Blame
+pub type Verdict = blame.Verdict
+pub type Evidence = blame.Evidence
 
 pub type Advice =
   | stay
@@ -42,20 +39,11 @@ pub TimeWentBack is Shown {
   fn text(self) -> Text { "the time went back from {@latest} to {@now}" }
 }
 
-data Switch { route: Route, started_at: Duration }
-
-type Link = disconnected | on(Text) | switching(Switch)
-
-// One device's choice of provider.
-pub type Tuner { tunings: Tunings, signals: Signals, link: Link, latest: Duration? }
+// One device's choice of provider. The episode is none until the device first connects.
+pub type Tuner { tunings: Tunings, signals: Signals, episode: Episode?, latest: Duration? }
 
 pub fn Tuner.new(settings: Settings = Settings {}) -> Tuner fails BadSettings {
-  Tuner {
-    tunings: Tunings.new(settings),
-    signals: Signals.new(),
-    link: :disconnected,
-    latest: none,
-  }
+  Tuner { tunings: Tunings.new(settings), signals: Signals.new(), episode: none, latest: none }
 }
 
 // Takes in new readings of any of the providers, and says what to do. Pass readings that were taken
@@ -63,53 +51,74 @@ pub fn Tuner.new(settings: Settings = Settings {}) -> Tuner fails BadSettings {
 pub fn Tuner.observe(edit self, now: Duration, readings: [Reading]) -> Advice fails TimeWentBack {
   @advance_to(now)
   for reading in readings { @signals.record(now, reading) }
-  match @link {
-    :disconnected => :disconnected(@signals.best())
-    :switching(switch) => :switching(switch.route.to, switch.started_at)
-    :on(current) => {
-      @signals.track_leads(now, current, @tunings)
-      rival = @signals.due_rival(current, @tunings) else return :stay
-      @link = :switching(Switch { route: Route { from: current, to: rival }, started_at: now })
-      :switch_to(rival)
-    }
+
+  edit episode = @episode else return :disconnected(@signals.best())
+  if episode.dropout is not none { return :disconnected(@signals.best()) }
+  if episode.attempt is some(switch) { return :switching(switch.route.to, switch.started_at) }
+
+  current = episode.stay.provider
+  @signals.track_leads(now, current, @tunings)
+  rival = @signals.due_rival(current, @tunings) else return :stay
+  episode.attempt = Switch {
+    route: Route { from: current, to: rival },
+    started_at: now,
+    alternatives: @signals.heard.keys().filter(other => other != current and other != rival),
   }
+
+  :switch_to(rival)
 }
 
 // Reports that the device has settled on this provider: at the start, after a loss, or at the end
 // of a switch. If a switch failed and left the device where it was, name that provider.
-pub fn Tuner.connected(edit self, now: Duration, provider: Str) fails TimeWentBack {
+//
+// Only now can a failure be classified, so this is the call that makes adjustments.
+pub fn Tuner.connected(edit self, now: Duration, provider: Str) -> Adjustment? fails TimeWentBack {
   @advance_to(now)
-  if @link is :on(current) and current == provider { return }
-  @link = :on(provider)
+  if @provider() == provider and @switch_in_progress() is none { return none }
+
   @signals.restart_leads()
+  ended = @episode.take() else {
+    @episode = Episode { stay: Stay { provider } }
+    return none
+  }
+
+  @episode = Episode { stay: blame.next_stay(ended, provider, now) }
+  culprit = try blame.judge(ended, provider, now, @tunings.settings.judging_window)
+  adjustment.adjust(edit @tunings, culprit)
 }
 
-// Reports that the device has no connection, and has given up any switch that it was making. Don't
-// report a connection that was closed on purpose as part of a switch.
+// Reports that the device has no connection, which also ends any switch in progress. Don't report a
+// connection that was closed on purpose as part of a switch.
 pub fn Tuner.lost(edit self, now: Duration) fails TimeWentBack {
   @advance_to(now)
-  @link = :disconnected
+  edit episode = @episode else return
+  if episode.dropout is not none { return }
+  episode.dropout = Dropout { at: now, heard: @signals.heard.keys() }
+
+  // However good its last reading was, it shouldn't be recommended until it's heard again.
+  @signals.forget(episode.stay.provider)
 }
 
-// Reports that the caller chose not to make the switch that's in progress, if there is one.
+// Reports that the caller chose not to make the switch that's in progress, if there is one. Nothing
+// is blamed for that.
 pub fn Tuner.cancel(edit self, now: Duration) fails TimeWentBack {
   @advance_to(now)
-  :switching(switch) = @link else return
-  @link = :on(switch.route.from)
+  edit episode = @episode else return
+  if episode.attempt is none or episode.dropout is not none { return }
+  episode.attempt = none
+  episode.stay.overruled_at = now
   @signals.restart_leads()
 }
 
 // Returns the provider in use. During a switch, that's the one being left.
 pub fn Tuner.provider(self) -> Text? {
-  match @link {
-    :disconnected => none
-    :on(current) => current
-    :switching(switch) => switch.route.from
-  }
+  episode = try @episode
+  if episode.dropout is none { episode.stay.provider } else { none }
 }
 
 pub fn Tuner.switch_in_progress(self) -> Route? {
-  if @link is :switching(switch) { switch.route } else { none }
+  episode = try @episode
+  if episode.dropout is none { episode.attempt?.route } else { none }
 }
 
 pub fn Tuner.tuning(self, from: Str, to: Str) -> Tuning { @tunings.get(Route { from, to }) }

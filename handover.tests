@@ -4,7 +4,7 @@ fn Tuner.hear(edit self, now: Duration, readings: [(Str, Int)]) -> Advice {
 
 fn on_a(settings: Settings = Settings {}) -> Tuner {
   var tuner = Tuner.new(settings)
-  tuner.connected(0s, "a")
+  expect tuner.connected(0s, "a") is none
   tuner
 }
 
@@ -37,7 +37,7 @@ test "no second switch starts, however long the first takes" {
 
 test "a completed switch makes every rival start its lead again" {
   var tuner = leaving_a()
-  tuner.connected(12s, "b")
+  expect tuner.connected(12s, "b") is none
   expect tuner.provider() == "b" and tuner.switch_in_progress() is none
   expect tuner.hear(12s, [("b", 55), ("c", 70)]) == :stay
   expect tuner.hear(13s, [("b", 55), ("c", 70)]) == :switch_to("c")
@@ -59,7 +59,7 @@ test "a canceled switch is advised again after another wait" {
 test "a repeated report or a needless cancel doesn't hold up a switch" {
   var tuner = on_a()
   expect tuner.hear(0s, [("a", 50), ("b", 55)]) == :stay
-  tuner.connected(500ms, "a")
+  expect tuner.connected(500ms, "a") is none
   tuner.cancel(500ms)
   expect tuner.hear(1s, [("a", 50), ("b", 55)]) == :switch_to("b")
 }
@@ -79,4 +79,81 @@ test "a time that goes back is refused" {
   expect tuner.lost(10s) fails TimeWentBack { .. }
   expect tuner.cancel(10s) fails TimeWentBack { .. }
   expect tuner.hear(11s, []) == :switching("b", 11s)
+}
+
+fn Tuner.ruling(edit self, now: Duration, provider: Str) -> Text {
+  blame = @connected(now, provider)?.blame else return "nobody"
+  "{blame.route.from}>{blame.route.to} {blame.verdict.name}"
+}
+
+test "after a quick return, the same lead is no longer enough" {
+  var tuner = leaving_a()
+  expect tuner.ruling(12s, "b") == "nobody"
+  expect tuner.hear(13s, [("a", 55), ("b", 50)]) == :stay
+  expect tuner.hear(14s, [("a", 55), ("b", 50)]) == :switch_to("a")
+  expect tuner.ruling(15s, "a") == "a>b early"
+  expect tuner.tuning("a", "b") == Tuning { margin: 4, wait: 1250ms }
+  expect tuner.tuning("b", "a") == Tuning { margin: 3, wait: 1s }
+  for now in [16s, 18s, 20s] { expect tuner.hear(now, [("a", 50), ("b", 53)]) == :stay }
+}
+
+test "after a late switch, a smaller lead is enough" {
+  var tuner = on_a()
+  expect tuner.hear(10s, [("a", 50), ("b", 52)]) == :stay
+  tuner.lost(11s)
+  expect tuner.ruling(12s, "b") == "a>b late"
+  expect tuner.ruling(1m, "a") == "nobody"
+  expect tuner.hear(61s, [("a", 50), ("b", 52)]) == :stay
+  expect tuner.hear(61750ms, [("a", 50), ("b", 52)]) == :switch_to("b")
+}
+
+test "a misdirected switch changes only its own route" {
+  var tuner = leaving_a()
+  expect tuner.ruling(12s, "b") == "nobody"
+  tuner.lost(13s)
+  expect tuner.ruling(14s, "c") == "a>b misdirected"
+  expect tuner.tuning("a", "b").margin == 4
+  expect tuner.tuning("b", "c").margin == 3 and tuner.tuning("a", "c").margin == 3
+}
+
+test "a failure that's reported twice is blamed once" {
+  var tuner = leaving_a()
+  tuner.lost(12s)
+  tuner.lost(13s)
+  tuner.cancel(13s)
+  expect tuner.ruling(14s, "a") == "a>b early"
+  expect tuner.ruling(14s, "a") == "nobody"
+  expect tuner.tuning("a", "b").margin == 4
+}
+
+test "a second dropout isn't blamed on the same switch" {
+  var tuner = leaving_a()
+  expect tuner.ruling(11s, "b") == "nobody"
+  tuner.lost(12s)
+  expect tuner.ruling(12s, "b") == "a>b early"
+  tuner.lost(13s)
+  expect tuner.ruling(13s, "b") == "nobody"
+}
+
+test "a dropout isn't the tuner's fault if its advice was just turned down" {
+  var tuner = leaving_a()
+  tuner.cancel(11s)
+  tuner.lost(12s)
+  expect tuner.ruling(13s, "b") == "nobody"
+}
+
+test "a switch that wasn't advised is never blamed" {
+  var tuner = on_a()
+  expect tuner.hear(10s, [("a", 50), ("b", 40)]) == :stay
+  expect tuner.ruling(10s, "b") == "nobody"
+  tuner.lost(11s)
+  expect tuner.ruling(12s, "a") == "nobody"
+}
+
+test "a provider that was lost isn't recommended until it's heard again" {
+  var tuner = on_a()
+  expect tuner.hear(1s, [("a", 50), ("b", 40)]) == :stay
+  tuner.lost(2s)
+  expect tuner.hear(2s, []) == :disconnected("b")
+  expect tuner.hear(3s, [("a", 50)]) == :disconnected("a")
 }

@@ -40,6 +40,17 @@ pub type Evidence =
 // For a late verdict, the route is the switch that should have been made sooner.
 pub data Blame { route: Route, verdict: Verdict, evidence: Evidence, ended_on: Text }
 
+// Returns the stay that follows an episode which has just ended with the device on `ended_on`.
+pub fn next_stay(episode: Episode, ended_on: Str, now: Duration) -> Stay {
+  if episode.dropout is not none { return Stay { provider: ended_on } }
+  if ended_on == episode.stay.provider { return episode.stay }
+  if episode.attempt is some(switch) and switch.route.to == ended_on {
+    return Stay { provider: ended_on, arrival: Arrival { switch, at: now } }
+  }
+
+  Stay { provider: ended_on, overruled_at: now }
+}
+
 // Judges an episode that has just ended with the device on `ended_on`. Several decisions may have
 // played a part, and the first of the rules below that fits picks one.
 pub fn judge(episode: Episode, ended_on: Str, now: Duration, window: Duration) -> Blame? {

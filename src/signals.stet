@@ -16,6 +16,8 @@ pub fn Signals.quality(self, provider: Str) -> Int? { @heard.get(provider)?.qual
 // Returns the provider that reads highest. A tie goes to the name that sorts first.
 pub fn Signals.best(self) -> Text? { @best_where(_ => true) }
 
+pub fn Signals.forget(edit self, provider: Str) { @heard.swap_remove(provider) }
+
 pub fn Signals.forget_before(edit self, cutoff: Duration) {
   @heard.retain((_, signal) => signal.heard_at >= cutoff)
 }
