@@ -59,6 +59,7 @@ pub fn Tuner.observe(edit self, now: Duration, readings: [Reading]) -> Advice fa
   current = episode.stay.provider
   @signals.track_leads(now, current, @tunings)
   rival = @signals.due_rival(current, @tunings) else return :stay
+  @signals.note_switch(current, rival)
   episode.attempt = Switch {
     route: Route { from: current, to: rival },
     started_at: now,

@@ -157,3 +157,34 @@ test "a provider that was lost isn't recommended until it's heard again" {
   expect tuner.hear(2s, []) == :disconnected("b")
   expect tuner.hear(3s, [("a", 50)]) == :disconnected("a")
 }
+
+// Gives the same readings for a while, completes each switch, and returns the providers visited.
+fn Tuner.follow(edit self, start: Duration, readings: [(Str, Int)]) -> Text {
+  var visited = ""
+  for tick in 0..100 {
+    now = start + tick * 2s
+    :switch_to(rival) = @hear(now, readings) else continue
+    _ = @connected(now, rival)
+    visited += rival
+  }
+
+  visited
+}
+
+test "steady readings don't send the device around a ring forever" {
+  // A device that keeps dropping out on a circular route learns a negative margin for each leg. The
+  // window is too short for the switches to be judged, so that tuning can't break the ring.
+  var tuner = on_a(Settings { margin: 1, margin_step: 3, judging_window: 1s })
+  for (now, from, to) in [(10s, "a", "b"), (20s, "b", "c"), (30s, "c", "a")] {
+    expect tuner.hear(now, [(to, 0)]) == :stay
+    tuner.lost(now)
+    expect tuner.ruling(now, to) == "{from}>{to} late"
+    expect tuner.tuning(from, to).margin == -2
+  }
+
+  expect tuner.follow(1h, [("a", 50), ("b", 49), ("c", 48)]) == "bca"
+  expect tuner.follow(2h, [("a", 50), ("b", 49), ("c", 48)]) == ""
+
+  // Once a's reading changes, its margin applies again.
+  expect tuner.follow(3h, [("a", 49), ("b", 49), ("c", 48)]) == "b"
+}

@@ -7,9 +7,17 @@ pub data Reading { provider: Text, quality: Int }
 
 pub data Signal { quality: Int, heard_at: Duration, leading_since: Duration? }
 
-pub type Signals { pub readonly heard: Map<Text, Signal> }
+pub type Signals {
+  pub readonly heard: Map<Text, Signal>,
 
-pub fn Signals.new() -> Signals { Signals { heard: Map() } }
+  // Each provider that the device was told to leave for one that read no higher, with its reading
+  // then. It isn't left that way again until that reading changes. Without this, margins of zero or
+  // less could send the device around a ring of three providers forever, even though each pair's
+  // margins add up to more than zero.
+  pub readonly left_downhill: Map<Text, Int>,
+}
+
+pub fn Signals.new() -> Signals { Signals { heard: Map(), left_downhill: Map() } }
 
 pub fn Signals.quality(self, provider: Str) -> Int? { @heard.get(provider)?.quality }
 
@@ -25,6 +33,15 @@ pub fn Signals.forget_before(edit self, cutoff: Duration) {
 pub fn Signals.record(edit self, now: Duration, reading: Reading) {
   leading_since = @heard.get(reading.provider)?.leading_since
   @heard[reading.provider] = Signal { quality: reading.quality, heard_at: now, leading_since }
+  if @left_downhill.get(reading.provider) != reading.quality {
+    @left_downhill.swap_remove(reading.provider)
+  }
+}
+
+pub fn Signals.note_switch(edit self, from: Str, to: Str) {
+  if @quality(from) is some(ours) and @quality(to) is some(theirs) and theirs <= ours {
+    @left_downhill[from] = ours
+  }
 }
 
 pub fn Signals.restart_leads(edit self) {
@@ -54,6 +71,7 @@ pub fn Signals.is_due(self, rival: Str, current: Str, tunings: Tunings) -> Bool 
 pub fn Signals.leads(self, rival: Str, current: Str, tunings: Tunings) -> Bool {
   ours = @quality(current) else return false
   theirs = @quality(rival) else return false
+  if theirs <= ours and @left_downhill.has(current) { return false }
   rival != current and i128(theirs) - ours >= tunings.get(Route { from: current, to: rival }).margin
 }
 
