@@ -18,6 +18,7 @@ pub type BadSettings = settings.BadSettings
 pub type Reading = signals.Reading
 pub type Route = tunings.Route
 pub type Tuning = tunings.Tuning
+pub type BadTuning = tunings.BadTuning
 pub type Adjustment = adjustment.Adjustment
 pub type Blame = blame.Blame
 pub type Verdict = blame.Verdict
@@ -123,6 +124,15 @@ pub fn Tuner.switch_in_progress(self) -> Route? {
 }
 
 pub fn Tuner.tuning(self, from: Str, to: Str) -> Tuning { @tunings.get(Route { from, to }) }
+
+// Returns the tuning of every route that has been adjusted or restored, to keep across a restart.
+pub fn Tuner.learned(self) -> Map<Route, Tuning> { @tunings.learned }
+
+// Replaces all that has been learned. Routes that are left out go back to the settings' values.
+pub fn Tuner.restore(edit self, learned: Map<Route, Tuning>) fails BadTuning {
+  @tunings.restore(learned)
+  @signals.restart_leads()
+}
 
 fn Tuner.advance_to(edit self, now: Duration) {
   if @latest is some(latest) and now < latest { fail TimeWentBack { now, latest } }

@@ -188,3 +188,28 @@ test "steady readings don't send the device around a ring forever" {
   // Once a's reading changes, its margin applies again.
   expect tuner.follow(3h, [("a", 49), ("b", 49), ("c", 48)]) == "b"
 }
+
+test "what one tuner has learned can be given to another" {
+  var first = leaving_a(), second = on_a()
+  expect first.ruling(12s, "a") == "a>b early"
+  second.restore(first.learned())
+  expect second.tuning("a", "b") == Tuning { margin: 4, wait: 1250ms }
+  second.restore(Map())
+  expect second.tuning("a", "b") == Tuning { margin: 3, wait: 1s }
+}
+
+test "a restored tuning has to keep to the settings" {
+  var tuner = on_a()
+  route = Route { from: "a", to: "b" }
+  (margin, wait) = each((13, 1s), (-2, 1s), (3, 5s), (3, -1s), (Int.min_value(), 1s))
+  expect tuner.restore(Map.of_pairs([(route, Tuning { margin, wait })])) fails BadTuning { route }
+  expect tuner.learned().is_empty()
+}
+
+test "a lead under the old margin doesn't count toward a restored one" {
+  var tuner = on_a()
+  expect tuner.hear(0s, [("a", 50), ("b", 53)]) == :stay
+  tuner.restore(Map.of_pairs([(Route { from: "a", to: "b" }, Tuning { margin: 9, wait: 1s })]))
+  expect tuner.hear(1s, [("a", 50), ("b", 59)]) == :stay
+  expect tuner.hear(2s, [("a", 50), ("b", 59)]) == :switch_to("b")
+}

@@ -10,13 +10,18 @@ pub fn Route.reversed(self) -> Route { Route { from: @to, to: @from } }
 // How far, and for how long, a rival has to lead before the device switches to it.
 pub data Tuning { margin: Int, wait: Duration }
 
-pub type Tunings { pub readonly settings: Settings, learned: Map<Route, Tuning> }
+pub type Tunings { pub readonly settings: Settings, pub readonly learned: Map<Route, Tuning> }
   claim @settings.problem() is none
-  claim every route, tuning in @learned {
-    is_within_limits(tuning, @settings)
-      and tuning.margin + tuning_of(route.reversed(), @learned, @settings).margin
-        >= @settings.min_margin_sum
+  claim every route, _ in @learned { is_allowed(route, @learned, @settings) }
+
+// This route's tuning is outside the settings' limits, or its pair's margins add up to too little.
+pub data BadTuning { route: Route }
+
+pub BadTuning is Shown {
+  fn text(self) -> Text {
+    "the settings don't allow the tuning from {@route.from} to {@route.to}"
   }
+}
 
 pub fn Tunings.new(settings: Settings) -> Tunings fails BadSettings {
   claim fails == (settings.problem() is not none)
@@ -29,6 +34,17 @@ pub fn Tunings.get(self, route: Route) -> Tuning { tuning_of(route, @learned, @s
 
 fn tuning_of(route: Route, learned: Map<Route, Tuning>, settings: Settings) -> Tuning {
   learned.get(route) else Tuning { margin: settings.margin, wait: settings.wait }
+}
+
+pub fn Tunings.restore(edit self, learned: Map<Route, Tuning>) fails BadTuning {
+  claim fails == any route, _ in learned { not is_allowed(route, learned, @settings) }
+  claim identical(@learned, if succeeds { learned } else { old @learned })
+
+  for route, _ in learned {
+    if not is_allowed(route, learned, @settings) { fail BadTuning { route } }
+  }
+
+  @learned = learned
 }
 
 // Makes a switch along this route harder, by one step or as far as the limits allow.
@@ -84,7 +100,10 @@ fn lowest_margin(settings: Settings) -> Int {
   max(settings.min_margin, settings.min_margin_sum - settings.max_margin)
 }
 
-pub fn is_within_limits(tuning: Tuning, settings: Settings) -> Bool {
-  settings.min_margin <= tuning.margin <= settings.max_margin
-    and settings.min_wait <= tuning.wait <= settings.max_wait
+fn is_allowed(route: Route, learned: Map<Route, Tuning>, settings: Settings) -> Bool {
+  Tuning { margin, wait } = tuning_of(route, learned, settings)
+  back = tuning_of(route.reversed(), learned, settings)
+  settings.min_margin <= margin <= settings.max_margin
+    and settings.min_wait <= wait <= settings.max_wait
+    and i128(margin) + back.margin >= settings.min_margin_sum
 }
