@@ -50,6 +50,35 @@ pub fn Tuner.new(settings: Settings = Settings {}) -> Tuner fails BadSettings {
 // Takes in new readings of any of the providers, and says what to do. Pass readings that were taken
 // together in one call, so that a new one isn't compared with an old one.
 pub fn Tuner.observe(edit self, now: Duration, readings: [Reading]) -> Advice fails TimeWentBack {
+  claim fails == (old self).is_past(now)
+  claim if fails { identical(self, old self) }
+  claim @provider() == (old self).provider() and identical(@tunings, old @tunings)
+
+  // A switch is advised only when none is in progress, and nothing else starts or ends one.
+  claim if succeeds and result is :switch_to(rival) {
+    (old self).switch_in_progress() is none
+      and @switch_in_progress() is some(route)
+      and route.to == rival
+      and route.from == @provider()
+      and route.from != route.to
+  } else {
+    @switch_in_progress() == (old self).switch_in_progress()
+  }
+
+  // The rival is ahead by the route's own margin.
+  claim if succeeds and result is :switch_to(rival) {
+    @provider() is some(from)
+      and @quality(from) is some(ours)
+      and @quality(rival) is some(theirs)
+      and theirs - ours >= @tuning(from, rival).margin
+      and @signals.led_for(rival, from) >= @tuning(from, rival).wait
+  }
+
+  claim if succeeds and result is :stay {
+    @provider() is some(from)
+      and every rival, _ in @signals.heard { not @signals.is_due(rival, from, @tunings) }
+  }
+
   @advance_to(now)
   for reading in readings { @signals.record(now, reading) }
 
@@ -75,6 +104,24 @@ pub fn Tuner.observe(edit self, now: Duration, readings: [Reading]) -> Advice fa
 //
 // Only now can a failure be classified, so this is the call that makes adjustments.
 pub fn Tuner.connected(edit self, now: Duration, provider: Str) -> Adjustment? fails TimeWentBack {
+  claim fails == (old self).is_past(now)
+  claim if fails { identical(self, old self) }
+  claim if succeeds { @provider() == provider and @switch_in_progress() is none }
+
+  // Nothing is blamed when nothing has happened, so a repeated report isn't blamed again.
+  claim if succeeds
+      and (old self).provider() == provider
+      and (old self).switch_in_progress() is none {
+    result is none
+  }
+
+  // The adjustment that's returned is the only change to any tuning.
+  claim if succeeds and result is some(made) {
+    adjustment.describes(made, old @tunings, @tunings)
+  } else {
+    identical(@tunings, old @tunings)
+  }
+
   @advance_to(now)
   if @provider() == provider and @switch_in_progress() is none { return none }
 
@@ -92,6 +139,11 @@ pub fn Tuner.connected(edit self, now: Duration, provider: Str) -> Adjustment? f
 // Reports that the device has no connection, which also ends any switch in progress. Don't report a
 // connection that was closed on purpose as part of a switch.
 pub fn Tuner.lost(edit self, now: Duration) fails TimeWentBack {
+  claim fails == (old self).is_past(now)
+  claim if fails { identical(self, old self) }
+  claim if succeeds { @provider() is none and @switch_in_progress() is none }
+  claim identical(@tunings, old @tunings)
+
   @advance_to(now)
   edit episode = @episode else return
   if episode.dropout is not none { return }
@@ -104,6 +156,14 @@ pub fn Tuner.lost(edit self, now: Duration) fails TimeWentBack {
 // Reports that the caller chose not to make the switch that's in progress, if there is one. Nothing
 // is blamed for that.
 pub fn Tuner.cancel(edit self, now: Duration) fails TimeWentBack {
+  claim fails == (old self).is_past(now)
+  claim if fails { identical(self, old self) }
+  claim if succeeds {
+    @provider() == (old self).provider() and @switch_in_progress() is none
+  }
+
+  claim identical(@tunings, old @tunings)
+
   @advance_to(now)
   edit episode = @episode else return
   if episode.attempt is none or episode.dropout is not none { return }
@@ -125,11 +185,18 @@ pub fn Tuner.switch_in_progress(self) -> Route? {
 
 pub fn Tuner.tuning(self, from: Str, to: Str) -> Tuning { @tunings.get(Route { from, to }) }
 
+// Returns the provider's latest reading, unless that had expired by the time of the latest call.
+pub fn Tuner.quality(self, provider: Str) -> Int? { @signals.quality(provider) }
+
+pub fn Tuner.settings(self) -> Settings { @tunings.settings }
+
 // Returns the tuning of every route that has been adjusted or restored, to keep across a restart.
 pub fn Tuner.learned(self) -> Map<Route, Tuning> { @tunings.learned }
 
 // Replaces all that has been learned. Routes that are left out go back to the settings' values.
 pub fn Tuner.restore(edit self, learned: Map<Route, Tuning>) fails BadTuning {
+  claim @switch_in_progress() == (old self).switch_in_progress()
+
   @tunings.restore(learned)
   @signals.restart_leads()
 }
@@ -142,3 +209,5 @@ fn Tuner.advance_to(edit self, now: Duration) {
   // Nobody can be said to have led a provider while it went unheard.
   if @provider() is some(current) and @signals.quality(current) is none { @signals.restart_leads() }
 }
+
+spec fn Tuner.is_past(self, now: Duration) -> Bool { @latest is some(latest) and now < latest }

@@ -1,7 +1,7 @@
 // What's done about a decision that was blamed, and how that's explained.
 
 import ./blame { Blame }
-import ./tunings { Tuning, Tunings }
+import ./tunings { Route, Tuning, Tunings }
 
 // Interpolate one in a string to get its explanation.
 pub data Adjustment {
@@ -16,8 +16,32 @@ pub data Adjustment {
   back_margin_after: Int,
 }
 
+// Whether an adjustment gives the true numbers, moves them the right way, and leaves nothing out.
+pub spec fn describes(made: Adjustment, was: Tunings, is_now: Tunings) -> Bool {
+  route = made.blame.route
+  back = route.reversed()
+  moves_the_right_way = if made.blame.verdict == :late {
+    made.after.margin <= made.before.margin and made.after.wait <= made.before.wait
+  } else {
+    made.after.margin >= made.before.margin and made.after.wait >= made.before.wait
+  }
+
+  moves_the_right_way
+    and is_now.settings == was.settings
+    and made.before == was.get(route)
+    and made.after == is_now.get(route)
+    and made.back_margin_before == was.get(back).margin
+    and made.back_margin_after == is_now.get(back).margin
+    and (back == route or is_now.get(back).wait == was.get(back).wait)
+    and every other: Route {
+      other == route or other == back or is_now.get(other) == was.get(other)
+    }
+}
+
 pub fn adjust(edit tunings: Tunings, take blame: Blame) -> Adjustment {
   require if blame.verdict == :late { blame.route.from != blame.route.to }
+
+  claim result.blame == old blame and describes(result, old tunings, tunings)
 
   route = blame.route
   before = tunings.get(route)

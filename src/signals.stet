@@ -60,6 +60,12 @@ pub fn Signals.track_leads(edit self, now: Duration, current: Str, tunings: Tuni
 
 // Returns the best of the rivals that have led for long enough.
 pub fn Signals.due_rival(self, current: Str, tunings: Tunings) -> Text? {
+  claim if result is some(rival) {
+    @is_due(rival, current, tunings)
+  } else {
+    every rival, _ in @heard { not @is_due(rival, current, tunings) }
+  }
+
   @best_where(rival => @is_due(rival, current, tunings))
 }
 
