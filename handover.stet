@@ -41,7 +41,7 @@ pub TimeWentBack is Shown {
 }
 
 // One device's choice of provider. The episode is none until the device first connects.
-pub type Tuner { tunings: Tunings, signals: Signals, episode: Episode?, latest: Duration? }
+pub type Tuner { tunings: Tunings, internal signals: Signals, episode: Episode?, latest: Duration? }
 
 pub fn Tuner.new(settings: Settings = Settings {}) -> Tuner fails BadSettings {
   Tuner { tunings: Tunings.new(settings), signals: Signals.new(), episode: none, latest: none }
@@ -79,8 +79,17 @@ pub fn Tuner.observe(edit self, now: Duration, readings: [Reading]) -> Advice fa
       and every rival, _ in @signals.heard { not @signals.is_due(rival, from, @tunings) }
   }
 
+  // These are what proved.stet needs, to show that steady readings settle.
+  claim @signals.only_learned(readings, old @signals)
+  claim @signals.kept_marks(readings, old @signals)
+  claim if succeeds and result is :switch_to(rival) and @provider() is some(from) {
+    @quality(from) is some(ours)
+      and @quality(rival) is some(theirs)
+      and (theirs > ours or @signals.newly_marked(from, readings, old @signals))
+  }
+
   @advance_to(now)
-  for reading in readings { @signals.record(now, reading) }
+  @signals.record(now, readings)
 
   edit episode = @episode else return :disconnected(@signals.best())
   if episode.dropout is not none { return :disconnected(@signals.best()) }
@@ -121,6 +130,10 @@ pub fn Tuner.connected(edit self, now: Duration, provider: Str) -> Adjustment? f
   } else {
     identical(@tunings, old @tunings)
   }
+
+  // These are for proved.stet too.
+  claim @signals.only_learned([], old @signals)
+  claim identical(@signals.left_downhill, old @signals.left_downhill)
 
   @advance_to(now)
   if @provider() == provider and @switch_in_progress() is none { return none }
@@ -202,6 +215,8 @@ pub fn Tuner.restore(edit self, learned: Map<Route, Tuning>) fails BadTuning {
 }
 
 fn Tuner.advance_to(edit self, now: Duration) {
+  claim @signals.only_learned([], old @signals)
+
   if @latest is some(latest) and now < latest { fail TimeWentBack { now, latest } }
   @latest = now
   @signals.forget_before(now - @tunings.settings.reading_lifetime)

@@ -30,11 +30,13 @@ pub fn Signals.forget_before(edit self, cutoff: Duration) {
   @heard.retain((_, signal) => signal.heard_at >= cutoff)
 }
 
-pub fn Signals.record(edit self, now: Duration, reading: Reading) {
-  leading_since = @heard.get(reading.provider)?.leading_since
-  @heard[reading.provider] = Signal { quality: reading.quality, heard_at: now, leading_since }
-  if @left_downhill.get(reading.provider) != reading.quality {
-    @left_downhill.swap_remove(reading.provider)
+pub fn Signals.record(edit self, now: Duration, readings: [Reading]) {
+  claim @only_learned(readings, old self) and @kept_marks(readings, old self)
+
+  for Reading { provider, quality } in readings {
+    leading_since = @heard.get(provider)?.leading_since
+    @heard[provider] = Signal { quality, heard_at: now, leading_since }
+    if @left_downhill.get(provider) != quality { @left_downhill.swap_remove(provider) }
   }
 }
 
@@ -45,12 +47,16 @@ pub fn Signals.note_switch(edit self, from: Str, to: Str) {
 }
 
 pub fn Signals.restart_leads(edit self) {
+  claim every provider: Text { @quality(provider) == (old self).quality(provider) }
+
   for _, edit signal in @heard { signal.leading_since = none }
 }
 
 // Starts the clock for each rival that has just taken the lead, and resets it for each that lost
 // it.
 pub fn Signals.track_leads(edit self, now: Duration, current: Str, tunings: Tunings) {
+  claim every provider: Text { @quality(provider) == (old self).quality(provider) }
+
   for rival in @heard.keys() {
     is_leading = @leads(rival, current, tunings)
     edit signal = @heard[rival]
@@ -102,4 +108,36 @@ fn Signals.best_where(self, is_allowed: fn(Str) -> Bool) -> Text? {
 
 fn outranks(provider: Str, quality: Int, other: Reading) -> Bool {
   quality > other.quality or (quality == other.quality and provider < other.provider)
+}
+
+// Whether every quality is either one that was known before, or one of these readings.
+pub spec fn Signals.only_learned(self, readings: [Reading], before: Signals) -> Bool {
+  every provider, signal in @heard {
+    before.quality(provider) == signal.quality
+      or readings.any(reading => reading.provider == provider and reading.quality == signal.quality)
+  }
+}
+
+// Whether `left_downhill` still has every provider whose reading hasn't changed.
+pub spec fn Signals.kept_marks(self, readings: [Reading], before: Signals) -> Bool {
+  every provider, quality in before.left_downhill {
+    @left_downhill.get(provider) == quality or has_changed(provider, quality, readings)
+  }
+}
+
+// Whether `left_downhill` has this provider at its latest reading, and was free to take it.
+pub spec fn Signals.newly_marked(
+  self,
+  provider: Text,
+  readings: [Reading],
+  before: Signals,
+) -> Bool {
+  @left_downhill.get(provider) == @quality(provider)
+    and if before.left_downhill.get(provider) is some(quality) {
+      has_changed(provider, quality, readings)
+    }
+}
+
+spec fn has_changed(provider: Text, quality: Int, readings: [Reading]) -> Bool {
+  readings.any(reading => reading.provider == provider and reading.quality != quality)
 }

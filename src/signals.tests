@@ -3,7 +3,7 @@ import ./settings { Settings }
 // Takes in some readings while the device is on "a", and returns the rival that's due.
 fn Signals.hear(edit self, now: Duration, readings: [(Str, Int)]) -> Text? {
   tunings = Tunings.new(Settings {})
-  for (provider, quality) in readings { @record(now, Reading { provider, quality }) }
+  @record(now, readings.map(((provider, quality)) => Reading { provider, quality }))
   @track_leads(now, "a", tunings)
   @due_rival("a", tunings)
 }
