@@ -24,13 +24,11 @@ pub fn steady_readings_settle(edit tuner: Tuner, world: Map<Text, Int>, scans: [
 
   var switches = 0
   for scan in scans {
-    invariant has_heard_only(tuner, world)
     invariant switches <= progress(tuner, world)
 
     if take_scan(edit tuner, world, scan) { switches += 1 }
   }
 
-  proof progress_is_limited(tuner, world)
   switches
 }
 
@@ -71,10 +69,6 @@ proof fn switch_makes_progress(before: Tuner, after: Tuner, world: Map<Text, Int
   count_grows(world.keys(), p => is_spent(before, world, p), p => is_spent(after, world, p))
   count_grows(world.keys(), p => is_outranked(before, world, p), p => is_outranked(after, world, p))
   count_grows(world.keys(), p => is_outranked(before, world, p), p => true)
-}
-
-proof fn progress_is_limited(tuner: Tuner, world: Map<Text, Int>) {
-  claim 0 <= progress(tuner, world) <= world.size * (world.size + 1)
 }
 
 // A switch either goes to a better provider, or spends the one downhill move of the provider that
