@@ -208,6 +208,7 @@ pub fn Tuner.learned(self) -> Map<Route, Tuning> { @tunings.learned }
 
 // Replaces all that has been learned. Routes that are left out go back to the settings' values.
 pub fn Tuner.restore(edit self, learned: Map<Route, Tuning>) fails BadTuning {
+  claim if succeeds { identical(@learned(), learned) } else { identical(self, old self) }
   claim @switch_in_progress() == (old self).switch_in_progress()
 
   @tunings.restore(learned)
