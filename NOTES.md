@@ -7,8 +7,28 @@
 
 ## Rules that must always hold
 1. I'm never told to start a switch while another is in progress.
-2. I'm told to switch only when a rival has led by that pair's margin for that pair's waiting time, and then I am told.
+2. I'm told to switch only when a rival has led by that pair's margin for that pair's waiting time, and then I am told, apart from the exception for rings above.
 3. One failure is blamed on at most one decision, and changes only that decision's pair.
 4. The margins for the two directions of a pair always add up to more than zero.
 5. Steady readings never keep my device switching forever.
 6. No margin or waiting time is adjusted without an explanation that gives the true numbers, or goes beyond the limits that I set.
+
+## Other rules
+- A lead of exactly the margin counts, and so does one that has lasted exactly the waiting time.
+- A lead counts only up to the older of the two latest readings, so with any waiting time, one freak reading can't cause a switch.
+- A lead starts again when it's interrupted, when either reading expires, and after a switch, a reconnection, a cancel or a restore.
+- No switch is advised while the provider in use has no live reading. If it's gone, the caller reports a loss.
+- Of the rivals that are due, the highest is chosen, and a tie goes to the name that sorts first.
+- If one call has two readings of a provider, the last counts.
+- The one move to a provider that reads no higher is used up when it's advised, even if it then fails or is canceled.
+- A provider that was lost isn't named as the best until it's heard again.
+- A failure is judged when the device next connects. A switch that goes well isn't reported.
+- If several decisions could be blamed, a quick return comes first, then a switch that failed, then a misdirected one, and last a late one.
+- A quick return is timed from the end of one switch to the start of the next.
+- A completed switch is misdirected only if the provider that the device ended up on could be heard when the switch was advised.
+- A dropout soon after a switch, which ends back on the new provider, makes that switch early if the old provider could still be heard.
+- A dropout during a switch, which ends on that switch's target, makes it late, unless it was a quick return or a quick move on.
+- A switch that the tuner didn't advise is never blamed, but can show that the one before it was wrong.
+- Nothing is judged late within the judging window after a cancel, or after a switch that the tuner didn't advise.
+- A verdict on a route that's already at its limits is still returned, and says so.
+- A margin stops falling where the way back would need more than `max_margin`, even if that's above `min_margin`.
