@@ -97,6 +97,27 @@ test "after a quick return, the same lead is no longer enough" {
   for now in [16s, 18s, 20s] { expect tuner.hear(now, [("a", 50), ("b", 53)]) == :stay }
 }
 
+test "a quick return is timed from the end of a slow switch, and not from its start" {
+  (stayed, is_quick) = each((1s, true), (5s, true), (5001ms, false))
+  var tuner = leaving_a()
+  expect tuner.ruling(30s, "b") == "nobody"
+  expect tuner.hear(29s + stayed, [("a", 55), ("b", 50)]) == :stay
+  expect tuner.hear(30s + stayed, [("a", 55), ("b", 50)]) == :switch_to("a")
+  expected: Evidence? = if is_quick { :left_after(stayed) } else { none }
+  expect tuner.connected(1m, "a")?.blame.evidence == expected
+}
+
+test "a failed switch doesn't hide a quick return that follows it" {
+  var tuner = leaving_a()
+  expect tuner.ruling(12s, "b") == "nobody"
+  expect tuner.hear(12s, [("b", 55), ("c", 70)]) == :stay
+  expect tuner.hear(13s, [("b", 55), ("c", 70)]) == :switch_to("c")
+  expect tuner.ruling(14s, "b") == "b>c early"
+  route = Route { from: "a", to: "b" }
+  expect tuner.connected(15s, "a")?.blame
+    == Blame { route, verdict: :early, evidence: :left_after(3s), ended_on: "a" }
+}
+
 test "after a late switch, a smaller lead is enough" {
   var tuner = on_a()
   expect tuner.hear(10s, [("a", 50), ("b", 52)]) == :stay
@@ -140,6 +161,17 @@ test "a dropout isn't the tuner's fault if its advice was just turned down" {
   tuner.cancel(11s)
   tuner.lost(12s)
   expect tuner.ruling(13s, "b") == "nobody"
+}
+
+test "a cancel still counts after a failed switch" {
+  (lost_at, ruling) = each((16s, "nobody"), (16001ms, "a>b late"))
+  var tuner = leaving_a()
+  tuner.cancel(11s)
+  expect tuner.hear(12s, [("a", 50), ("b", 55)]) == :stay
+  expect tuner.hear(13s, [("a", 50), ("b", 55)]) == :switch_to("b")
+  expect tuner.ruling(14s, "a") == "a>b early"
+  tuner.lost(lost_at)
+  expect tuner.ruling(17s, "b") == ruling
 }
 
 test "a switch that wasn't advised is never blamed" {
