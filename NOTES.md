@@ -29,6 +29,6 @@
 - A dropout soon after a switch, which ends back on the new provider, makes that switch early if the old provider could still be heard.
 - A dropout during a switch, which ends on that switch's target, makes it late, unless it was a quick return or a quick move on.
 - A switch that the tuner didn't advise is never blamed, but can show that the one before it was wrong.
-- Nothing is judged late within the judging window after a cancel, or after a switch that the tuner didn't advise.
+- Nothing is judged late within the judging window after a cancel, or after a switch that the tuner didn't advise, whatever reconnections and switches come between. The window is measured to the dropout, and a cancel with no switch in progress doesn't count.
 - A verdict on a route that's already at its limits is still returned, and says so.
 - A margin stops falling where the way back would need more than `max_margin`, even if that's above `min_margin`.

@@ -174,6 +174,48 @@ test "a cancel still counts after a failed switch" {
   expect tuner.ruling(17s, "b") == ruling
 }
 
+test "a cancel still counts after a reconnection" {
+  (lost_at, ruling) = each((12500ms, "nobody"), (16s, "nobody"), (16001ms, "a>b late"))
+  var tuner = leaving_a()
+  tuner.cancel(11s)
+  tuner.lost(11500ms)
+  expect tuner.ruling(12s, "a") == "nobody"
+  expect tuner.hear(12s, [("b", 55)]) == :stay
+  tuner.lost(lost_at)
+  expect tuner.ruling(lost_at + 500ms, "b") == ruling
+}
+
+test "a cancel still counts after a switch that was advised and completed" {
+  (lost_at, ruling) = each((16s, "nobody"), (16001ms, "b>d late"))
+  var tuner = leaving_a()
+  tuner.cancel(11s)
+  expect tuner.hear(12s, [("a", 50), ("b", 55)]) == :stay
+  expect tuner.hear(13s, [("a", 50), ("b", 55)]) == :switch_to("b")
+  expect tuner.ruling(14s, "b") == "nobody"
+  expect tuner.hear(15s, [("d", 40)]) == :stay
+  tuner.lost(lost_at)
+  expect tuner.ruling(17s, "d") == ruling
+}
+
+test "a switch that wasn't advised still counts after a reconnection" {
+  (lost_at, ruling) = each((15s, "nobody"), (15001ms, "b>a late"))
+  var tuner = on_a()
+  expect tuner.ruling(10s, "b") == "nobody"
+  tuner.lost(11s)
+  expect tuner.ruling(12s, "b") == "nobody"
+  expect tuner.hear(13s, [("a", 50)]) == :stay
+  tuner.lost(lost_at)
+  expect tuner.ruling(16s, "a") == ruling
+}
+
+test "a cancel with no switch in progress excuses nothing" {
+  var tuner = on_a()
+  expect tuner.hear(10s, [("a", 50), ("b", 52)]) == :stay
+  tuner.cancel(10s)
+  tuner.lost(11s)
+  expect tuner.ruling(12s, "b") == "a>b late"
+}
+
 test "a switch that wasn't advised is never blamed" {
   var tuner = on_a()
   expect tuner.hear(10s, [("a", 50), ("b", 40)]) == :stay

@@ -14,7 +14,8 @@ pub data Stay {
   // This is none unless the device got here by a switch that the tuner advised.
   arrival: Arrival? = none,
 
-  // When the caller last canceled a switch, or came here by one that wasn't advised.
+  // When the caller last canceled a switch or made one that wasn't advised, even if that was during
+  // an earlier stay.
   overruled_at: Duration? = none,
 }
 
@@ -42,10 +43,11 @@ pub data Blame { route: Route, verdict: Verdict, evidence: Evidence, ended_on: T
 
 // Returns the stay that follows an episode which has just ended with the device on `ended_on`.
 pub fn next_stay(episode: Episode, ended_on: Str, now: Duration) -> Stay {
-  if episode.dropout is not none { return Stay { provider: ended_on } }
+  overruled_at = episode.stay.overruled_at
+  if episode.dropout is not none { return Stay { provider: ended_on, overruled_at } }
   if ended_on == episode.stay.provider { return episode.stay }
   if episode.attempt is some(switch) and switch.route.to == ended_on {
-    return Stay { provider: ended_on, arrival: Arrival { switch, at: now } }
+    return Stay { provider: ended_on, arrival: Arrival { switch, at: now }, overruled_at }
   }
 
   Stay { provider: ended_on, overruled_at: now }
