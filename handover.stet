@@ -80,7 +80,7 @@ pub fn Tuner.observe(edit self, now: Duration, readings: [Reading]) -> Advice fa
   }
 
   // These are what proved.stet needs, to show that steady readings settle.
-  claim @signals.only_learned(readings, old @signals)
+  claim if succeeds { @signals.only_learned(readings, old @signals) }
   claim @signals.kept_marks(readings, old @signals)
   claim if succeeds and result is :switch_to(rival) and @provider() is some(from) {
     @quality(from) is some(ours)

@@ -245,9 +245,9 @@ fn Tuner.follow(edit self, start: Duration, readings: [(Str, Int)]) -> Text {
   visited
 }
 
-test "steady readings don't send the device around a ring forever" {
-  // A device that keeps dropping out on a circular route learns a negative margin for each leg. The
-  // window is too short for the switches to be judged, so that tuning can't break the ring.
+// A device that keeps dropping out on a circular route learns a negative margin for each leg. The
+// window is too short for the switches to be judged, so that tuning can't break the ring.
+fn on_a_ring() -> Tuner {
   var tuner = on_a(Settings { margin: 1, margin_step: 3, judging_window: 1s })
   for (now, from, to) in [(10s, "a", "b"), (20s, "b", "c"), (30s, "c", "a")] {
     expect tuner.hear(now, [(to, 0)]) == :stay
@@ -256,11 +256,21 @@ test "steady readings don't send the device around a ring forever" {
     expect tuner.tuning(from, to).margin == -2
   }
 
+  tuner
+}
+
+test "steady readings don't send the device around a ring forever" {
+  var tuner = on_a_ring()
   expect tuner.follow(1h, [("a", 50), ("b", 49), ("c", 48)]) == "bca"
   expect tuner.follow(2h, [("a", 50), ("b", 49), ("c", 48)]) == ""
 
   // Once a's reading changes, its margin applies again.
   expect tuner.follow(3h, [("a", 49), ("b", 49), ("c", 48)]) == "b"
+}
+
+test "a reading that's replaced in the same call doesn't reopen a ring" {
+  var tuner = on_a_ring()
+  expect tuner.follow(1h, [("a", 7), ("b", 7), ("a", 50), ("b", 49), ("c", 48)]) == "bca"
 }
 
 test "what one tuner has learned can be given to another" {

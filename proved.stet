@@ -1,6 +1,7 @@
 // Laws that span several calls. This file is only here for its proofs, and users can't import it.
 
 import ./handover { Reading, Tuner }
+import ./src/signals { last_reading }
 
 pub proof fn margins_add_up_to_more_than_zero(tuner: Tuner, a: Text, b: Text) {
   claim tuner.tuning(a, b).margin + tuner.tuning(b, a).margin >= tuner.settings().min_margin_sum
@@ -94,7 +95,9 @@ spec fn has_heard_only(tuner: Tuner, world: Map<Text, Int>) -> Bool {
 }
 
 spec fn are_from(readings: [Reading], world: Map<Text, Int>) -> Bool {
-  every reading in readings { world.get(reading.provider) == reading.quality }
+  every provider: Text {
+    if last_reading(readings, provider) is some(quality) { world.get(provider) == quality }
+  }
 }
 
 proof fn count_grows(names: [Text], was: fn(Text) -> Bool, is_now: fn(Text) -> Bool) {

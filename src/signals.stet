@@ -33,10 +33,30 @@ pub fn Signals.forget_before(edit self, cutoff: Duration) {
 pub fn Signals.record(edit self, now: Duration, readings: [Reading]) {
   claim @only_learned(readings, old self) and @kept_marks(readings, old self)
 
-  for Reading { provider, quality } in readings {
-    leading_since = @heard.get(provider)?.leading_since
-    @heard[provider] = Signal { quality, heard_at: now, leading_since }
-    if @left_downhill.get(provider) != quality { @left_downhill.swap_remove(provider) }
+  @store(now, readings)
+  @clear_changed_marks(readings)
+}
+
+fn Signals.store(edit self, now: Duration, readings: [Reading]) {
+  claim @has_stored(now, readings, old self)
+
+  for at, reading in readings {
+    invariant @has_stored(now, readings[..at], old self)
+
+    leading_since = @heard.get(reading.provider)?.leading_since
+    @heard[reading.provider] = Signal { quality: reading.quality, heard_at: now, leading_since }
+  }
+}
+
+// This waits until all of a call's readings are stored, since only a provider's last one counts.
+fn Signals.clear_changed_marks(edit self, readings: [Reading]) {
+  claim @has_cleared(readings, old self)
+
+  for at, reading in readings {
+    invariant @has_cleared(readings[..at], old self)
+
+    marked = @left_downhill.get(reading.provider) else continue
+    if @quality(reading.provider) != marked { @left_downhill.swap_remove(reading.provider) }
   }
 }
 
@@ -110,11 +130,39 @@ fn outranks(provider: Str, quality: Int, other: Reading) -> Bool {
   quality > other.quality or (quality == other.quality and provider < other.provider)
 }
 
+// The quality that one call's readings give for a provider.
+pub spec fn last_reading(readings: [Reading], provider: Text) -> Int? {
+  last = try readings.last()
+  if last.provider == provider { return last.quality }
+  last_reading(readings[..readings.size - 1], provider)
+}
+
+spec fn Signals.has_stored(self, now: Duration, readings: [Reading], before: Signals) -> Bool {
+  every provider: Text {
+    was = before.heard.get(provider)
+    if last_reading(readings, provider) is some(quality) {
+      @heard.get(provider) is some(signal)
+        and signal.quality == quality
+        and signal.heard_at == now
+        and signal.leading_since == was?.leading_since
+    } else {
+      @heard.get(provider) == was
+    }
+  }
+}
+
+spec fn Signals.has_cleared(self, readings: [Reading], before: Signals) -> Bool {
+  every provider: Text {
+    mark = before.left_downhill.get(provider)
+    is_stale = last_reading(readings, provider) is not none and mark != @quality(provider)
+    @left_downhill.get(provider) == if is_stale { none } else { mark }
+  }
+}
+
 // Whether every quality is either one that was known before, or one of these readings.
 pub spec fn Signals.only_learned(self, readings: [Reading], before: Signals) -> Bool {
   every provider, signal in @heard {
-    before.quality(provider) == signal.quality
-      or readings.any(reading => reading.provider == provider and reading.quality == signal.quality)
+    (last_reading(readings, provider) else before.quality(provider)) == signal.quality
   }
 }
 
@@ -139,5 +187,5 @@ pub spec fn Signals.newly_marked(
 }
 
 spec fn has_changed(provider: Text, quality: Int, readings: [Reading]) -> Bool {
-  readings.any(reading => reading.provider == provider and reading.quality != quality)
+  last_reading(readings, provider) is some(latest) and latest != quality
 }
