@@ -1,59 +1,89 @@
-// Runs long random sessions through the public interface, beside a slow model that keeps a history.
+// A slow model of the tuner, written from README.md and NOTES.md. It shares no code with the tuner
+// and asks it nothing. Where the tuner keeps a summary, this looks back through a history.
 
-import handover { Advice, Reading, Route, Settings, Tuner, Verdict }
-import random
-
-const names: List<Text> = ["a", "b", "c", "d"]
+import handover { Adjustment, Advice, Blame, Evidence, Reading, Route, Settings, Tuning, Verdict }
 
 data Heard { quality: Int, at: Duration }
 
 // What was known after one call of `observe`.
 data Frame { now: Duration, heard: Map<Text, Heard>, leaders: List<Text> }
 
-data Advised { route: Route, at: Duration, is_blamed: Bool = false }
+type Happening =
+  | advised(Route)
+  | completed
+  // A switch failed, and the device stayed put with no dropout.
+  | failed
+  | canceled
+  | moved_unadvised
+  | dropped(from: Text)
+  // The device connected for the first time, or after a dropout.
+  | joined
 
-data Model {
+data Event { what: Happening, at: Duration, audible: List<Text> }
+
+pub type Model {
   settings: Settings,
+  pub readonly provider: Text? = none,
+  tunings: Map<Route, Tuning> = Map(),
   heard: Map<Text, Heard> = Map(),
-  provider: Text? = none,
-  is_switching: Bool = false,
-  advised: List<Advised> = [],
   left_for_no_better: Set<Text> = Set(),
+  events: List<Event> = [],
 
-  // These go back to when the device last settled.
+  // These go back to when leads last started again.
   frames: List<Frame> = [],
 }
 
-// The tuner is only asked for its margins and waiting times.
-fn Model.observe(edit self, now: Duration, readings: [Reading], tuner: Tuner) -> Advice {
-  for reading in readings {
-    if @heard.get(reading.provider)?.quality != reading.quality {
-      @left_for_no_better.swap_remove(reading.provider)
-    }
+pub fn Model.new(settings: Settings) -> Model { Model { settings } }
 
-    @heard[reading.provider] = Heard { quality: reading.quality, at: now }
+pub fn Model.switch_in_progress(self) -> Route? {
+  if @events.last()?.what is some(:advised(route)) { route } else { none }
+}
+
+pub fn Model.tuning(self, from: Str, to: Str) -> Tuning {
+  @tunings.get(Route { from, to }) else Tuning { margin: @settings.margin, wait: @settings.wait }
+}
+
+pub fn Model.quality(self, now: Duration, provider: Str) -> Int? {
+  heard = try @heard.get(provider)
+  if now - heard.at <= @settings.reading_lifetime { heard.quality } else { none }
+}
+
+fn Model.audible(self, now: Duration) -> List<Text> {
+  @heard.keys().filter(name => @quality(now, name) is not none)
+}
+
+fn Model.log(edit self, now: Duration, take what: Happening) {
+  @events.push(Event { what, at: now, audible: @audible(now) })
+  @frames.clear()
+}
+
+pub fn Model.observe(edit self, now: Duration, readings: [Reading]) -> Advice {
+  for provider, quality in Map.of(readings, reading => (reading.provider, reading.quality)) {
+    if @heard.get(provider)?.quality != quality { @left_for_no_better.swap_remove(provider) }
+    @heard[provider] = Heard { quality, at: now }
   }
 
-  fresh = @heard.filter((_, heard) => now - heard.at <= @settings.reading_lifetime)
-  best_first = fresh.keys().sorted_by(name => (-fresh[name].quality, name[..]))
+  best_first = @audible(now).sorted_by(name => (-@heard[name].quality, name[..]))
   current = @provider else return :disconnected(best_first.first())
-  if @is_switching and @advised.last() is some(last) { return :switching(last.route.to, last.at) }
+  if @events.last() is some(Event { what: :advised(route), at, .. }) {
+    return :switching(route.to, at)
+  }
 
   leaders = best_first.filter(rival => {
-    if rival == current or not fresh.has(current) { return false }
-    lead = fresh[rival].quality - fresh[current].quality
-    lead >= tuner.tuning(current, rival).margin
+    ours = @quality(now, current) else return false
+    lead = @heard[rival].quality - ours
+    rival != current
+      and lead >= @tuning(current, rival).margin
       and (lead > 0 or not @left_for_no_better.has(current))
   })
 
-  @frames.push(Frame { now, heard: fresh, leaders })
+  @frames.push(Frame { now, heard: @heard, leaders })
   for rival in leaders {
-    shown_until = min(fresh[rival].at, fresh[current].at)
-    wait = tuner.tuning(current, rival).wait
+    shown_until = min(@heard[rival].at, @heard[current].at)
+    wait = @tuning(current, rival).wait
     if wait > 0s and shown_until - @lead_start(rival, current) < wait { continue }
-    if fresh[rival].quality <= fresh[current].quality { @left_for_no_better.add(current) }
-    @advised.push(Advised { route: Route { from: current, to: rival }, at: now })
-    @is_switching = true
+    if @heard[rival].quality <= @heard[current].quality { @left_for_no_better.add(current) }
+    @log(now, :advised(Route { from: current, to: rival }))
     return :switch_to(rival)
   }
 
@@ -73,71 +103,119 @@ fn Model.lead_start(self, rival: Str, current: Str) -> Duration {
   start
 }
 
-fn Model.settle(edit self, provider: Str) {
-  if @provider != provider or @is_switching { @frames.clear() }
-  @provider = provider
-  @is_switching = false
+pub fn Model.lost(edit self, now: Duration) {
+  from = @provider.take() else return
+  @log(now, :dropped(from))
+  @heard.swap_remove(from)
 }
 
-// Returns the verdicts that were reached.
-fn run_session(seed: Int, settings: Settings) -> Set<Verdict> {
-  var rng = random.new(seed), tuner = Tuner.new(settings), model = Model { settings }
-  var now = 0s, verdicts = Set<Verdict>()
-  for _ in 0..400 {
-    now += if rng.chance(0.03) { 5s } else { rng.below(4) * 250ms }
-    if rng.chance(if model.is_switching or model.provider is none { 0.5 } else { 0.02 }) {
-      intended = tuner.switch_in_progress()?.to
-      provider = if intended is some(to) and rng.chance(0.8) { to } else { names[rng.below(4)] }
-      adjustment = tuner.connected(now, provider)
-      if adjustment?.blame is some(blame) {
-        verdicts.add(blame.verdict)
-        if blame.verdict == :late {
-          expect model.provider is none and blame.route.to == provider
-        } else {
-          // It's a switch that was advised, and that hasn't been blamed before.
-          at = model.advised.find_last_where(each => each.route == blame.route)
-            else panic("a switch that was never advised was blamed")
-          expect not model.advised[at].is_blamed
-          model.advised[at].is_blamed = true
-        }
-      }
+pub fn Model.cancel(edit self, now: Duration) {
+  if @switch_in_progress() is not none { @log(now, :canceled) }
+}
 
-      model.settle(provider)
-    } else if rng.chance(0.04) {
-      tuner.lost(now)
-      if model.provider is some(lost) { model.heard.swap_remove(lost) }
-      model.provider = none
-      model.is_switching = false
-    } else if rng.chance(0.03) {
-      tuner.cancel(now)
-      if model.provider is some(current) { model.settle(current) }
-    } else {
-      readings = names.filter(_ => rng.chance(0.6)).map(provider => {
-        steady = model.heard.get(provider)?.quality
-        quality = if steady is some(same) and rng.chance(0.7) { same } else { rng.below(10) }
-        Reading { provider, quality }
-      })
+pub fn Model.connected(edit self, now: Duration, provider: Text) -> Adjustment? {
+  target = @switch_in_progress()?.to
+  if @provider == provider and target is none { return none }
 
-      expected = model.observe(now, readings, tuner)
-      expect tuner.observe(now, readings) == expected
-    }
-
-    expect tuner.provider() == model.provider
-    expect (tuner.switch_in_progress() is not none) == model.is_switching
+  suspects = @suspects(now, provider)
+  what: Happening = if @provider is none {
+    :joined
+  } else if @provider == provider {
+    :failed
+  } else if target == provider {
+    :completed
+  } else {
+    :moved_unadvised
   }
 
-  verdicts
+  @log(now, what)
+  @provider = provider
+  @adjust(try suspects.first())
 }
 
-const variants: List<Settings> = [
-  Settings {},
-  Settings { margin: 1, margin_step: 2, min_margin_sum: 1, max_margin: 3 },
-  Settings { margin: 1, wait: 0s, reading_lifetime: 750ms, judging_window: 1s },
-]
+// Lists every decision that could be blamed, in the order that NOTES.md ranks them.
+fn Model.suspects(self, now: Duration, ended_on: Text) -> List<Blame> {
+  settled =
+    @events.find_last_where(event => event.what is not (:advised(_) | :dropped(_))) else return []
+  trouble = @events[settled + 1..]
+  dropout = trouble.first_where(event => event.what is :dropped(_))
+  if dropout is some(loss) and not @is_soon(loss.at, now) { return [] }
 
-test "the advice matches the model, and no switch is blamed twice" {
-  settings = variants[each(0..3)]
-  var verdicts = Set<Verdict>()
-  for seed in 0..150 { verdicts.add_all(run_session(seed, settings)) }
-  expect verdicts == Set.of(Verdict.all)
+  var returns = List<Blame>(), failures = List<Blame>(), others = List<Blame>()
+  if @brief_stay(now, trouble) is some((Event { what: :advised(route), audible, .. }, evidence)) {
+    early = Blame { route, verdict: :early, evidence, ended_on }
+    if ended_on == route.from {
+      returns.push(early)
+    } else if ended_on == route.to {
+      if dropout is some(loss) and loss.audible.has(route.from) { others.push(early) }
+    } else if audible.has(ended_on) {
+      others.push(Blame { ..early, verdict: :misdirected })
+    }
+  }
+
+  if trouble.first()?.what is some(:advised(route)) and route.to != ended_on {
+    verdict: Verdict = if ended_on == route.from { :early } else { :misdirected }
+    failures.push(Blame { route, verdict, evidence: :not_completed, ended_on })
+  }
+
+  if dropout is some(Event { what: :dropped(from), at, audible }) and from != ended_on {
+    route = Route { from, to: ended_on }
+    was_known = audible.has(ended_on) or trouble[0].what == :advised(route)
+    was_overruled =
+      @events.any(event => event.what is :canceled | :moved_unadvised and @is_soon(event.at, at))
+    if was_known and not was_overruled {
+      others.push(Blame { route, verdict: :late, evidence: :dropped_first, ended_on })
+    }
+  }
+
+  returns + failures + others
+}
+
+// If the device came here by advice and soon ran into trouble, returns the advice and the evidence.
+fn Model.brief_stay(self, now: Duration, trouble: [Event]) -> (Event, Evidence)? {
+  came = try @events.find_last_where(event => event.what is :completed | :moved_unadvised | :joined)
+  arrival = @events[came]
+  until = trouble.first()?.at else now
+  if arrival.what != :completed or not @is_soon(arrival.at, until) { return none }
+
+  stayed = until - arrival.at
+  was_cut_off = trouble.first()?.what is some(:dropped(_))
+  (@events[came - 1], if was_cut_off { :dropped_after(stayed) } else { :left_after(stayed) })
+}
+
+fn Model.is_soon(self, earlier: Duration, later: Duration) -> Bool {
+  later <= earlier + @settings.judging_window
+}
+
+// Moves the margin a unit at a time, for as long as the pair stays within the limits.
+fn Model.adjust(edit self, blame: Blame) -> Adjustment {
+  Route { from, to } = blame.route
+  before = @tuning(from, to)
+  back_before = @tuning(to, from)
+  direction = if blame.verdict == :late { -1 } else { 1 }
+
+  var after = before, back = back_before
+  for _ in 0..@settings.margin_step {
+    margin = after.margin + direction
+    back_margin = back.margin + Int(margin + back.margin < @settings.min_margin_sum)
+    if not @allows_margin(margin) or not @allows_margin(back_margin) { break }
+    after.margin = margin
+    back.margin = back_margin
+  }
+
+  wait = before.wait + @settings.wait_step * direction
+  after.wait = wait.clamp(@settings.min_wait, @settings.max_wait)
+  @tunings[Route { from, to }] = after
+  @tunings[Route { from: to, to: from }] = back
+  Adjustment {
+    blame,
+    before,
+    after,
+    back_margin_before: back_before.margin,
+    back_margin_after: back.margin,
+  }
+}
+
+fn Model.allows_margin(self, margin: Int) -> Bool {
+  @settings.min_margin <= margin <= @settings.max_margin
 }
