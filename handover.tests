@@ -273,6 +273,14 @@ test "a reading that's replaced in the same call doesn't reopen a ring" {
   expect tuner.follow(1h, [("a", 7), ("b", 7), ("a", 50), ("b", 49), ("c", 48)]) == "bca"
 }
 
+test "a dropout doesn't reopen a ring if the readings are the same afterward" {
+  var tuner = on_a_ring()
+  expect tuner.follow(1h, [("a", 50), ("b", 49), ("c", 48)]) == "bca"
+  tuner.lost(2h)
+  expect tuner.ruling(2h, "a") == "nobody"
+  expect tuner.follow(2h, [("a", 50), ("b", 49), ("c", 48)]) == ""
+}
+
 test "what one tuner has learned can be given to another" {
   var first = leaving_a(), second = on_a()
   expect first.ruling(12s, "a") == "a>b early"

@@ -3,7 +3,7 @@
 
 import handover { Adjustment, Advice, Blame, Evidence, Reading, Route, Settings, Tuning, Verdict }
 
-data Heard { quality: Int, at: Duration }
+data Heard { quality: Int, at: Duration, was_lost: Bool = false }
 
 // What was known after one call of `observe`.
 data Frame { now: Duration, heard: Map<Text, Heard>, leaders: List<Text> }
@@ -45,7 +45,8 @@ pub fn Model.tuning(self, from: Str, to: Str) -> Tuning {
 
 pub fn Model.quality(self, now: Duration, provider: Str) -> Int? {
   heard = try @heard.get(provider)
-  if now - heard.at <= @settings.reading_lifetime { heard.quality } else { none }
+  if heard.was_lost or now - heard.at > @settings.reading_lifetime { return none }
+  heard.quality
 }
 
 fn Model.audible(self, now: Duration) -> List<Text> {
@@ -106,11 +107,24 @@ fn Model.lead_start(self, rival: Str, current: Str) -> Duration {
 pub fn Model.lost(edit self, now: Duration) {
   from = @provider.take() else return
   @log(now, :dropped(from))
-  @heard.swap_remove(from)
+  if edit @heard.get(from) is some(heard) { heard.was_lost = true }
 }
 
 pub fn Model.cancel(edit self, now: Duration) {
   if @switch_in_progress() is not none { @log(now, :canceled) }
+}
+
+// Returns whether the tunings were accepted.
+pub fn Model.restore(edit self, tunings: Map<Route, Tuning>) -> Bool {
+  restored = Model { ..self, tunings, frames: [] }
+  is_allowed = tunings.all((route, tuning) => {
+    @allows_margin(tuning.margin)
+      and @settings.min_wait <= tuning.wait <= @settings.max_wait
+      and tuning.margin + restored.tuning(route.to, route.from).margin >= @settings.min_margin_sum
+  })
+
+  if is_allowed { self = restored }
+  is_allowed
 }
 
 pub fn Model.connected(edit self, now: Duration, provider: Text) -> Adjustment? {

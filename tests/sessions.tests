@@ -1,6 +1,6 @@
 // Runs long random sessions through the public interface, beside the slow model.
 
-import handover { Blame, Reading, Route, Settings, Tuner, Verdict }
+import handover { Blame, Reading, Route, Settings, TimeWentBack, Tuner, Tuning, Verdict }
 import random
 
 import ./model { Model }
@@ -14,6 +14,10 @@ type Session {
 
   // The routes whose latest switch hasn't been blamed.
   unblamed: Set<Route> = Set(),
+}
+
+fn Session.new(settings: Settings) -> Session {
+  Session { tuner: Tuner.new(settings), model: Model.new(settings) }
 }
 
 fn Session.observe(edit self, now: Duration, readings: [Reading]) {
@@ -46,6 +50,14 @@ fn Session.cancel(edit self, now: Duration) {
   @model.cancel(now)
 }
 
+fn Session.restore(edit self, learned: Map<Route, Tuning>) {
+  if @model.restore(learned) {
+    @tuner.restore(learned)
+  } else {
+    expect @tuner.restore(learned) fails _
+  }
+}
+
 fn Session.expect_same_state(self, now: Duration) {
   expect @tuner.provider() == @model.provider
   expect @tuner.switch_in_progress() == @model.switch_in_progress()
@@ -60,8 +72,7 @@ fn Session.expect_same_tunings(self) {
 
 // Returns the verdicts that were reached.
 fn run_session(seed: Int, settings: Settings) -> Set<Verdict> {
-  var session = Session { tuner: Tuner.new(settings), model: Model.new(settings) }
-  var rng = random.new(seed), now = 0s, world = Map<Text, Int>()
+  var session = Session.new(settings), rng = random.new(seed), now = 0s, world = Map<Text, Int>()
   for _ in 0..400 {
     now += if rng.chance(0.03) { 5s } else { rng.below(4) * 250ms }
     intended = session.model.switch_in_progress()?.to
@@ -102,4 +113,100 @@ test "advice, verdicts and tunings match the model, and no switch is blamed twic
   var verdicts = Set<Verdict>()
   for seed in 0..150 { verdicts.add_all(run_session(seed, settings)) }
   expect verdicts == Set.of(Verdict.all)
+}
+
+// Times are whole seconds and numbers are small, so that ties and exact limits are common.
+fn random_settings(edit rng: random.Rng) -> Settings {
+  margin = 1 + rng.below(3)
+  wait = rng.below(3)
+  Settings {
+    margin,
+    min_margin: margin - rng.below(7),
+    max_margin: margin + rng.below(5),
+    margin_step: rng.below(4),
+    min_margin_sum: 1 + rng.below(2 * margin),
+    wait: wait * 1s,
+    min_wait: rng.below(wait + 1) * 1s,
+    max_wait: (wait + rng.below(2)) * 1s,
+    wait_step: rng.below(3) * 1s,
+    reading_lifetime: (1 + rng.below(6)) * 1s,
+    judging_window: (1 + rng.below(8)) * 1s,
+  }
+}
+
+fn run_unruly_session(edit rng: random.Rng) {
+  var session = Session.new(random_settings(edit rng)), now = -1m, world = Map<Text, Int>()
+  for _ in 0..300 {
+    now += rng.below(2) * 1s
+    name = names[rng.below(4)]
+    match rng.below(20) {
+      0 => session.connected(now, name)
+      1..=5 => {
+        expected = session.model.switch_in_progress()?.to else session.model.provider
+        session.connected(now, expected else name)
+      }
+      6 | 7 => session.lost(now)
+      8 => session.cancel(now)
+      9 => {
+        var learned = session.tuner.learned()
+        learned.retain((_, _) => rng.chance(0.9))
+        route = Route { from: name, to: names[rng.below(4)] }
+        learned[route] = Tuning { margin: rng.below(9) - 3, wait: rng.below(3) * 1s }
+        session.restore(learned)
+        session.expect_same_tunings()
+        continue
+      }
+      else => session.observe(now, scan(edit world, edit rng) + scan(edit world, edit rng))
+    }
+
+    expect session.tuner.connected(now - 1us, name) fails TimeWentBack { .. }
+    session.expect_same_state(now)
+  }
+
+  session.expect_same_tunings()
+}
+
+test "they match under any settings, with restores, repeats and refused calls" (seed: Int) {
+  var rng = random.new(seed)
+  for _ in 0..5 { run_unruly_session(edit rng) }
+}
+
+type Step = favor(Text) | connect(Text) | lose | cancel | pause
+
+const steps: List<Step> = [
+  :favor("a"),
+  :favor("b"),
+  :favor("c"),
+  :connect("a"),
+  :connect("b"),
+  :connect("c"),
+  :lose,
+  :cancel,
+  :pause,
+]
+
+fn try_every_run(start: Session, started_at: Duration, length: Int) {
+  if length == 0 { return }
+  for step in steps {
+    var session = copy start, now = started_at
+    match step {
+      :favor(best) => {
+        readings =
+          names[..3].map(provider => Reading { provider, quality: 9 * Int(provider == best) })
+        session.observe(now, readings)
+      }
+      :connect(provider) => session.connected(now, provider)
+      :lose => session.lost(now)
+      :cancel => session.cancel(now)
+      :pause => now += 6s
+    }
+
+    try_every_run(session, now, length - 1)
+  }
+}
+
+test "they match in every run of six steps among three providers" {
+  var session = Session.new(Settings { wait: 0s })
+  session.connected(0s, "a")
+  try_every_run(session, 0s, 6)
 }
