@@ -41,7 +41,13 @@ pub TimeWentBack is Shown {
 }
 
 // One device's choice of provider. The episode is none until the device first connects.
-pub type Tuner { tunings: Tunings, internal signals: Signals, episode: Episode?, latest: Duration? }
+pub type Tuner {
+  tunings: Tunings,
+  internal readonly signals: Signals,
+  internal readonly episode: Episode?,
+  latest: Duration?,
+}
+  claim if @episode is some(episode) { episode.is_consistent() }
 
 pub fn Tuner.new(settings: Settings = Settings {}) -> Tuner fails BadSettings {
   Tuner { tunings: Tunings.new(settings), signals: Signals.new(), episode: none, latest: none }

@@ -26,6 +26,22 @@ pub data Dropout { at: Duration, heard: List<Text> }
 // failure, so the two are judged together.
 pub data Episode { stay: Stay, attempt: Switch? = none, dropout: Dropout? = none }
 
+// Whether the episode's switches lead to and from its provider, and go somewhere else.
+pub spec fn Episode.is_consistent(self) -> Bool {
+  here = @stay.provider
+  came_here = if @stay.arrival?.switch.route is some(route) {
+    route.to == here and route.from != here
+  }
+
+  leaves_here = if @attempt?.route is some(route) { route.from == here and route.to != here }
+  came_here and leaves_here
+}
+
+// Whether the device came by this route, or has tried to leave by it.
+pub spec fn Episode.involves(self, route: Route) -> Bool {
+  @stay.arrival?.switch.route == route or @attempt?.route == route
+}
+
 pub type Verdict = early | late | misdirected
 
 pub type Evidence =
