@@ -26,15 +26,15 @@ pub data Dropout { at: Duration, heard: List<Text> }
 // failure, so the two are judged together.
 pub data Episode { stay: Stay, attempt: Switch? = none, dropout: Dropout? = none }
 
-// Whether the episode's switches lead to and from its provider, and go somewhere else.
+// Whether the episode's switches lead to and from its provider.
 pub spec fn Episode.is_consistent(self) -> Bool {
   here = @stay.provider
-  came_here = if @stay.arrival?.switch.route is some(route) {
-    route.to == here and route.from != here
-  }
+  (if @stay.arrival?.switch is some(came) { came.route.to == here and came.is_consistent() })
+    and (if @attempt is some(going) { going.route.from == here and going.is_consistent() })
+}
 
-  leaves_here = if @attempt?.route is some(route) { route.from == here and route.to != here }
-  came_here and leaves_here
+spec fn Switch.is_consistent(self) -> Bool {
+  @route.to != @route.from and not @alternatives.has(@route.to)
 }
 
 // Whether the device came by this route, or has tried to leave by it.
