@@ -2,7 +2,7 @@
 
 import /handover { Route, Settings, Tuner }
 
-import ./calls { Call, make_call }
+import ./calls { Call, make_call, settled_on }
 
 // A failure begins when the device leaves a provider that it had settled on, by a switch or a loss.
 // However many reports and further mishaps follow, it gets at most one verdict, and none after the
@@ -22,10 +22,6 @@ pub fn a_failure_gets_one_verdict(edit tuner: Tuner, calls: [Call]) -> Bool {
   }
 
   true
-}
-
-fn settled_on(tuner: Tuner) -> Text? {
-  if tuner.switch_in_progress() is none { tuner.provider() } else { none }
 }
 
 // A route is judged early or misdirected only if a switch along it has been advised, and since then

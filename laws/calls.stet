@@ -9,6 +9,13 @@ pub type Call =
   | cancel(now: Duration)
   | restore(Map<Route, Tuning>)
 
+pub fn Call.time(self) -> Duration? {
+  match self {
+    :observe(now, _) | :connected(now, _) | :lost(now) | :cancel(now) => now
+    :restore(_) => none
+  }
+}
+
 pub type Reply = advice(Advice) | adjusted(Adjustment) | accepted | refused
 
 // Makes the real call. A run carries on after one that's refused.
@@ -28,4 +35,8 @@ pub fn make_call(edit tuner: Tuner, call: Call) -> Reply {
   }
 
   :accepted
+}
+
+pub fn settled_on(tuner: Tuner) -> Text? {
+  if tuner.switch_in_progress() is none { tuner.provider() } else { none }
 }

@@ -31,6 +31,7 @@ pub fn Signals.forget_before(edit self, cutoff: Duration) {
 }
 
 pub fn Signals.record(edit self, now: Duration, readings: [Reading]) {
+  claim @has_stored(now, readings, old self) and @has_cleared(readings, old self)
   claim @only_learned(readings, old self) and @kept_marks(readings, old self)
 
   @store(now, readings)
@@ -67,7 +68,8 @@ pub fn Signals.note_switch(edit self, from: Str, to: Str) {
 }
 
 pub fn Signals.restart_leads(edit self) {
-  claim every provider: Text { @quality(provider) == (old self).quality(provider) }
+  claim @has_same_readings(old self)
+  claim every _, signal in @heard { signal.leading_since is none }
 
   for _, edit signal in @heard { signal.leading_since = none }
 }
@@ -75,9 +77,23 @@ pub fn Signals.restart_leads(edit self) {
 // Starts the clock for each rival that has just taken the lead, and resets it for each that lost
 // it.
 pub fn Signals.track_leads(edit self, now: Duration, current: Str, tunings: Tunings) {
-  claim every provider: Text { @quality(provider) == (old self).quality(provider) }
+  claim @has_same_readings(old self)
+  claim every rival, signal in @heard {
+    signal.leading_since == (old self).lead_start(now, rival, current, tunings)
+  }
 
-  for rival in @heard.keys() {
+  rivals = @heard.keys()
+  for at, rival in rivals {
+    invariant @has_same_readings(old self)
+    invariant every other, signal in @heard {
+      signal.leading_since
+        == if rivals[..at].has(other) {
+          (old self).lead_start(now, other, current, tunings)
+        } else {
+          (old @heard).get(other)?.leading_since
+        }
+    }
+
     is_leading = @leads(rival, current, tunings)
     edit signal = @heard[rival]
     signal.leading_since = if is_leading { signal.leading_since else now } else { none }
@@ -90,6 +106,14 @@ pub fn Signals.due_rival(self, current: Str, tunings: Tunings) -> Text? {
     @is_due(rival, current, tunings)
   } else {
     every rival, _ in @heard { not @is_due(rival, current, tunings) }
+  }
+
+  claim if result is some(chosen) and @quality(chosen) is some(best) {
+    every rival, signal in @heard {
+      if rival != chosen and @is_due(rival, current, tunings) {
+        best > signal.quality or (best == signal.quality and chosen < rival)
+      }
+    }
   }
 
   @best_where(rival => @is_due(rival, current, tunings))
@@ -119,6 +143,16 @@ pub fn Signals.led_for(self, rival: Str, current: Str) -> Duration {
 fn Signals.best_where(self, is_allowed: fn(Str) -> Bool) -> Text? {
   var best: Reading? = none
   for provider, signal in @heard {
+    invariant if best is some(top) {
+      @quality(top.provider) == top.quality and is_allowed(top.provider)
+    }
+
+    invariant every other, seen in @heard {
+      if not _rest.has(other) and is_allowed(other) {
+        best is some(top) and not outranks(other, seen.quality, top)
+      }
+    }
+
     if best is some(other) and not outranks(provider, signal.quality, other) { continue }
     if is_allowed(provider) { best = Reading { provider, quality: signal.quality } }
   }
@@ -137,7 +171,25 @@ pub spec fn last_reading(readings: [Reading], provider: Text) -> Int? {
   last_reading(readings[..readings.size - 1], provider)
 }
 
-spec fn Signals.has_stored(self, now: Duration, readings: [Reading], before: Signals) -> Bool {
+pub spec fn Signals.has_same_readings(self, before: Signals) -> Bool {
+  every provider: Text {
+    @quality(provider) == before.quality(provider)
+      and @heard.get(provider)?.heard_at == before.heard.get(provider)?.heard_at
+  }
+}
+
+// When the rival's lead began, if it's leading now.
+pub spec fn Signals.lead_start(
+  self,
+  now: Duration,
+  rival: Str,
+  current: Str,
+  tunings: Tunings,
+) -> Duration? {
+  if @leads(rival, current, tunings) { @heard.get(rival)?.leading_since else now } else { none }
+}
+
+pub spec fn Signals.has_stored(self, now: Duration, readings: [Reading], before: Signals) -> Bool {
   every provider: Text {
     was = before.heard.get(provider)
     if last_reading(readings, provider) is some(quality) {
@@ -151,7 +203,7 @@ spec fn Signals.has_stored(self, now: Duration, readings: [Reading], before: Sig
   }
 }
 
-spec fn Signals.has_cleared(self, readings: [Reading], before: Signals) -> Bool {
+pub spec fn Signals.has_cleared(self, readings: [Reading], before: Signals) -> Bool {
   every provider: Text {
     mark = before.left_downhill.get(provider)
     is_stale = last_reading(readings, provider) is not none and mark != @quality(provider)

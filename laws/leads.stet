@@ -1,0 +1,151 @@
+// Advice follows from the readings and times that were passed in, in any run of calls. Each law
+// watches one route, which can be any, and returns whether its rule held.
+
+import /handover { Reading, Route, Settings, Tuner }
+import /src/signals { last_reading }
+
+import ./calls { Call, make_call, settled_on }
+
+data Heard { quality: Int, at: Duration }
+
+// What a caller could note down about one route.
+data Watch {
+  // The latest live readings of the route's two ends.
+  ours: Heard? = none,
+  theirs: Heard? = none,
+
+  // The first of an unbroken series of scans, up to now, at which the rival led.
+  led_since: Duration? = none,
+
+  // Our reading when the device was told to leave for no better, if it hasn't changed since.
+  left_for_no_better: Int? = none,
+}
+
+// A switch is advised only when its rival has led by the margin for the waiting time. And whenever
+// one has, a switch is advised, to it or to a rival that ranks above it.
+pub fn a_switch_is_advised_just_when_due(settings: Settings, calls: [Call], route: Route) -> Bool {
+  require route.from != route.to
+
+  claim if succeeds { result }
+
+  var tuner = Tuner.new(settings), watch = Watch {}
+  for call in calls {
+    invariant watch.agrees_with(tuner, route)
+
+    if not watch_call(edit tuner, edit watch, call, route) { return false }
+    if tuner.quality(route.to) != watch.theirs?.quality { return false }
+  }
+
+  true
+}
+
+fn watch_call(edit tuner: Tuner, edit watch: Watch, call: Call, route: Route) -> Bool {
+  proved require route.from != route.to, watch.agrees_with(tuner, route)
+
+  claim result and watch.agrees_with(tuner, route)
+
+  if call is :observe(now, readings) {
+    return watch_scan(edit tuner, edit watch, now, readings, route)
+  }
+
+  was_on = tuner.provider()
+  if make_call(edit tuner, call) is :refused { return true }
+  if call.time() is some(now) { watch.expire(now - tuner.settings().reading_lifetime) }
+  if call is :lost(_) and was_on == route.from { watch.ours = none }
+  if call is :lost(_) and was_on == route.to { watch.theirs = none }
+  if call is :restore(_) or settled_on(tuner) != route.from { watch.led_since = none }
+  true
+}
+
+fn watch_scan(
+  edit tuner: Tuner,
+  edit watch: Watch,
+  now: Duration,
+  readings: [Reading],
+  route: Route,
+) -> Bool {
+  proved require route.from != route.to, watch.agrees_with(tuner, route)
+
+  claim result
+  claim watch.agrees_with(tuner, route)
+
+  was_settled_here = settled_on(tuner) == route.from
+  advice = tuner.observe(now, readings) catch _ { return true }
+  watch.expire(now - tuner.settings().reading_lifetime)
+  watch.hear(now, readings, route)
+  if not was_settled_here { return true }
+
+  tuning = tuner.tuning(route.from, route.to)
+  prove is_same(watch.ours, tuner, route.from)
+  prove is_same(watch.theirs, tuner, route.to)
+  prove tuning.wait >= 0s
+  watch.led_since = if watch.leads(tuning.margin) { watch.led_since else now } else { none }
+  prove watch.led_since == tuner.signals.heard.get(route.to)?.leading_since
+  is_due = watch.has_led_for(tuning.wait)
+  prove is_due
+    == (watch.led_since is not none and tuner.signals.led_for(route.to, route.from) >= tuning.wait)
+  :switch_to(chosen) = advice else return not is_due
+  if watch.ours is some(ours) and tuner.quality(chosen) is some(theirs) and theirs <= ours.quality {
+    watch.left_for_no_better = ours.quality
+  }
+
+  watch.led_since = none
+  if chosen == route.to { is_due } else { not is_due or ranks_above(tuner, chosen, route.to) }
+}
+
+fn Watch.expire(edit self, cutoff: Duration) {
+  if @ours is some(heard) and heard.at < cutoff { @ours = none }
+  if @theirs is some(heard) and heard.at < cutoff { @theirs = none }
+  if @ours is none or @theirs is none { @led_since = none }
+}
+
+fn Watch.hear(edit self, now: Duration, readings: [Reading], route: Route) {
+  if quality_in(readings, route.to) is some(quality) { @theirs = Heard { quality, at: now } }
+  if quality_in(readings, route.from) is some(quality) {
+    @ours = Heard { quality, at: now }
+    if @left_for_no_better != quality { @left_for_no_better = none }
+  }
+}
+
+fn quality_in(readings: [Reading], provider: Text) -> Int? {
+  claim result == last_reading(readings, provider)
+
+  var found: Int? = none
+  for at, reading in readings {
+    invariant found == last_reading(readings[..at], provider)
+
+    if reading.provider == provider { found = reading.quality }
+  }
+
+  found
+}
+
+fn Watch.leads(self, margin: Int) -> Bool {
+  (some(ours), some(theirs)) = (@ours, @theirs) else return false
+  lead = i128(theirs.quality) - ours.quality
+  lead >= margin and (lead > 0 or @left_for_no_better is none)
+}
+
+// Both providers have to have been read again, once the wait was over.
+fn Watch.has_led_for(self, wait: Duration) -> Bool {
+  (some(ours), some(theirs), some(since)) = (@ours, @theirs, @led_since) else return false
+  wait == 0s or (ours.at - since >= wait and theirs.at - since >= wait)
+}
+
+fn ranks_above(tuner: Tuner, winner: Text, loser: Text) -> Bool {
+  (some(high), some(low)) = (tuner.quality(winner), tuner.quality(loser)) else return false
+  high > low or (high == low and winner < loser)
+}
+
+spec fn Watch.agrees_with(self, tuner: Tuner, route: Route) -> Bool {
+  since = tuner.signals.heard.get(route.to)?.leading_since
+  is_same(@ours, tuner, route.from)
+    and is_same(@theirs, tuner, route.to)
+    and @left_for_no_better == tuner.signals.left_downhill.get(route.from)
+    and @led_since == if settled_on(tuner) == route.from { since } else { none }
+}
+
+spec fn is_same(heard: Heard?, tuner: Tuner, provider: Text) -> Bool {
+  signal = tuner.signals.heard.get(provider)
+  heard?.quality == signal?.quality and heard?.at == signal?.heard_at
+}
