@@ -45,9 +45,10 @@ pub type Tuner {
   tunings: Tunings,
   internal readonly signals: Signals,
   internal readonly episode: Episode?,
-  latest: Duration?,
+  internal readonly latest: Duration?,
 }
   claim if @episode is some(episode) { episode.is_consistent() }
+  claim every _, signal in @signals.heard { @latest is some(latest) and signal.heard_at <= latest }
 
 pub fn Tuner.new(settings: Settings = Settings {}) -> Tuner fails BadSettings {
   Tuner { tunings: Tunings.new(settings), signals: Signals.new(), episode: none, latest: none }

@@ -149,3 +149,61 @@ spec fn is_same(heard: Heard?, tuner: Tuner, provider: Text) -> Bool {
   signal = tuner.signals.heard.get(provider)
   heard?.quality == signal?.quality and heard?.at == signal?.heard_at
 }
+
+// The harm that a waiting time is there to prevent. If the device was elsewhere at some moment, or
+// the rival wasn't clearly ahead, no switch along the route is advised for a whole wait after it.
+pub fn no_switch_is_hasty(settings: Settings, calls: [Call], route: Route) -> Bool {
+  claim if succeeds { result }
+
+  var tuner = Tuner.new(settings), doubted_at: Duration? = none
+  for call in calls {
+    invariant is_before_lead(doubted_at, tuner, route)
+
+    if is_hasty(edit tuner, edit doubted_at, call, route) { return false }
+  }
+
+  true
+}
+
+fn is_hasty(edit tuner: Tuner, edit doubted_at: Duration?, call: Call, route: Route) -> Bool {
+  proved require is_before_lead(doubted_at, tuner, route)
+
+  claim not result
+  claim is_before_lead(doubted_at, tuner, route)
+
+  reply = make_call(edit tuner, call)
+  if reply is :refused { return false }
+  now = call.time() else return false
+  prove tuner.latest == now and is_no_later(doubted_at, now)
+  prove if settled_on(tuner) == route.from
+      and tuner.signals.heard.get(route.to)?.leading_since is some(since) {
+    is_no_later(doubted_at, since)
+  }
+
+  prove is_before_lead(doubted_at, tuner, route)
+  if tuner.provider() != route.from or not is_ahead(tuner, route) { doubted_at = now }
+
+  reply is :advice(:switch_to(_))
+    and tuner.switch_in_progress() == route
+    and doubted_at is some(at)
+    and now - at < tuner.tuning(route.from, route.to).wait
+}
+
+fn is_ahead(tuner: Tuner, route: Route) -> Bool {
+  tuner.quality(route.from) is some(ours)
+    and tuner.quality(route.to) is some(theirs)
+    and i128(theirs) - ours >= tuner.tuning(route.from, route.to).margin
+}
+
+// Whether the moment is in the past, and no later than the start of any lead that's being timed.
+spec fn is_before_lead(moment: Duration?, tuner: Tuner, route: Route) -> Bool {
+  rival = tuner.signals.heard.get(route.to)
+  is_no_later(moment, tuner.latest)
+    and if settled_on(tuner) == route.from and rival?.leading_since is some(since) {
+      is_ahead(tuner, route) and is_no_later(moment, since)
+    }
+}
+
+spec fn is_no_later(time: Duration?, limit: Duration?) -> Bool {
+  if time is some(at) { limit is some(latest) and at <= latest }
+}
