@@ -86,7 +86,7 @@ pub fn Tuner.observe(edit self, now: Duration, readings: [Reading]) -> Advice fa
       and every rival, _ in @signals.heard { not @signals.is_due(rival, from, @tunings) }
   }
 
-  // These are what proved.stet needs, to show that steady readings settle.
+  // These are what laws/steady_readings.stet needs.
   claim if succeeds { @signals.only_learned(readings, old @signals) }
   claim @signals.kept_marks(readings, old @signals)
   claim if succeeds and result is :switch_to(rival) and @provider() is some(from) {
@@ -138,7 +138,7 @@ pub fn Tuner.connected(edit self, now: Duration, provider: Str) -> Adjustment? f
     identical(@tunings, old @tunings)
   }
 
-  // These are for proved.stet too.
+  // These are for laws/steady_readings.stet too.
   claim @signals.only_learned([], old @signals)
   claim identical(@signals.left_downhill, old @signals.left_downhill)
 

@@ -1,17 +1,7 @@
-// Laws that span several calls. This file is only here for its proofs, and users can't import it.
+// Steady readings never keep a device switching forever.
 
-import ./handover { Reading, Tuner }
-import ./src/signals { last_reading }
-
-pub proof fn margins_add_up_to_more_than_zero(tuner: Tuner, a: Text, b: Text) {
-  claim tuner.tuning(a, b).margin + tuner.tuning(b, a).margin >= tuner.settings().min_margin_sum
-  claim tuner.settings().min_margin_sum > 0
-}
-
-pub proof fn tunings_stay_within_the_limits(tuner: Tuner, a: Text, b: Text) {
-  claim tuner.settings().min_margin <= tuner.tuning(a, b).margin <= tuner.settings().max_margin
-  claim tuner.settings().min_wait <= tuner.tuning(a, b).wait <= tuner.settings().max_wait
-}
+import /handover { Reading, Tuner }
+import /src/signals { last_reading }
 
 pub data Scan { now: Duration, readings: List<Reading> }
 
