@@ -3,81 +3,135 @@
 import /handover { Reading, Tuner }
 import /src/signals { last_reading }
 
-pub data Scan { now: Duration, readings: List<Reading> }
+import ./calls { Call, make_call }
 
-// The world gives each provider's one unchanging quality. Whatever the margins are, and however
-// many scans of it there are, a device that completes each switch makes only so many.
-pub fn steady_readings_settle(edit tuner: Tuner, world: Map<Text, Int>, scans: [Scan]) -> Int {
+pub data Moves {
+  // Advised switches that were completed.
+  completed: Int = 0,
+
+  // Every other connection to a different provider, whether after a loss or by the caller's choice.
+  unadvised: Int = 0,
+}
+
+// The world gives each provider's one unchanging quality. Whatever the margins are, only so many
+// switches complete. The calls can come in any order, so a switch may last for any number of scans,
+// and may fail, be canceled or end in a dropout.
+pub fn steady_readings_settle(edit tuner: Tuner, world: Map<Text, Int>, calls: [Call]) -> Moves {
   proved require has_heard_only(tuner, world)
-  proved require every scan in scans { are_from(scan.readings, world) }
+  proved require every call in calls { is_steady(call, world) }
 
-  claim if succeeds { result <= world.size * (world.size + 1) }
+  spec already_advised = Int((old tuner).switch_in_progress() is not none)
 
-  var switches = 0
-  for scan in scans {
-    invariant switches <= progress(tuner, world)
+  claim result.completed <= world.size * (world.size + 1 + result.unadvised) + already_advised
 
-    if take_scan(edit tuner, world, scan) { switches += 1 }
+  var moves = Moves {}
+  for call in calls {
+    invariant has_heard_only(tuner, world)
+    invariant moves.completed
+      <= progress(tuner, world) + world.size * moves.unadvised + already_advised
+
+    match follow(edit tuner, world, call) {
+      :completed => moves.completed += 1
+      :unadvised => moves.unadvised += 1
+      :stayed => {}
+    }
   }
 
-  switches
+  moves
 }
 
-// Returns whether the device switched.
-fn take_scan(edit tuner: Tuner, world: Map<Text, Int>, scan: Scan) -> Bool {
-  proved require has_heard_only(tuner, world), are_from(scan.readings, world)
+type Move = completed | unadvised | stayed
 
-  claim if succeeds { has_heard_only(tuner, world) }
-  claim if succeeds {
-    progress(tuner, world) >= progress(old tuner, world) + Int(result)
+fn follow(edit tuner: Tuner, world: Map<Text, Int>, call: Call) -> Move {
+  proved require has_heard_only(tuner, world), is_steady(call, world)
+
+  claim has_heard_only(tuner, world)
+  claim progress(tuner, world) - progress(old tuner, world) >= match result {
+    :completed => 1
+    :unadvised => -world.size
+    :stayed => 0
   }
 
-  spec before = tuner
-  :switch_to(rival) = tuner.observe(scan.now, scan.readings) else {
-    proof count_grows(world.keys(), p => is_spent(before, world, p), p => is_spent(tuner, world, p))
-    return false
+  if call is :observe(now, readings) {
+    take_scan(edit tuner, world, now, readings)
+    return :stayed
   }
 
-  _ = tuner.connected(scan.now, rival)
-  proof switch_makes_progress(before, tuner, world)
-  true
+  home = last_provider(tuner)
+  target = tuner.switch_in_progress()?.to
+  _ = make_call(edit tuner, call)
+  if last_provider(tuner) == home { return :stayed }
+  if last_provider(tuner) == target { :completed } else { :unadvised }
 }
 
-proof fn switch_makes_progress(before: Tuner, after: Tuner, world: Map<Text, Int>) {
-  require every p in world.keys() {
-    if is_spent(before, world, p) { is_spent(after, world, p) }
+fn take_scan(edit tuner: Tuner, world: Map<Text, Int>, now: Duration, readings: [Reading]) {
+  proved require has_heard_only(tuner, world), are_from(readings, world)
+
+  claim has_heard_only(tuner, world)
+  claim progress(tuner, world) >= progress(old tuner, world)
+
+  spec marks = tuner.signals.left_downhill
+  advice = tuner.observe(now, readings) catch _ { return }
+  spec new_marks = tuner.signals.left_downhill
+  prove every p in world.keys() {
+    if is_spent(marks, world, p) { is_spent(new_marks, world, p) }
   }
 
-  require before.provider() is some(from)
-    and after.provider() is some(to)
-    and world.has(from)
-    and world.has(to)
-    and (world[to] > world[from]
-      or (is_spent(after, world, from) and not is_spent(before, world, from)))
-
-  claim progress(after, world) > progress(before, world)
-
-  count_grows(world.keys(), p => is_spent(before, world, p), p => is_spent(after, world, p))
-  count_grows(world.keys(), p => is_outranked(before, world, p), p => is_outranked(after, world, p))
-  count_grows(world.keys(), p => is_outranked(before, world, p), p => true)
+  proof count_grows(
+    world.keys(),
+    p => is_spent(marks, world, p),
+    p => is_spent(new_marks, world, p),
+  )
+  if advice is :switch_to(to) and tuner.provider() is some(from) {
+    proof better_ranks_higher(world, from, to)
+    prove rank(world, to) > rank(world, from) or spent(new_marks, world) > spent(marks, world)
+  }
 }
+
+// Returns the provider in use, or the one that was lost.
+fn last_provider(tuner: Tuner) -> Text? { tuner.episode?.stay.provider }
 
 // A switch either goes to a better provider, or spends the one downhill move of the provider that
 // it leaves. The second is worth more than all the ground that it can lose.
 spec fn progress(tuner: Tuner, world: Map<Text, Int>) -> Int {
-  world.keys().count(p => is_spent(tuner, world, p)) * world.size
-    + world.keys().count(p => is_outranked(tuner, world, p))
+  spent(tuner.signals.left_downhill, world) * world.size + standing(tuner, world)
 }
 
-spec fn is_spent(tuner: Tuner, world: Map<Text, Int>, provider: Text) -> Bool {
-  tuner.signals.left_downhill.get(provider) == world.get(provider)
+// During a switch this is low enough that completing it is a gain, and giving it up is no loss.
+spec fn standing(tuner: Tuner, world: Map<Text, Int>) -> Int {
+  home = last_provider(tuner) else return 0
+  target = tuner.switch_in_progress()?.to else return rank(world, home)
+  min(rank(world, home), rank(world, target) - 1)
 }
 
-spec fn is_outranked(tuner: Tuner, world: Map<Text, Int>, provider: Text) -> Bool {
-  tuner.provider() is some(current)
-    and world.get(current) is some(ours)
-    and world.get(provider) is some(theirs)
-    and theirs < ours
+spec fn rank(world: Map<Text, Int>, provider: Text) -> Int {
+  claim 0 <= result <= world.size
+
+  world.keys().count(other => is_below(world, other, provider))
+}
+
+spec fn is_below(world: Map<Text, Int>, lower: Text, higher: Text) -> Bool {
+  world.get(lower) is some(low) and world.get(higher) is some(high) and low < high
+}
+
+proof fn better_ranks_higher(world: Map<Text, Int>, from: Text, to: Text) {
+  claim if world.has(from) { rank(world, from) < world.size }
+  claim if is_below(world, from, to) { rank(world, from) < rank(world, to) }
+
+  count_grows(world.keys(), p => is_below(world, p, from), p => true)
+  count_grows(world.keys(), p => is_below(world, p, from), p => is_below(world, p, to))
+}
+
+spec fn spent(marks: Map<Text, Int>, world: Map<Text, Int>) -> Int {
+  world.keys().count(p => is_spent(marks, world, p))
+}
+
+spec fn is_spent(marks: Map<Text, Int>, world: Map<Text, Int>, provider: Text) -> Bool {
+  marks.get(provider) == world.get(provider)
+}
+
+spec fn is_steady(call: Call, world: Map<Text, Int>) -> Bool {
+  if call is :observe(_, readings) { are_from(readings, world) }
 }
 
 spec fn has_heard_only(tuner: Tuner, world: Map<Text, Int>) -> Bool {
