@@ -11,3 +11,12 @@ pub proof fn tunings_stay_within_the_limits(tuner: Tuner, a: Text, b: Text) {
   claim tuner.settings().min_margin <= tuner.tuning(a, b).margin <= tuner.settings().max_margin
   claim tuner.settings().min_wait <= tuner.tuning(a, b).wait <= tuner.settings().max_wait
 }
+
+// A tuner with the same settings always accepts what another has learned, and then agrees with it.
+pub fn learning_survives_a_restart(tuner: Tuner, a: Text, b: Text) -> Bool {
+  claim succeeds and result
+
+  var restarted = Tuner.new(tuner.settings())
+  restarted.restore(tuner.learned())
+  restarted.tuning(a, b) == tuner.tuning(a, b)
+}

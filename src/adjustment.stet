@@ -1,6 +1,7 @@
 // What's done about a decision that was blamed, and how that's explained.
 
 import ./blame { Blame }
+import ./settings { Settings }
 import ./tunings { Route, Tuning, Tunings }
 
 // Interpolate one in a string to get its explanation.
@@ -27,19 +28,34 @@ pub spec fn describes(made: Adjustment, was: Tunings, is_now: Tunings) -> Bool {
   }
 
   moves_the_right_way
+    and is_one_step(made, was.settings)
     and is_now.settings == was.settings
     and made.before == was.get(route)
     and made.after == is_now.get(route)
     and made.back_margin_before == was.get(back).margin
     and made.back_margin_after == is_now.get(back).margin
-    and (back == route or is_now.get(back).wait == was.get(back).wait)
+    and is_now.get(back).wait == was.get(back).wait
     and every other: Route {
       other == route or other == back or is_now.get(other) == was.get(other)
     }
 }
 
+// Whether each number moved by a whole step or up to a limit, and the way back only as it had to.
+pub spec fn is_one_step(made: Adjustment, settings: Settings) -> Bool {
+  Adjustment { before, after, .. } = made
+  floor = max(settings.min_margin, settings.min_margin_sum - settings.max_margin)
+  made.back_margin_after == max(made.back_margin_before, settings.min_margin_sum - after.margin)
+    and if made.blame.verdict == :late {
+      after.margin == max(before.margin - settings.margin_step, floor)
+        and after.wait == max(before.wait - settings.wait_step, settings.min_wait)
+    } else {
+      after.margin == min(before.margin + settings.margin_step, settings.max_margin)
+        and after.wait == min(before.wait + settings.wait_step, settings.max_wait)
+    }
+}
+
 pub fn adjust(edit tunings: Tunings, take blame: Blame) -> Adjustment {
-  require if blame.verdict == :late { blame.route.from != blame.route.to }
+  require blame.route.from != blame.route.to
 
   claim result.blame == old blame and describes(result, old tunings, tunings)
 
