@@ -72,6 +72,18 @@ test "a lead doesn't last through a time when either provider went unheard" {
   expect tuner.hear(7s, [("a", 50), ("b", 55)]) == :switch_to("b")
 }
 
+test "a reading counts for exactly its lifetime" {
+  var tuner = Tuner.new()
+  expect tuner.hear(1s, [("a", 50)]) == :disconnected("a")
+  expect tuner.hear(6s, []) == :disconnected("a")
+  expect tuner.hear(6s + 1us, []) == :disconnected(none)
+}
+
+expect "{TimeWentBack { now: 1s, latest: 2s }}" == "the time went back from 2s to 1s"
+
+expect "{BadTuning { route: Route { from: "a", to: "b" } }}"
+  == "the settings don't allow the tuning from a to b"
+
 test "a time that goes back is refused" {
   var tuner = leaving_a()
   expect tuner.hear(10s, []) fails TimeWentBack { now: 10s, latest: 11s }
@@ -126,6 +138,15 @@ test "after a late switch, a smaller lead is enough" {
   expect tuner.ruling(1m, "a") == "nobody"
   expect tuner.hear(61s, [("a", 50), ("b", 52)]) == :stay
   expect tuner.hear(61750ms, [("a", 50), ("b", 52)]) == :switch_to("b")
+}
+
+test "a dropout is late only if the rival's reading was still live" {
+  (lost_at, ruling) = each((15s, "a>b late"), (15001ms, "nobody"))
+  var tuner = on_a()
+  expect tuner.hear(10s, [("a", 50), ("b", 52)]) == :stay
+  tuner.lost(lost_at)
+  expect tuner.hear(16s, [("b", 52)]) == :disconnected("b")
+  expect tuner.ruling(16s, "b") == ruling
 }
 
 test "a misdirected switch changes only its own route" {
@@ -266,6 +287,11 @@ test "steady readings don't send the device around a ring forever" {
 
   // Once a's reading changes, its margin applies again.
   expect tuner.follow(3h, [("a", 49), ("b", 49), ("c", 48)]) == "b"
+}
+
+test "equal readings send the device around a ring only once" {
+  var tuner = on_a_ring()
+  expect tuner.follow(1h, [("a", 50), ("b", 50), ("c", 50)]) == "bca"
 }
 
 test "a reading that's replaced in the same call doesn't reopen a ring" {

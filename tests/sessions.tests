@@ -136,6 +136,7 @@ fn random_settings(edit rng: random.Rng) -> Settings {
 
 fn run_unruly_session(edit rng: random.Rng) {
   var session = Session.new(random_settings(edit rng)), now = -1m, world = Map<Text, Int>()
+  var in_range = names
   for _ in 0..300 {
     now += rng.below(2) * 1s
     name = names[rng.below(4)]
@@ -156,7 +157,11 @@ fn run_unruly_session(edit rng: random.Rng) {
         session.expect_same_tunings()
         continue
       }
-      else => session.observe(now, scan(edit world, edit rng) + scan(edit world, edit rng))
+      else => {
+        if rng.chance(0.1) { in_range = names.filter(_ => rng.chance(0.7)) }
+        readings = scan(edit world, edit rng) + scan(edit world, edit rng)
+        session.observe(now, readings.filter(reading => in_range.has(reading.provider)))
+      }
     }
 
     expect session.tuner.connected(now - 1us, name) fails TimeWentBack { .. }
