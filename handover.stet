@@ -224,6 +224,10 @@ pub fn Tuner.restore(edit self, learned: Map<Route, Tuning>) fails BadTuning {
 
 fn Tuner.advance_to(edit self, now: Duration) {
   claim @signals.only_learned([], old @signals)
+  claim if succeeds {
+    is_unheard = @provider() is some(current) and @quality(current) is none
+    @signals.has_expired(now - @tunings.settings.reading_lifetime, is_unheard, old @signals)
+  }
 
   if @latest is some(latest) and now < latest { fail TimeWentBack { now, latest } }
   @latest = now

@@ -30,6 +30,7 @@ pub fn a_switch_is_advised_just_when_due(settings: Settings, calls: [Call], rout
 
   var tuner = Tuner.new(settings), watch = Watch {}
   for call in calls {
+    // This is what ties the tuner's record of a lead to the calls that were made.
     invariant watch.agrees_with(tuner, route)
 
     if not watch_call(edit tuner, edit watch, call, route) { return false }
@@ -75,15 +76,17 @@ fn watch_scan(
   watch.hear(now, readings, route)
   if not was_settled_here { return true }
 
-  tuning = tuner.tuning(route.from, route.to)
+  // The watch and the tuner agree on the readings, so on the lead, and so on whether it's due.
   prove is_same(watch.ours, tuner, route.from)
   prove is_same(watch.theirs, tuner, route.to)
+  tuning = tuner.tuning(route.from, route.to)
   prove tuning.wait >= 0s
   watch.led_since = if watch.leads(tuning.margin) { watch.led_since else now } else { none }
   prove watch.led_since == tuner.signals.heard.get(route.to)?.leading_since
   is_due = watch.has_led_for(tuning.wait)
   prove is_due
     == (watch.led_since is not none and tuner.signals.led_for(route.to, route.from) >= tuning.wait)
+
   :switch_to(chosen) = advice else return not is_due
   if watch.ours is some(ours) and tuner.quality(chosen) is some(theirs) and theirs <= ours.quality {
     watch.left_for_no_better = ours.quality
@@ -157,8 +160,6 @@ pub fn no_switch_is_hasty(settings: Settings, calls: [Call], route: Route) -> Bo
 
   var tuner = Tuner.new(settings), doubted_at: Duration? = none
   for call in calls {
-    invariant is_before_lead(doubted_at, tuner, route)
-
     if is_hasty(edit tuner, edit doubted_at, call, route) { return false }
   }
 

@@ -26,7 +26,6 @@ pub fn steady_readings_settle(edit tuner: Tuner, world: Map<Text, Int>, calls: [
 
   var moves = Moves {}
   for call in calls {
-    invariant has_heard_only(tuner, world)
     invariant moves.completed
       <= progress(tuner, world) + world.size * moves.unadvised + already_advised
 
@@ -117,9 +116,6 @@ spec fn is_below(world: Map<Text, Int>, lower: Text, higher: Text) -> Bool {
 proof fn better_ranks_higher(world: Map<Text, Int>, from: Text, to: Text) {
   claim if world.has(from) { rank(world, from) < world.size }
   claim if is_below(world, from, to) { rank(world, from) < rank(world, to) }
-
-  count_grows(world.keys(), p => is_below(world, p, from), p => true)
-  count_grows(world.keys(), p => is_below(world, p, from), p => is_below(world, p, to))
 }
 
 spec fn spent(marks: Map<Text, Int>, world: Map<Text, Int>) -> Int {

@@ -28,8 +28,6 @@ pub fn verdicts_fit_what_happened(settings: Settings, calls: [Call]) -> Bool {
 
   var tuner = Tuner.new(settings), kept: Diary? = none
   for call in calls {
-    invariant tuner.settings() == settings and is_up_to_date(kept, tuner)
-
     if not check_call(edit tuner, edit kept, call) { return false }
   }
 

@@ -41,9 +41,7 @@ pub fn Signals.record(edit self, now: Duration, readings: [Reading]) {
 fn Signals.store(edit self, now: Duration, readings: [Reading]) {
   claim @has_stored(now, readings, old self)
 
-  for at, reading in readings {
-    invariant @has_stored(now, readings[..at], old self)
-
+  for reading in readings {
     leading_since = @heard.get(reading.provider)?.leading_since
     @heard[reading.provider] = Signal { quality: reading.quality, heard_at: now, leading_since }
   }
@@ -187,6 +185,17 @@ pub spec fn Signals.lead_start(
   tunings: Tunings,
 ) -> Duration? {
   if @leads(rival, current, tunings) { @heard.get(rival)?.leading_since else now } else { none }
+}
+
+// Whether just the readings from before the cutoff are gone, along with every lead if it restarts.
+pub spec fn Signals.has_expired(self, cutoff: Duration, restarts: Bool, before: Signals) -> Bool {
+  every provider: Text {
+    if before.heard.get(provider) is some(was) and was.heard_at >= cutoff {
+      @heard.get(provider) == if restarts { Signal { ..was, leading_since: none } } else { was }
+    } else {
+      not @heard.has(provider)
+    }
+  }
 }
 
 pub spec fn Signals.has_stored(self, now: Duration, readings: [Reading], before: Signals) -> Bool {
