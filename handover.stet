@@ -51,6 +51,11 @@ pub type Tuner {
   claim every _, signal in @signals.heard { @latest is some(latest) and signal.heard_at <= latest }
 
 pub fn Tuner.new(settings: Settings = Settings {}) -> Tuner fails BadSettings {
+  claim fails == (settings.problem() is not none)
+  claim if succeeds {
+    result.settings() == settings and result.learned().is_empty()
+  }
+
   Tuner { tunings: Tunings.new(settings), signals: Signals.new(), episode: none, latest: none }
 }
 
@@ -217,6 +222,7 @@ pub fn Tuner.learned(self) -> Map<Route, Tuning> { @tunings.learned }
 pub fn Tuner.restore(edit self, learned: Map<Route, Tuning>) fails BadTuning {
   claim if succeeds { identical(@learned(), learned) } else { identical(self, old self) }
   claim @switch_in_progress() == (old self).switch_in_progress()
+  claim @settings() == (old self).settings()
 
   @tunings.restore(learned)
   @signals.restart_leads()

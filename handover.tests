@@ -307,6 +307,25 @@ test "a dropout doesn't reopen a ring if the readings are the same afterward" {
   expect tuner.follow(2h, [("a", 50), ("b", 49), ("c", 48)]) == ""
 }
 
+test "a provider that was left for no better isn't taken to be in range" {
+  var tuner = on_a_ring()
+  expect tuner.follow(1h, [("a", 50), ("b", 49), ("c", 48)]) == "bca"
+  tuner.lost(2h)
+  expect tuner.ruling(2h, "b") == "nobody"
+}
+
+test "a switch that keeps failing is retried forever only if the lead reaches max_margin" {
+  (lead, expected) = each((5, 3), (11, 9), (12, 50))
+  var tuner = on_a(Settings { wait: 0s, wait_step: 0s }), attempts = 0
+  for tick in 0..50 {
+    if tuner.hear(tick * 1s, [("a", 50), ("b", 50 + lead)]) == :stay { continue }
+    expect tuner.ruling(tick * 1s, "a") == "a>b early"
+    attempts += 1
+  }
+
+  expect attempts == expected
+}
+
 test "what one tuner has learned can be given to another" {
   var first = leaving_a(), second = on_a()
   expect first.ruling(12s, "a") == "a>b early"
