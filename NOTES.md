@@ -2,6 +2,7 @@
 
 ## Open questions about the spec
 - **Is endless switching among three or more providers allowed?** The spec's rule on margins only stops it between two. A margin may be zero or less, so A to B, B to C and C to A can all be due on the same readings while each pair still adds up to more than zero. We took the safer side, and added one exception to when the package switches: the device leaves a provider for one that reads no higher only once, until that provider's reading changes.
+- **Should a switch that keeps failing be given up?** Each failure raises its margin, but only to `max_margin`. A rival that leads by that much is advised again after every failure, even on steady readings. We kept rule 2, and read rule 5 as being about switches that complete, and that no dropout or move of the caller's undoes.
 - **What if a switch is never reported as over?** It stays in progress. A timeout would let a second switch start while the device may still be making the first.
 - **Should a margin drift back when all goes well?** The spec only tunes by early, late and misdirected switches, so it doesn't.
 
@@ -19,8 +20,8 @@
 - A lead starts again when it's interrupted, when either reading expires, and after a switch, a reconnection, a cancel or a restore.
 - No switch is advised while the provider in use has no live reading. If it's gone, the caller reports a loss.
 - Of the rivals that are due, the highest is chosen, and a tie goes to the name that sorts first.
-- If one call has two readings of a provider, the last counts.
-- The one move to a provider that reads no higher is used up when it's advised, even if it then fails or is canceled.
+- If one call has two readings of a provider, the last counts, and the earlier one isn't a change in its reading.
+- The one move to a provider that reads no higher is used up when it's advised, even if it then fails or is canceled. A dropout or an expired reading doesn't give it back.
 - A provider that was lost isn't named as the best until it's heard again.
 - A failure is judged when the device next connects. A switch that goes well isn't reported.
 - If several decisions could be blamed, a quick return comes first, then a switch that failed, then a misdirected one, and last a late one.

@@ -64,14 +64,32 @@ The defaults suit signal strength in dB. Change any of them, as in `Tuner.new(Se
 | `judging_window` | 5s | What "soon" means, and the longest outage that's judged. Keep it above `max_wait`, or quick returns may go unseen. |
 
 ## What's proved
+These hold for any settings and any run of calls, including calls that are refused. The claims about one call are in handover.stet and src/, and those about a run are in laws/.
+
+**Switching**
 - A switch is never advised while another is in progress, and only `connected`, `lost` or `cancel` ends one.
-- A switch is advised only to a rival whose latest reading is ahead by that direction's margin.
+- A switch is advised only to a rival that has led by that direction's margin for its whole wait, going by the readings and times that you passed in, with neither reading expiring on the way.
+- Whenever a scan shows that a rival has done so, a switch is advised, to the highest such rival. The one exception is the rule on rings above.
+- While the readings of n providers hold steady, at most n × (n + 1) advised switches complete, whatever has been learned and however long they take. Add one if a switch was already in progress, and n each time that the device connects to a different provider in any other way, as after a dropout. Switches that fail or are canceled aren't counted, and may be advised again without end.
+
+**Blame**
+- A failure gets at most one verdict, however many calls come between the device's leaving a provider and settling again.
+- Only a switch that was advised is judged early or misdirected, and never twice or after it was canceled.
+- A quick return is always judged early, timed from the end of the first switch. Otherwise, an advised switch that ends anywhere but on its target is always blamed. But nothing is judged after an outage that's longer than the judging window.
+- Each verdict's route, evidence and time match what you reported, and it's misdirected just when the device ended up on a third provider.
+- A late verdict needs a dropout, and never one within the judging window after you canceled a switch or made your own.
+
+**Tuning**
 - A pair's two margins always add up to more than zero, and every margin and wait is within your limits.
-- While the readings of n providers hold steady, and each switch completes with no dropout, the device makes at most n × (n + 1) switches, whatever has been learned.
-- Apart from a restore, only `connected` changes a tuning. It changes at most one pair, and returns an adjustment with the true numbers before and after. Repeating the report blames nothing more.
-- No call panics.
+- Apart from a restore, only `connected` changes a tuning. It changes at most one pair, by one step or as far as the limits allow, and returns an adjustment with the true numbers before and after.
+- What one tuner has learned is always accepted by another with the same settings, and gives it the same tunings.
+
+No call panics. Settings, restored tunings and the order of times are your input, so they're checked at run time.
 
 ## What's only tested
-- How long a lead has lasted, when readings expire, which rival is chosen, and that a switch is advised when it's due. Long random sessions are compared with a slow model.
-- Which decision is blamed and with what verdict, that no switch is blamed twice, and the wording of explanations.
+- The rest of blame: whether a dropout or a quick move to a third provider gets a verdict, and which one. That turns on which providers could be heard at the time.
+- Which provider `:disconnected` names, and the target and time in `:switching`.
+- Which settings are refused, and the wording of explanations.
 - That tuning helps. On the demo's route, 60 laps have at most 12 dropouts, against 120 or more without it.
+
+A slow model in tests/ works out all advice, verdicts and tunings for itself. The tuner is compared with it in long random sessions under varied settings, and in every run of six steps in a small world of three providers.
