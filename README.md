@@ -69,7 +69,7 @@ These hold for any settings and any run of calls, including calls that are refus
 **Switching**
 - A switch is never advised while another is in progress, and only `connected`, `lost` or `cancel` ends one.
 - A switch is advised only to a rival that has led by that direction's margin for its whole wait, going by the readings and times that you passed in, with neither reading expiring on the way.
-- Whenever a scan shows that a rival has done so, a switch is advised, to the highest such rival. The one exception is the rule on rings above.
+- If the device is connected and isn't switching, and a scan shows that a rival has done so since the last switch, reconnection, cancel or restore, a switch is advised, to the highest such rival. The one exception is the rule on rings above.
 - While the readings of n providers hold steady, at most n × (n + 1) advised switches complete, whatever has been learned and however long they take. Add one if a switch was already in progress, and n each time that the device connects to a different provider in any other way, as after a dropout. Switches that fail or are canceled aren't counted, and may be advised again without end.
 
 **Blame**
