@@ -314,6 +314,62 @@ test "a provider that was left for no better isn't taken to be in range" {
   expect tuner.ruling(2h, "b") == "nobody"
 }
 
+test "a provider that always reads the same until it vanishes is left in time, on every lap" {
+  var tuner = on_a(), laps_with_dropouts = List<Int>()
+  for lap in 0..20 {
+    for second in 0..60 {
+      now = lap * 1m + second * 1s
+      var readings: List<(Str, Int)> = [("b", if 10 <= second < 40 { 49 } else { 30 })]
+      if not (20 <= second < 35) {
+        readings.push(("a", 50))
+      } else if tuner.provider() == "a" {
+        tuner.lost(now)
+        laps_with_dropouts.push(lap)
+      }
+
+      if tuner.hear(now, readings) is :switch_to(next) | :disconnected(some(next)) {
+        _ = tuner.connected(now, next)
+      }
+    }
+  }
+
+  // It takes four steps for the margin to fall from 3 to -1.
+  expect laps_with_dropouts == [0, 1, 2, 3]
+}
+
+// Returns a tuner that began a switch from a, at 50, to b, at 49, at 1s.
+fn leaving_a_for_no_better() -> Tuner {
+  var tuner = on_a(Settings { wait: 0s, wait_step: 0s })
+  tuner.restore(Map.of_pairs([
+    (Route { from: "a", to: "b" }, Tuning { margin: -3, wait: 0s }),
+    (Route { from: "b", to: "a" }, Tuning { margin: 5, wait: 0s }),
+  ]))
+  expect tuner.hear(1s, [("a", 50), ("b", 49)]) == :switch_to("b")
+  tuner
+}
+
+test "a switch to no better is advised again if it wasn't made" {
+  var tuner = leaving_a_for_no_better()
+  if each(true, false) { tuner.cancel(2s) } else { expect tuner.ruling(2s, "a") == "a>b early" }
+  expect tuner.follow(1m, [("a", 50), ("b", 49)]) == "b"
+}
+
+test "it's no ring if a dropout or the caller brought the device back" {
+  var tuner = leaving_a_for_no_better()
+  expect tuner.ruling(2s, "b") == "nobody"
+  if each(true, false) { tuner.lost(1m) }
+  (put_on, visited) = each(("a", "b"), ("c", "ab"))
+  expect tuner.ruling(1h, put_on) == "nobody"
+  expect tuner.follow(2h, [("a", 50), ("b", 49), ("c", 10)]) == visited
+}
+
+test "it's no ring if a reading changed along the way" {
+  var tuner = leaving_a_for_no_better()
+  expect tuner.ruling(2s, "b") == "nobody"
+  expect tuner.follow(1h, [("b", 49), ("c", 60)]) == "c"
+  expect tuner.follow(2h, [("a", 50), ("b", 49), ("c", 10)]) == "ab"
+}
+
 test "a switch that keeps failing is retried forever only if the lead reaches max_margin" {
   (lead, expected) = each((5, 3), (11, 9), (12, 50))
   var tuner = on_a(Settings { wait: 0s, wait_step: 0s }), attempts = 0
