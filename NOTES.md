@@ -1,7 +1,7 @@
 # Notes
 
 ## Open questions about the spec
-- **Is endless switching among three or more providers allowed?** The spec's rule on margins only stops it between two. A margin may be zero or less, so A to B, B to C and C to A can all be due on the same readings while each pair still adds up to more than zero. We took the safer side, and added one exception to when the package switches: the device leaves a provider for one that reads no higher only once, until that provider's reading changes.
+- **Is endless switching among three or more providers allowed?** The spec's rule on margins only stops it between two. A margin may be zero or less, so A to B, B to C and C to A can all be due on the same readings while each pair still adds up to more than zero. We took the safer side, and added one exception to when the package switches: the device leaves a provider for one that reads no higher only once, until a reading changes on its way or it moves without advice. Any change counts, so a ring with noisy readings is only broken by tuning.
 - **Should a switch that keeps failing be given up?** Each failure raises its margin, but only to `max_margin`. A rival that leads by that much is advised again after every failure, even on steady readings. We kept rule 2, and read rule 5 as being about switches that complete, and that no dropout or move of the caller's undoes.
 - **What if a switch is never reported as over?** It stays in progress. A timeout would let a second switch start while the device may still be making the first.
 - **Should a margin drift back when all goes well?** The spec only tunes by early, late and misdirected switches, so it doesn't.
@@ -21,7 +21,8 @@
 - No switch is advised while the provider in use has no live reading. If it's gone, the caller reports a loss.
 - Of the rivals that are due, the highest is chosen, and a tie goes to the name that sorts first.
 - If one call has two readings of a provider, the last counts, and the earlier one isn't a change in its reading.
-- The one move to a provider that reads no higher is used up when it's advised, even if it then fails or is canceled. A dropout or an expired reading doesn't give it back.
+- The one move to a provider that reads no higher is used up when the device gets there, even by way of a dropout. A switch that fails or is canceled doesn't use it.
+- Every provider gets that move back when either end of an advised switch changes its reading, or the device connects to a different provider that wasn't advised. An expired reading doesn't give it back, and nor does a dropout that ends on the same provider.
 - A provider that was lost isn't named as the best until it's heard again.
 - A failure is judged when the device next connects. A switch that goes well isn't reported.
 - If several decisions could be blamed, a quick return comes first, then a switch that failed, then a misdirected one, and last a late one.

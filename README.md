@@ -50,7 +50,7 @@ A quality is an Int in any unit, and higher is better, so negate a latency or a 
 | misdirected | The same, but it ended up on C. | A to B's margin and wait rise by a step. |
 | late | The device dropped out on A, and reconnected to B, which it could already hear. | A to B's margin and wait fall by a step. |
 
-A margin can fall below zero, so that the device leaves a provider that's about to vanish. The margin for the way back then rises if it has to, to keep up the pair's sum. To keep the device out of rings of three or more, it leaves a provider for one that reads no higher only once, until that provider's reading changes. NOTES.md has the finer rules.
+A margin can fall below zero, so that the device leaves a provider that's about to vanish. The margin for the way back then rises if it has to, to keep up the pair's sum. To keep the device out of rings of three or more, it leaves a provider for one that reads no higher only once, until a reading changes on its way or the device moves without advice. NOTES.md has the finer rules.
 
 ## Settings
 The defaults suit signal strength in dB. Change any of them, as in `Tuner.new(Settings { wait: 2s })`.
@@ -70,7 +70,8 @@ These hold for any settings and any run of calls, including calls that are refus
 - A switch is never advised while another is in progress, and only `connected`, `lost` or `cancel` ends one.
 - A switch is advised only to a rival that has led by that direction's margin for its whole wait, going by the readings and times that you passed in, with neither reading expiring on the way.
 - If the device is connected and isn't switching, and a scan shows that a rival has done so since the last switch, reconnection, cancel or restore, a switch is advised, to the highest such rival. The one exception is the rule on rings above.
-- While the readings of n providers hold steady, at most n × (n + 1) advised switches complete, whatever has been learned and however long they take. Add one if a switch was already in progress, and n each time that the device connects to a different provider in any other way, as after a dropout. Switches that fail or are canceled aren't counted, and may be advised again without end.
+- That rule holds back a switch only if the rival reads no higher, and the device has come full circle: it completed such a switch from this provider, has moved only as advised since, and no provider on its way has changed its reading.
+- While the readings of n providers hold steady, at most n × (n + 1) advised switches complete, whatever has been learned and however long they take. The count can start again once if the readings were different earlier, and each time that the device connects to a different provider in any other way, as after a dropout. Add one if a switch was already in progress. Switches that fail or are canceled aren't counted, and may be advised again without end.
 
 **Blame**
 - A failure gets at most one verdict, however many calls come between the device's leaving a provider and settling again.

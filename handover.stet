@@ -91,14 +91,8 @@ pub fn Tuner.observe(edit self, now: Duration, readings: [Reading]) -> Advice fa
       and every rival, _ in @signals.heard { not @signals.is_due(rival, from, @tunings) }
   }
 
-  // These are what laws/steady_readings.stet needs.
+  // This is for laws/steady_readings.stet.
   claim if succeeds { @signals.only_learned(readings, old @signals) }
-  claim @signals.kept_marks(readings, old @signals)
-  claim if succeeds and result is :switch_to(rival) and @provider() is some(from) {
-    @quality(from) is some(ours)
-      and @quality(rival) is some(theirs)
-      and (theirs > ours or @signals.newly_marked(from, readings, old @signals))
-  }
 
   @advance_to(now)
   @signals.record(now, readings)
@@ -110,9 +104,10 @@ pub fn Tuner.observe(edit self, now: Duration, readings: [Reading]) -> Advice fa
   current = episode.stay.provider
   @signals.track_leads(now, current, @tunings)
   rival = @signals.due_rival(current, @tunings) else return :stay
-  @signals.note_switch(current, rival)
+  route = Route { from: current, to: rival }
+  @signals.note_advised(route)
   episode.attempt = Switch {
-    route: Route { from: current, to: rival },
+    route,
     started_at: now,
     alternatives: @signals.heard.keys().filter(other => other != current and other != rival),
   }
@@ -143,9 +138,8 @@ pub fn Tuner.connected(edit self, now: Duration, provider: Str) -> Adjustment? f
     identical(@tunings, old @tunings)
   }
 
-  // These are for laws/steady_readings.stet too.
+  // This is for laws/steady_readings.stet too.
   claim @signals.only_learned([], old @signals)
-  claim identical(@signals.left_downhill, old @signals.left_downhill)
 
   @advance_to(now)
   if @provider() == provider and @switch_in_progress() is none { return none }
@@ -154,6 +148,13 @@ pub fn Tuner.connected(edit self, now: Duration, provider: Str) -> Adjustment? f
   ended = @episode.take() else {
     @episode = Episode { stay: Stay { provider } }
     return none
+  }
+
+  // A move that wasn't advised is no part of a ring.
+  if ended.attempt?.route is some(route) and route.to == provider {
+    @signals.note_completed(route)
+  } else if provider != ended.stay.provider {
+    @signals.forget_trail()
   }
 
   @episode = Episode { stay: blame.next_stay(ended, provider, now) }

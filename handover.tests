@@ -285,8 +285,8 @@ test "steady readings don't send the device around a ring forever" {
   expect tuner.follow(1h, [("a", 50), ("b", 49), ("c", 48)]) == "bca"
   expect tuner.follow(2h, [("a", 50), ("b", 49), ("c", 48)]) == ""
 
-  // Once a's reading changes, its margin applies again.
-  expect tuner.follow(3h, [("a", 49), ("b", 49), ("c", 48)]) == "b"
+  // Once a reading changes, the margins apply again, for one more round.
+  expect tuner.follow(3h, [("a", 49), ("b", 49), ("c", 48)]) == "bca"
 }
 
 test "equal readings send the device around a ring only once" {
@@ -305,6 +305,21 @@ test "a dropout doesn't reopen a ring if the readings are the same afterward" {
   tuner.lost(2h)
   expect tuner.ruling(2h, "a") == "nobody"
   expect tuner.follow(2h, [("a", 50), ("b", 49), ("c", 48)]) == ""
+}
+
+test "a ring isn't reopened by a provider outside it, or by a dropout during each switch" {
+  var tuner = on_a_ring(), visited = ""
+  drops_out = each(false, true)
+  for tick in 0..100 {
+    now = 1h + tick * 2s
+    advice = tuner.hear(now, [("a", 50), ("b", 49), ("c", 48), ("d", tick % 7)])
+    :switch_to(rival) = advice else continue
+    if drops_out { tuner.lost(now) }
+    _ = tuner.connected(now, rival)
+    visited += rival
+  }
+
+  expect visited == "bca"
 }
 
 test "a provider that was left for no better isn't taken to be in range" {

@@ -16,13 +16,11 @@ data Watch {
 
   // The first of an unbroken series of scans, up to now, at which the rival led.
   led_since: Duration? = none,
-
-  // Our reading when the device was told to leave for no better, if it hasn't changed since.
-  left_for_no_better: Int? = none,
 }
 
 // A switch is advised only when its rival has led by the margin for the waiting time. And whenever
-// one has, a switch is advised, to it or to a rival that ranks above it.
+// one has, a switch is advised, to it or to a rival that ranks above it. Whether the rule on rings
+// applies is taken from the tuner, and rings.stet proves when it may.
 pub fn a_switch_is_advised_just_when_due(settings: Settings, calls: [Call], route: Route) -> Bool {
   require route.from != route.to
 
@@ -81,17 +79,19 @@ fn watch_scan(
   prove is_same(watch.theirs, tuner, route.to)
   tuning = tuner.tuning(route.from, route.to)
   prove tuning.wait >= 0s
-  watch.led_since = if watch.leads(tuning.margin) { watch.led_since else now } else { none }
+  is_in_ring = tuner.signals.left_downhill.has(route.from)
+  watch.led_since = if watch.leads(tuning.margin, is_in_ring) {
+    watch.led_since else now
+  } else {
+    none
+  }
+
   prove watch.led_since == tuner.signals.heard.get(route.to)?.leading_since
   is_due = watch.has_led_for(tuning.wait)
   prove is_due
     == (watch.led_since is not none and tuner.signals.led_for(route.to, route.from) >= tuning.wait)
 
   :switch_to(chosen) = advice else return not is_due
-  if watch.ours is some(ours) and tuner.quality(chosen) is some(theirs) and theirs <= ours.quality {
-    watch.left_for_no_better = ours.quality
-  }
-
   watch.led_since = none
   if chosen == route.to { is_due } else { not is_due or ranks_above(tuner, chosen, route.to) }
 }
@@ -104,10 +104,7 @@ fn Watch.expire(edit self, cutoff: Duration) {
 
 fn Watch.hear(edit self, now: Duration, readings: [Reading], route: Route) {
   if quality_in(readings, route.to) is some(quality) { @theirs = Heard { quality, at: now } }
-  if quality_in(readings, route.from) is some(quality) {
-    @ours = Heard { quality, at: now }
-    if @left_for_no_better != quality { @left_for_no_better = none }
-  }
+  if quality_in(readings, route.from) is some(quality) { @ours = Heard { quality, at: now } }
 }
 
 fn quality_in(readings: [Reading], provider: Text) -> Int? {
@@ -123,10 +120,10 @@ fn quality_in(readings: [Reading], provider: Text) -> Int? {
   found
 }
 
-fn Watch.leads(self, margin: Int) -> Bool {
+fn Watch.leads(self, margin: Int, is_in_ring: Bool) -> Bool {
   (some(ours), some(theirs)) = (@ours, @theirs) else return false
   lead = i128(theirs.quality) - ours.quality
-  lead >= margin and (lead > 0 or @left_for_no_better is none)
+  lead >= margin and (lead > 0 or not is_in_ring)
 }
 
 // Both providers have to have been read again, once the wait was over.
@@ -144,7 +141,6 @@ spec fn Watch.agrees_with(self, tuner: Tuner, route: Route) -> Bool {
   since = tuner.signals.heard.get(route.to)?.leading_since
   is_same(@ours, tuner, route.from)
     and is_same(@theirs, tuner, route.to)
-    and @left_for_no_better == tuner.signals.left_downhill.get(route.from)
     and @led_since == if settled_on(tuner) == route.from { since } else { none }
 }
 

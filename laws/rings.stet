@@ -29,6 +29,8 @@ pub fn only_a_ring_holds_a_switch_back(
 
   var tuner = Tuner.new(settings), trip = Trip { home, stop }
   for call in calls {
+    invariant trip.home == home and trip.agrees_with(tuner)
+
     trip.follow(edit tuner, call)
     if tuner.signals.left_downhill.has(home) and trip.stage != :under_way { return false }
   }
@@ -37,6 +39,10 @@ pub fn only_a_ring_holds_a_switch_back(
 }
 
 fn Trip.follow(edit self, edit tuner: Tuner, call: Call) {
+  proved require @agrees_with(tuner)
+
+  claim @agrees_with(tuner)
+
   was_on = tuner.episode?.stay.provider
   target = tuner.episode?.attempt?.route.to
   reply = make_call(edit tuner, call)
@@ -67,4 +73,17 @@ fn Trip.follow(edit self, edit tuner: Tuner, call: Call) {
 
 fn is_no_better(theirs: Int?, ours: Int?) -> Bool {
   theirs is some(low) and ours is some(high) and low <= high
+}
+
+spec fn Trip.agrees_with(self, tuner: Tuner) -> Bool {
+  trail = tuner.signals.trail
+  has_left = tuner.signals.left_downhill.has(@home)
+  is_leaving = tuner.episode?.attempt?.route is some(route)
+    and route.from == @home
+    and is_no_better(trail.get(route.to), trail.get(route.from))
+
+  (if has_left { @stage == :under_way })
+    and (if is_leaving { @stage == :leaving })
+    and (if (has_left or is_leaving) and @quality is not none { trail.get(@stop) == @quality })
+    and (if tuner.episode is none { not has_left })
 }

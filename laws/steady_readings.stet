@@ -20,14 +20,17 @@ pub fn steady_readings_settle(edit tuner: Tuner, world: Map<Text, Int>, calls: [
   proved require has_heard_only(tuner, world)
   proved require every call in calls { is_steady(call, world) }
 
+  // The count starts again at each unadvised move, and once if an earlier reading was different.
+  spec round = world.size * (world.size + 1)
+  spec earlier = Int(has_old_readings(old tuner, world))
   spec already_advised = Int((old tuner).switch_in_progress() is not none)
 
-  claim result.completed <= world.size * (world.size + 1 + result.unadvised) + already_advised
+  claim result.completed <= round * (1 + earlier + result.unadvised) + already_advised
 
   var moves = Moves {}
   for call in calls {
     invariant moves.completed
-      <= progress(tuner, world) + world.size * moves.unadvised + already_advised
+      <= progress(tuner, world) + round * earlier + round * moves.unadvised + already_advised
 
     match follow(edit tuner, world, call) {
       :completed => moves.completed += 1
@@ -47,7 +50,7 @@ fn follow(edit tuner: Tuner, world: Map<Text, Int>, call: Call) -> Move {
   claim has_heard_only(tuner, world)
   claim progress(tuner, world) - progress(old tuner, world) >= match result {
     :completed => 1
-    :unadvised => -world.size
+    :unadvised => -world.size * (world.size + 1)
     :stayed => 0
   }
 
@@ -57,10 +60,17 @@ fn follow(edit tuner: Tuner, world: Map<Text, Int>, call: Call) -> Move {
   }
 
   home = last_provider(tuner)
-  target = tuner.switch_in_progress()?.to
+  switch = tuner.switch_in_progress()
+  spec marks = tuner.signals.left_downhill
   _ = make_call(edit tuner, call)
+  spec new_marks = tuner.signals.left_downhill
+  proof count_grows(world.keys(), p => marks.has(p), p => new_marks.has(p))
+  if home is some(from) {
+    proof better_ranks_higher(world, from, switch?.to else from)
+  }
+
   if last_provider(tuner) == home { return :stayed }
-  if last_provider(tuner) == target { :completed } else { :unadvised }
+  if last_provider(tuner) == switch?.to { :completed } else { :unadvised }
 }
 
 fn take_scan(edit tuner: Tuner, world: Map<Text, Int>, now: Duration, readings: [Reading]) {
@@ -69,22 +79,11 @@ fn take_scan(edit tuner: Tuner, world: Map<Text, Int>, now: Duration, readings: 
   claim has_heard_only(tuner, world)
   claim progress(tuner, world) >= progress(old tuner, world)
 
-  spec marks = tuner.signals.left_downhill
-  advice = tuner.observe(now, readings) catch _ { return }
-  spec new_marks = tuner.signals.left_downhill
-  prove every p in world.keys() {
-    if is_spent(marks, world, p) { is_spent(new_marks, world, p) }
+  if last_provider(tuner) is some(home) {
+    proof better_ranks_higher(world, home, home)
   }
 
-  proof count_grows(
-    world.keys(),
-    p => is_spent(marks, world, p),
-    p => is_spent(new_marks, world, p),
-  )
-  if advice is :switch_to(to) and tuner.provider() is some(from) {
-    proof better_ranks_higher(world, from, to)
-    prove rank(world, to) > rank(world, from) or spent(new_marks, world) > spent(marks, world)
-  }
+  _ = tuner.observe(now, readings) catch _ { return }
 }
 
 // Returns the provider in use, or the one that was lost.
@@ -93,14 +92,26 @@ fn last_provider(tuner: Tuner) -> Text? { tuner.episode?.stay.provider }
 // A switch either goes to a better provider, or spends the one downhill move of the provider that
 // it leaves. The second is worth more than all the ground that it can lose.
 spec fn progress(tuner: Tuner, world: Map<Text, Int>) -> Int {
-  spent(tuner.signals.left_downhill, world) * world.size + standing(tuner, world)
+  setback = if has_old_readings(tuner, world) { world.size * (world.size + 1) } else { 0 }
+  spent(tuner.signals.left_downhill, world) * world.size + standing(tuner, world) - setback
 }
 
-// During a switch this is low enough that completing it is a gain, and giving it up is no loss.
+// During a switch that may not be a gain, this is low enough to make it one.
 spec fn standing(tuner: Tuner, world: Map<Text, Int>) -> Int {
   home = last_provider(tuner) else return 0
-  target = tuner.switch_in_progress()?.to else return rank(world, home)
-  min(rank(world, home), rank(world, target) - 1)
+  route = tuner.switch_in_progress() else return rank(world, home)
+  will_spend = tuner.signals.trail.get(route.from) is some(ours)
+    and tuner.signals.trail.get(route.to) is some(theirs)
+    and theirs <= ours
+    and world.has(home)
+    and not tuner.signals.left_downhill.has(home)
+
+  if will_spend or is_below(world, home, route.to) { rank(world, home) } else { -1 }
+}
+
+// Whether the tuner remembers advising a switch on a reading that differs from the world's.
+spec fn has_old_readings(tuner: Tuner, world: Map<Text, Int>) -> Bool {
+  any provider, quality in tuner.signals.trail { world.get(provider) != quality }
 }
 
 spec fn rank(world: Map<Text, Int>, provider: Text) -> Int {
@@ -118,12 +129,10 @@ proof fn better_ranks_higher(world: Map<Text, Int>, from: Text, to: Text) {
   claim if is_below(world, from, to) { rank(world, from) < rank(world, to) }
 }
 
-spec fn spent(marks: Map<Text, Int>, world: Map<Text, Int>) -> Int {
-  world.keys().count(p => is_spent(marks, world, p))
-}
+spec fn spent(marks: Set<Text>, world: Map<Text, Int>) -> Int {
+  claim 0 <= result <= world.size
 
-spec fn is_spent(marks: Map<Text, Int>, world: Map<Text, Int>, provider: Text) -> Bool {
-  marks.get(provider) == world.get(provider)
+  world.keys().count(p => marks.has(p))
 }
 
 spec fn is_steady(call: Call, world: Map<Text, Int>) -> Bool {

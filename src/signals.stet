@@ -10,14 +10,16 @@ pub data Signal { quality: Int, heard_at: Duration, leading_since: Duration? }
 pub type Signals {
   pub readonly heard: Map<Text, Signal>,
 
-  // Each provider that the device was told to leave for one that read no higher, with its reading
-  // then. It isn't left that way again until that reading changes. Without this, margins of zero or
-  // less could send the device around a ring of three providers forever, even though each pair's
-  // margins add up to more than zero.
-  pub readonly left_downhill: Map<Text, Int>,
+  // Margins of zero or less could send the device around a ring of three providers forever, even
+  // though each pair's margins add up to more than zero. So a provider that has been left for one
+  // that read no higher isn't left that way again, while the device may still be going around.
+  pub readonly left_downhill: Set<Text>,
+
+  // The readings of both ends of each advised switch. If one changes, the device isn't in a ring.
+  pub readonly trail: Map<Text, Int>,
 }
 
-pub fn Signals.new() -> Signals { Signals { heard: Map(), left_downhill: Map() } }
+pub fn Signals.new() -> Signals { Signals { heard: Map(), left_downhill: Set(), trail: Map() } }
 
 pub fn Signals.quality(self, provider: Str) -> Int? { @heard.get(provider)?.quality }
 
@@ -31,11 +33,12 @@ pub fn Signals.forget_before(edit self, cutoff: Duration) {
 }
 
 pub fn Signals.record(edit self, now: Duration, readings: [Reading]) {
-  claim @has_stored(now, readings, old self) and @has_cleared(readings, old self)
-  claim @only_learned(readings, old self) and @kept_marks(readings, old self)
+  claim @has_stored(now, readings, old self) and @only_learned(readings, old self)
 
   @store(now, readings)
-  @clear_changed_marks(readings)
+  if @heard.any((provider, signal) => @trail.get(provider) is some(was) and was != signal.quality) {
+    @forget_trail()
+  }
 }
 
 fn Signals.store(edit self, now: Duration, readings: [Reading]) {
@@ -47,22 +50,21 @@ fn Signals.store(edit self, now: Duration, readings: [Reading]) {
   }
 }
 
-// This waits until all of a call's readings are stored, since only a provider's last one counts.
-fn Signals.clear_changed_marks(edit self, readings: [Reading]) {
-  claim @has_cleared(readings, old self)
-
-  for at, reading in readings {
-    invariant @has_cleared(readings[..at], old self)
-
-    marked = @left_downhill.get(reading.provider) else continue
-    if @quality(reading.provider) != marked { @left_downhill.swap_remove(reading.provider) }
-  }
+pub fn Signals.note_advised(edit self, route: Route) {
+  if @quality(route.from) is some(ours) { @trail[route.from] = ours }
+  if @quality(route.to) is some(theirs) { @trail[route.to] = theirs }
 }
 
-pub fn Signals.note_switch(edit self, from: Str, to: Str) {
-  if @quality(from) is some(ours) and @quality(to) is some(theirs) and theirs <= ours {
-    @left_downhill[from] = ours
-  }
+// The trail won't have this switch if a reading changed while it was in progress.
+pub fn Signals.note_completed(edit self, route: Route) {
+  ours = @trail.get(route.from) else return
+  theirs = @trail.get(route.to) else return
+  if theirs <= ours { @left_downhill.add(route.from) }
+}
+
+pub fn Signals.forget_trail(edit self) {
+  @trail.clear()
+  @left_downhill.clear()
 }
 
 pub fn Signals.restart_leads(edit self) {
@@ -212,41 +214,9 @@ pub spec fn Signals.has_stored(self, now: Duration, readings: [Reading], before:
   }
 }
 
-pub spec fn Signals.has_cleared(self, readings: [Reading], before: Signals) -> Bool {
-  every provider: Text {
-    mark = before.left_downhill.get(provider)
-    is_stale = last_reading(readings, provider) is not none and mark != @quality(provider)
-    @left_downhill.get(provider) == if is_stale { none } else { mark }
-  }
-}
-
 // Whether every quality is either one that was known before, or one of these readings.
 pub spec fn Signals.only_learned(self, readings: [Reading], before: Signals) -> Bool {
   every provider, signal in @heard {
     (last_reading(readings, provider) else before.quality(provider)) == signal.quality
   }
-}
-
-// Whether `left_downhill` still has every provider whose reading hasn't changed.
-pub spec fn Signals.kept_marks(self, readings: [Reading], before: Signals) -> Bool {
-  every provider, quality in before.left_downhill {
-    @left_downhill.get(provider) == quality or has_changed(provider, quality, readings)
-  }
-}
-
-// Whether `left_downhill` has this provider at its latest reading, and was free to take it.
-pub spec fn Signals.newly_marked(
-  self,
-  provider: Text,
-  readings: [Reading],
-  before: Signals,
-) -> Bool {
-  @left_downhill.get(provider) == @quality(provider)
-    and if before.left_downhill.get(provider) is some(quality) {
-      has_changed(provider, quality, readings)
-    }
-}
-
-spec fn has_changed(provider: Text, quality: Int, readings: [Reading]) -> Bool {
-  last_reading(readings, provider) is some(latest) and latest != quality
 }

@@ -21,13 +21,18 @@ type Happening =
 
 data Event { what: Happening, at: Duration, audible: List<Text> }
 
+// An advised switch, with the readings that it was advised on.
+data Leg { from: Reading, to: Reading, was_made: Bool = false }
+
 pub type Model {
   settings: Settings,
   pub readonly provider: Text? = none,
   tunings: Map<Route, Tuning> = Map(),
   heard: Map<Text, Heard> = Map(),
-  left_for_no_better: Set<Text> = Set(),
   events: List<Event> = [],
+
+  // These go back to the last thing that showed the device not to be in a ring.
+  legs: List<Leg> = [],
 
   // These go back to when leads last started again.
   frames: List<Frame> = [],
@@ -59,10 +64,11 @@ fn Model.log(edit self, now: Duration, take what: Happening) {
 }
 
 pub fn Model.observe(edit self, now: Duration, readings: [Reading]) -> Advice {
-  for provider, quality in Map.of(readings, reading => (reading.provider, reading.quality)) {
-    if @heard.get(provider)?.quality != quality { @left_for_no_better.swap_remove(provider) }
-    @heard[provider] = Heard { quality, at: now }
+  for reading in readings {
+    @heard[reading.provider] = Heard { quality: reading.quality, at: now }
   }
+
+  if @legs.any(leg => @has_changed(leg.from) or @has_changed(leg.to)) { @legs.clear() }
 
   best_first = @audible(now).sorted_by(name => (-@heard[name].quality, name[..]))
   current = @provider else return :disconnected(best_first.first())
@@ -75,7 +81,7 @@ pub fn Model.observe(edit self, now: Duration, readings: [Reading]) -> Advice {
     lead = @heard[rival].quality - ours
     rival != current
       and lead >= @tuning(current, rival).margin
-      and (lead > 0 or not @left_for_no_better.has(current))
+      and (lead > 0 or not @has_left_for_no_better(current))
   })
 
   @frames.push(Frame { now, heard: @heard, leaders })
@@ -83,12 +89,24 @@ pub fn Model.observe(edit self, now: Duration, readings: [Reading]) -> Advice {
     shown_until = min(@heard[rival].at, @heard[current].at)
     wait = @tuning(current, rival).wait
     if wait > 0s and shown_until - @lead_start(rival, current) < wait { continue }
-    if @heard[rival].quality <= @heard[current].quality { @left_for_no_better.add(current) }
+    @legs.push(Leg { from: @latest(current), to: @latest(rival) })
     @log(now, :advised(Route { from: current, to: rival }))
     return :switch_to(rival)
   }
 
   :stay
+}
+
+fn Model.latest(self, provider: Str) -> Reading {
+  Reading { provider, quality: @heard[provider].quality }
+}
+
+fn Model.has_changed(self, reading: Reading) -> Bool { @latest(reading.provider) != reading }
+
+fn Model.has_left_for_no_better(self, provider: Str) -> Bool {
+  @legs.any(leg => {
+    leg.was_made and leg.from.provider == provider and leg.to.quality <= leg.from.quality
+  })
 }
 
 // Looks back through the frames for as long as the rival led, and both readings held good.
@@ -131,6 +149,7 @@ pub fn Model.connected(edit self, now: Duration, provider: Text) -> Adjustment? 
   target = @switch_in_progress()?.to
   if @provider == provider and target is none { return none }
 
+  @end_leg(provider)
   suspects = @suspects(now, provider)
   what: Happening = if @provider is none {
     :joined
@@ -145,6 +164,15 @@ pub fn Model.connected(edit self, now: Duration, provider: Text) -> Adjustment? 
   @log(now, what)
   @provider = provider
   @adjust(try suspects.first())
+}
+
+fn Model.end_leg(edit self, ended_on: Text) {
+  last_step = @events.last_where(event => event.what is not :dropped(_))?.what
+  if last_step is some(:advised(route)) and route.to == ended_on {
+    if edit @legs.last() is some(leg) { leg.was_made = true }
+  } else if @provider != ended_on and @events.last()?.what != :dropped(ended_on) {
+    @legs.clear()
+  }
 }
 
 // Lists every decision that could be blamed, in the order that NOTES.md ranks them.
