@@ -130,6 +130,17 @@ test "a failed switch doesn't hide a quick return that follows it" {
     == Blame { route, verdict: :early, evidence: :left_after(3s), ended_on: "a" }
 }
 
+test "an explanation doesn't take where the device ended up for where it was going" {
+  var tuner = leaving_a()
+  expect tuner.ruling(12s, "b") == "nobody"
+  expect tuner.hear(12s, [("b", 55), ("c", 70)]) == :stay
+  expect tuner.hear(13s, [("b", 55), ("c", 70)]) == :switch_to("c")
+  tuner.lost(30s)
+  adjustment = tuner.connected(31s, "a") else panic("a quick return is always judged")
+  expect "{adjustment}".cut('.').0
+    == "The switch from a to b was early: the device began to leave after only 1s, and ended up on a"
+}
+
 test "after a late switch, a smaller lead is enough" {
   var tuner = on_a()
   expect tuner.hear(10s, [("a", 50), ("b", 52)]) == :stay
