@@ -1,6 +1,8 @@
 // Runs long random sessions through the public interface, beside the slow model.
 
-import handover { Blame, Reading, Route, Settings, TimeWentBack, Tuner, Tuning, Verdict }
+import handover {
+  Adjustment, Blame, Reading, Route, Settings, TimeWentBack, Tuner, Tuning, Verdict,
+}
 import random
 
 import ./model { Model }
@@ -14,6 +16,9 @@ type Session {
 
   // The routes whose latest switch hasn't been blamed.
   unblamed: Set<Route> = Set(),
+
+  // Where the device has set out for since it last connected, even if it then dropped out.
+  heading_for: Text? = none,
 }
 
 fn Session.new(settings: Settings) -> Session {
@@ -22,7 +27,10 @@ fn Session.new(settings: Settings) -> Session {
 
 fn Session.observe(edit self, now: Duration, readings: [Reading]) {
   expect @tuner.observe(now, readings) == @model.observe(now, readings)
-  if @tuner.switch_in_progress() is some(route) { @unblamed.add(route) }
+  if @tuner.switch_in_progress() is some(route) {
+    @unblamed.add(route)
+    @heading_for = route.to
+  }
 }
 
 fn Session.connected(edit self, now: Duration, provider: Text) {
@@ -30,7 +38,11 @@ fn Session.connected(edit self, now: Duration, provider: Text) {
   adjustment = @tuner.connected(now, provider)
   expect adjustment == @model.connected(now, provider)
 
-  Blame { route, verdict, .. } = adjustment?.blame else return
+  left_for = @heading_for.take() else provider
+  made = adjustment else return
+  expect_true_story(made, left_for, provider, was_lost)
+
+  Blame { route, verdict, .. } = made.blame
   @verdicts.add(verdict)
   if verdict == :late {
     expect was_lost and route.to == provider
@@ -40,12 +52,26 @@ fn Session.connected(edit self, now: Duration, provider: Text) {
   }
 }
 
+// Whatever its wording, an explanation mustn't misplace the device or invent a dropout.
+fn expect_true_story(made: Adjustment, left_for: Str, ended_on: Str, was_lost: Bool) {
+  explanation = "{made}"
+  story = explanation.cut(':').1 else panic("the evidence follows a colon")
+  expect was_lost or not story.contains("dropped")
+
+  words = story.words().map(word => word.trim_suffix(".").trim_suffix(","))
+  for at in 1..words.size {
+    if not names.any(name => name == words[at]) { continue }
+    expect words[at] == if words[at - 1] == "on" { ended_on } else { left_for }
+  }
+}
+
 fn Session.lost(edit self, now: Duration) {
   @tuner.lost(now)
   @model.lost(now)
 }
 
 fn Session.cancel(edit self, now: Duration) {
+  if @tuner.switch_in_progress() is not none { @heading_for = none }
   @tuner.cancel(now)
   @model.cancel(now)
 }
