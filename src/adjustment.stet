@@ -96,7 +96,9 @@ fn describe_evidence(blame: Blame) -> Text {
   ended_on = blame.ended_on
   match blame.evidence {
     :not_completed => "it never completed, and the device ended up on {ended_on}"
-    :left_after(stayed) => "the device left for {ended_on} after only {stayed}"
+    :left_after(stayed) => {
+      "the device began to leave after only {stayed}, and ended up on {ended_on}"
+    }
     :dropped_after(stayed) => "the connection dropped after {stayed}, and came back on {ended_on}"
     :dropped_first => "the connection dropped first, and came back on {ended_on}"
   }

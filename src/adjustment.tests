@@ -9,8 +9,8 @@ fn explain(settings: Settings, verdict: Verdict, evidence: Evidence, ended_on: S
 }
 
 expect explain(Settings {}, :early, :left_after(2s), "a")
-  == "The switch from a to b was early: the device left for a after only 2s. "
-    + "Its margin rose from 3 to 4, and its wait rose from 1s to 1.25s."
+  == "The switch from a to b was early: the device began to leave after only 2s, and ended up "
+    + "on a. Its margin rose from 3 to 4, and its wait rose from 1s to 1.25s."
 
 expect explain(Settings {}, :misdirected, :dropped_after(500ms), "c")
   == "The switch from a to b was misdirected: the connection dropped after 500ms, and came back "
