@@ -67,7 +67,8 @@ The defaults suit signal strength in dB. Change any of them, as in `Tuner.new(Se
 These hold for any settings and any run of calls, including calls that are refused. The claims about one call are in handover.stet and src/, and those about a run are in laws/.
 
 **Switching**
-- A switch is never advised while another is in progress, and only `connected`, `lost` or `cancel` ends one.
+- A switch is never advised while another is in progress, and only `connected`, `lost` or `cancel` ends one. Until then, every scan returns `:switching`, with its target and the time that it was advised.
+- A scan returns `:disconnected` just when the device has no provider, and names one with the highest live reading, if there is any.
 - A switch is advised only to a rival that has led by that direction's margin for its whole wait, going by the readings and times that you passed in, with neither reading expiring on the way.
 - If the device is connected and isn't switching, and a scan shows that a rival has done so since the last switch, reconnection, cancel or restore, a switch is advised, to the highest such rival. The one exception is the rule on rings above.
 - That rule holds back a switch only if the rival reads no higher, and the device has come full circle: it completed such a switch from this provider, has moved only as advised since, and no provider on its way has changed its reading.
@@ -85,11 +86,11 @@ These hold for any settings and any run of calls, including calls that are refus
 - Apart from a restore, only `connected` changes a tuning. It changes at most one pair, by one step or as far as the limits allow, and returns an adjustment with the true numbers before and after.
 - What one tuner has learned is always accepted by another with the same settings, and gives it the same tunings.
 
-No call panics. Settings, restored tunings and the order of times are your input, so they're checked at run time.
+No call panics. Settings, restored tunings and the order of times are your input, so they're checked at run time. A time is refused only if an accepted call had a later one.
 
 ## What's only tested
 - The rest of blame: whether a dropout or a quick move to a third provider gets a verdict, and which one. That turns on which providers could be heard at the time.
-- Which provider `:disconnected` names, and the target and time in `:switching`.
+- Which of several equal providers `:disconnected` names.
 - Which settings are refused, and the wording of explanations.
 - That tuning helps. On the demo's route, 60 laps have at most 12 dropouts, against 120 or more without it.
 

@@ -53,7 +53,7 @@ pub type Tuner {
 pub fn Tuner.new(settings: Settings = Settings {}) -> Tuner fails BadSettings {
   claim fails == (settings.problem() is not none)
   claim if succeeds {
-    result.settings() == settings and result.learned().is_empty()
+    result.settings() == settings and result.learned().is_empty() and result.latest is none
   }
 
   Tuner { tunings: Tunings.new(settings), signals: Signals.new(), episode: none, latest: none }
@@ -63,7 +63,7 @@ pub fn Tuner.new(settings: Settings = Settings {}) -> Tuner fails BadSettings {
 // together in one call, so that a new one isn't compared with an old one.
 pub fn Tuner.observe(edit self, now: Duration, readings: [Reading]) -> Advice fails TimeWentBack {
   claim fails == (old self).is_past(now)
-  claim if fails { identical(self, old self) }
+  claim if fails { identical(self, old self) } else { @latest == now }
   claim @provider() == (old self).provider() and identical(@tunings, old @tunings)
 
   // A switch is advised only when none is in progress, and nothing else starts or ends one.
@@ -75,6 +75,18 @@ pub fn Tuner.observe(edit self, now: Duration, readings: [Reading]) -> Advice fa
       and route.from != route.to
   } else {
     @switch_in_progress() == (old self).switch_in_progress()
+  }
+
+  // A caller acts on `:disconnected` too, so that's never said while it's connected or switching.
+  claim if succeeds { (result is :disconnected(_)) == (@provider() is none) }
+  claim if succeeds and result is :disconnected(best) { @is_best(best) }
+
+  claim if succeeds {
+    (result is :switching(_, _)) == ((old self).switch_in_progress() is not none)
+  }
+
+  claim if succeeds and result is :switching(to, since) {
+    to == @switch_in_progress()?.to and since == @episode?.attempt?.started_at
   }
 
   // The rival is ahead by the route's own margin.
@@ -121,7 +133,7 @@ pub fn Tuner.observe(edit self, now: Duration, readings: [Reading]) -> Advice fa
 // Only now can a failure be classified, so this is the call that makes adjustments.
 pub fn Tuner.connected(edit self, now: Duration, provider: Str) -> Adjustment? fails TimeWentBack {
   claim fails == (old self).is_past(now)
-  claim if fails { identical(self, old self) }
+  claim if fails { identical(self, old self) } else { @latest == now }
   claim if succeeds { @provider() == provider and @switch_in_progress() is none }
 
   // Nothing is blamed when nothing has happened, so a repeated report isn't blamed again.
@@ -166,7 +178,7 @@ pub fn Tuner.connected(edit self, now: Duration, provider: Str) -> Adjustment? f
 // connection that was closed on purpose as part of a switch.
 pub fn Tuner.lost(edit self, now: Duration) fails TimeWentBack {
   claim fails == (old self).is_past(now)
-  claim if fails { identical(self, old self) }
+  claim if fails { identical(self, old self) } else { @latest == now }
   claim if succeeds { @provider() is none and @switch_in_progress() is none }
   claim identical(@tunings, old @tunings)
 
@@ -183,7 +195,7 @@ pub fn Tuner.lost(edit self, now: Duration) fails TimeWentBack {
 // is blamed for that.
 pub fn Tuner.cancel(edit self, now: Duration) fails TimeWentBack {
   claim fails == (old self).is_past(now)
-  claim if fails { identical(self, old self) }
+  claim if fails { identical(self, old self) } else { @latest == now }
   claim if succeeds {
     @provider() == (old self).provider() and @switch_in_progress() is none
   }
@@ -223,7 +235,7 @@ pub fn Tuner.learned(self) -> Map<Route, Tuning> { @tunings.learned }
 pub fn Tuner.restore(edit self, learned: Map<Route, Tuning>) fails BadTuning {
   claim if succeeds { identical(@learned(), learned) } else { identical(self, old self) }
   claim @switch_in_progress() == (old self).switch_in_progress()
-  claim @settings() == (old self).settings()
+  claim @settings() == (old self).settings() and @latest == old @latest
 
   @tunings.restore(learned)
   @signals.restart_leads()
@@ -245,3 +257,9 @@ fn Tuner.advance_to(edit self, now: Duration) {
 }
 
 spec fn Tuner.is_past(self, now: Duration) -> Bool { @latest is some(latest) and now < latest }
+
+// Whether this provider can be heard and none reads higher, or else nothing can be heard.
+spec fn Tuner.is_best(self, best: Text?) -> Bool {
+  name = best else return every other: Text { @quality(other) is none }
+  @quality(name) is some(top) and every other: Text { (@quality(other) else top) <= top }
+}
