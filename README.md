@@ -78,6 +78,8 @@ These hold for any settings and any run of calls, including calls that are refus
 - A failure gets at most one verdict, however many calls come between the device's leaving a provider and settling again.
 - Only a switch that was advised is judged early or misdirected, and never twice or after it was canceled.
 - A quick return is always judged early, timed from the end of the first switch. Otherwise, an advised switch that ends anywhere but on its target is always blamed. But nothing is judged after an outage that's longer than the judging window.
+- Otherwise, after a brief stay, the switch that began it is misdirected just if the device ends up on a third provider that could be heard when it was advised. It's early just if the device drops out, comes back on the same provider, and could still hear the old one.
+- Otherwise, a dropout that ends on another provider is late just if that one could be heard then or had been advised, and you hadn't just overruled the tuner. Nothing else gets a verdict.
 - Each verdict's route, evidence and time match what you reported, and it's misdirected just when the device ended up on a third provider.
 - A late verdict needs a dropout, and never one within the judging window after you canceled a switch or made your own.
 
@@ -89,7 +91,6 @@ These hold for any settings and any run of calls, including calls that are refus
 No call panics. Settings, restored tunings and the order of times are your input, so they're checked at run time. A time is refused only if an accepted call had a later one.
 
 ## What's only tested
-- The rest of blame: whether a dropout or a quick move to a third provider gets a verdict, and which one. That turns on which providers could be heard at the time.
 - Which of several equal providers `:disconnected` names.
 - Which settings are refused, and the wording of explanations.
 - That tuning helps. On the demo's route, 60 laps have at most 12 dropouts, against 120 or more without it.

@@ -1,10 +1,12 @@
 // Verdicts fit what the caller reported, in any run of calls.
 
 import /handover { Blame, Evidence, Route, Settings, Tuner }
+import /src/blame { Switch }
 
 import ./calls { Call, Reply, make_call }
 
-data Move { route: Route, at: Duration }
+// `could_hear` is whether the watched provider had a live reading when the switch was advised.
+data Move { route: Route, at: Duration, could_hear: Bool }
 
 // What a caller could note down, from its own calls and the advice that it got.
 data Diary {
@@ -16,30 +18,33 @@ data Diary {
 
   // The switch that has been advised since, and when.
   leaving: Move? = none,
+
+  // When the connection dropped, and whether the watched provider had a live reading just after.
   lost_at: Duration? = none,
+  could_hear_when_lost: Bool = false,
 
   // When the caller last canceled a switch, or made one that wasn't advised.
   overruled_at: Duration? = none,
 }
 
-// Returns whether every verdict was fair, and no quick return or failed switch was missed.
-pub fn verdicts_fit_what_happened(settings: Settings, calls: [Call]) -> Bool {
+// Returns whether every verdict was fair, and none was missed. The watched provider can be any.
+pub fn verdicts_fit_what_happened(settings: Settings, calls: [Call], watched: Text) -> Bool {
   claim if succeeds { result }
 
   var tuner = Tuner.new(settings), kept: Diary? = none
   for call in calls {
-    if not check_call(edit tuner, edit kept, call) { return false }
+    if not check_call(edit tuner, edit kept, call, watched) { return false }
   }
 
   true
 }
 
 // The diary is none until the device first connects.
-fn check_call(edit tuner: Tuner, edit kept: Diary?, call: Call) -> Bool {
-  proved require is_up_to_date(kept, tuner)
+fn check_call(edit tuner: Tuner, edit kept: Diary?, call: Call, watched: Text) -> Bool {
+  proved require is_up_to_date(kept, tuner, watched)
 
   claim result
-  claim tuner.settings() == (old tuner).settings() and is_up_to_date(kept, tuner)
+  claim tuner.settings() == (old tuner).settings() and is_up_to_date(kept, tuner, watched)
 
   window = tuner.settings().judging_window
   reply = make_call(edit tuner, call)
@@ -53,11 +58,11 @@ fn check_call(edit tuner: Tuner, edit kept: Diary?, call: Call) -> Bool {
 
   var is_right = true
   if call is :connected(now, ended_on) {
-    is_right = diary.is_vigilant(blame, ended_on, now, window)
+    is_right = diary.is_vigilant(blame, ended_on, now, window, watched)
     if blame is some(given) and not diary.is_fair(given, ended_on, now, window) { is_right = false }
   }
 
-  diary.note(call, reply)
+  diary.note(call, reply, tuner.quality(watched) is not none)
   is_right
 }
 
@@ -74,22 +79,51 @@ fn Diary.is_fair(self, blame: Blame, ended_on: Text, now: Duration, window: Dura
       @arrived?.route == blame.route and @brief_stay(now, window) == blame.evidence
     }
     :dropped_first => {
-      lost_at = @lost_at else return false
-      if @overruled_at is some(at) and lost_at - at <= window { return false }
-      blame.route.from == @provider and blame.route.to == ended_on
+      @was_lost_under_advice(window)
+        and blame.route.from == @provider
+        and blame.route.to == ended_on
     }
   }
 }
 
-// Whether a quick return was judged early, or else a switch that failed was blamed.
-fn Diary.is_vigilant(self, blame: Blame?, ended_on: Text, now: Duration, window: Duration) -> Bool {
+// Whether a quick return was judged early, or else a switch that failed was blamed, or else there
+// was a verdict just if the tuner could have done better.
+fn Diary.is_vigilant(
+  self,
+  blame: Blame?,
+  ended_on: Text,
+  now: Duration,
+  window: Duration,
+  watched: Text,
+) -> Bool {
   if @was_out_too_long(now, window) { return true }
   if @arrived?.route.from == ended_on and @brief_stay(now, window) is not none {
     return blame?.route == @arrived?.route and blame?.verdict == :early
   }
 
-  route = @leaving?.route else return true
-  route.to == ended_on or blame?.route == route
+  if @leaving?.route is some(route) and route.to != ended_on { return blame?.route == route }
+
+  // The rest turns on whether one provider could be heard, so it's checked when that one is
+  // watched.
+  if ended_on == @provider {
+    if @brief_stay(now, window) is none or @lost_at is none { return blame is none }
+    if @arrived?.route.from != watched { return true }
+    return if @could_hear_when_lost { blame?.verdict == :early } else { blame is none }
+  }
+
+  if ended_on != watched { return true }
+  if @brief_stay(now, window) is not none and @arrived?.could_hear == true {
+    return blame?.verdict == :misdirected
+  }
+
+  was_known = @leaving is not none or @could_hear_when_lost
+  if was_known and @was_lost_under_advice(window) { blame?.verdict == :late } else { blame is none }
+}
+
+// Whether there was a dropout, and the caller hadn't just overruled the tuner.
+fn Diary.was_lost_under_advice(self, window: Duration) -> Bool {
+  lost_at = @lost_at else return false
+  not (@overruled_at is some(at) and lost_at - at <= window)
 }
 
 fn Diary.was_out_too_long(self, now: Duration, window: Duration) -> Bool {
@@ -107,13 +141,16 @@ fn Diary.brief_stay(self, now: Duration, window: Duration) -> Evidence? {
   }
 }
 
-fn Diary.note(edit self, call: Call, reply: Reply) {
+fn Diary.note(edit self, call: Call, reply: Reply, could_hear: Bool) {
   match call {
     :observe(now, _) => if reply is :advice(:switch_to(to)) {
-      @leaving = Move { route: Route { from: @provider, to }, at: now }
+      @leaving = Move { route: Route { from: @provider, to }, at: now, could_hear }
     }
     :connected(now, provider) => @note_connection(now, provider)
-    :lost(now) => @lost_at = @lost_at else now
+    :lost(now) => if @lost_at is none {
+      @lost_at = now
+      @could_hear_when_lost = could_hear
+    }
     :cancel(now) => if @leaving is not none and @lost_at is none {
       @leaving = none
       @overruled_at = now
@@ -125,8 +162,8 @@ fn Diary.note(edit self, call: Call, reply: Reply) {
 fn Diary.note_connection(edit self, now: Duration, provider: Text) {
   if @lost_at is not none {
     @arrived = none
-  } else if @leaving?.route is some(route) and route.to == provider {
-    @arrived = Move { route, at: now }
+  } else if @leaving is some(switch) and switch.route.to == provider {
+    @arrived = Move { ..switch, at: now }
   } else if provider != @provider {
     @arrived = none
     @overruled_at = now
@@ -137,7 +174,7 @@ fn Diary.note_connection(edit self, now: Duration, provider: Text) {
   @lost_at = none
 }
 
-spec fn is_up_to_date(kept: Diary?, tuner: Tuner) -> Bool {
+spec fn is_up_to_date(kept: Diary?, tuner: Tuner, watched: Text) -> Bool {
   episode = tuner.episode else return kept is none
   kept is some(diary)
     and diary.provider == episode.stay.provider
@@ -147,4 +184,15 @@ spec fn is_up_to_date(kept: Diary?, tuner: Tuner) -> Bool {
     and diary.leaving?.at == episode.attempt?.started_at
     and diary.lost_at == episode.dropout?.at
     and diary.overruled_at == episode.stay.overruled_at
+    and heard_the_same(diary.arrived, episode.stay.arrival?.switch, watched)
+    and heard_the_same(diary.leaving, episode.attempt, watched)
+    and if episode.dropout is some(dropout) and watched != diary.provider {
+      diary.could_hear_when_lost == dropout.heard.has(watched)
+    }
+}
+
+spec fn heard_the_same(noted: Move?, recorded: Switch?, watched: Text) -> Bool {
+  if recorded is some(switch) and watched != switch.route.from and watched != switch.route.to {
+    noted?.could_hear == switch.alternatives.has(watched)
+  }
 }
