@@ -3,6 +3,8 @@
 ## Open questions about the spec
 - **Is endless switching among three or more providers allowed?** The spec's rule on margins only stops it between two. A margin may be zero or less, so A to B, B to C and C to A can all be due on the same readings while each pair still adds up to more than zero. We took the safer side, and added one exception to when the package switches: the device leaves a provider for one that reads no higher only once, until a reading changes on its way or it moves without advice. Any change counts, so a ring with noisy readings is only broken by tuning.
 - **Should a switch that keeps failing be given up?** Each failure raises its margin, but only to `max_margin`. A rival that leads by that much is advised again after every failure, even on steady readings. We kept rule 2, and read rule 5 as being about switches that complete, and that no dropout or move of the caller's undoes.
+- **Should a switch be blamed if a long outage follows it?** It isn't, since the outage may be a tunnel that no choice would have avoided. But a provider that reads well and always costs an outage longer than `judging_window` is then advised again without end, on any lead. The alternative is to blame a switch that failed or soon dropped out, however long the outage.
+- **Is a dropout late if no margin could have prevented it?** It is, if the rival could be heard at all. So nine power cuts at a strong provider take its margin to -6, and the device then leaves it for a worse one. The alternative is to require that the rival led by `min_margin` at some recent time.
 - **What if a switch is never reported as over?** It stays in progress. A timeout would let a second switch start while the device may still be making the first.
 - **Should a margin drift back when all goes well?** The spec only tunes by early, late and misdirected switches, so it doesn't.
 
@@ -11,12 +13,12 @@
 2. I'm told to switch only when a rival has led by that pair's margin for that pair's waiting time, and then I am told, apart from the exception for rings above.
 3. One failure is blamed on at most one decision, and changes only that decision's pair.
 4. The margins for the two directions of a pair always add up to more than zero.
-5. Steady readings never keep my device switching forever.
+5. Steady readings never keep my device switching forever, unless its switches keep failing or being undone.
 6. No margin or waiting time is adjusted without an explanation that gives the true numbers, or goes beyond the limits that I set.
 
 ## Other rules
 - A lead of exactly the margin counts, and so does one that has lasted exactly the waiting time.
-- A lead counts only up to the older of the two latest readings, so with any waiting time, one freak reading can't cause a switch.
+- A lead counts only up to the older of the two latest readings, so one freak reading can't cause a switch unless the wait is zero. By default, four late verdicts make it zero.
 - A lead starts again when it's interrupted, when either reading expires, and after a switch, a reconnection, a cancel or a restore.
 - No switch is advised while the provider in use has no live reading. If it's gone, the caller reports a loss.
 - Of the rivals that are due, the highest is chosen, and a tie goes to the name that sorts first.

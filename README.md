@@ -91,6 +91,7 @@ These hold for any settings and any run of calls, including calls that are refus
 No call panics. Settings, restored tunings and the order of times are your input, so they're checked at run time. A time is refused only if an accepted call had a later one.
 
 ## What's only tested
+- Exactly when the rule on rings applies. What's proved is that it needs a ring, and that steady readings settle.
 - Which of several equal providers `:disconnected` names.
 - Which settings are refused, and the wording of explanations.
 - That tuning helps. On the demo's route, 60 laps have at most 12 dropouts, against 120 or more without it.

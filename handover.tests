@@ -396,7 +396,7 @@ test "it's no ring if a reading changed along the way" {
   expect tuner.follow(2h, [("a", 50), ("b", 49), ("c", 10)]) == "ab"
 }
 
-test "a switch that keeps failing is retried forever only if the lead reaches max_margin" {
+test "a switch that fails with no outage is retried forever only if the lead reaches max_margin" {
   (lead, expected) = each((5, 3), (11, 9), (12, 50))
   var tuner = on_a(Settings { wait: 0s, wait_step: 0s }), attempts = 0
   for tick in 0..50 {
@@ -406,6 +406,35 @@ test "a switch that keeps failing is retried forever only if the lead reaches ma
   }
 
   expect attempts == expected
+}
+
+test "a switch that always ends in a long outage is retried forever, on any lead" {
+  (outage, expected) = each((5s, 1), (5001ms, 50))
+  completes = each(false, true)
+  var tuner = on_a(Settings { wait: 0s, wait_step: 0s }), attempts = 0
+  for tick in 0..50 {
+    now = tick * 10s
+    if tuner.hear(now, [("a", 50), ("b", 53)]) == :stay { continue }
+    if completes { expect tuner.ruling(now, "b") == "nobody" }
+    tuner.lost(now + 1s)
+    _ = tuner.connected(now + 1s + outage, "a")
+    attempts += 1
+  }
+
+  expect attempts == expected
+}
+
+test "a dropout is late even if the rival was too far behind for any margin to help" {
+  var tuner = on_a()
+  for day in 1..=9 {
+    now = day * 24h
+    expect tuner.hear(now, [("a", 50), ("b", 10)]) == :stay
+    tuner.lost(now)
+    expect tuner.ruling(now + 1s, "b") == "a>b late"
+    expect tuner.follow(now + 1h, [("a", 50), ("b", 10)]) == "a"
+  }
+
+  expect tuner.tuning("a", "b").margin == -6 and tuner.tuning("b", "a").margin == 8
 }
 
 test "what one tuner has learned can be given to another" {
