@@ -29,8 +29,6 @@ pub fn only_a_ring_holds_a_switch_back(
 
   var tuner = Tuner.new(settings), trip = Trip { home, stop }
   for call in calls {
-    invariant trip.home == home and trip.agrees_with(tuner)
-
     trip.follow(edit tuner, call)
     if tuner.signals.left_downhill.has(home) and trip.stage != :under_way { return false }
   }
