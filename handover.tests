@@ -138,7 +138,8 @@ test "an explanation doesn't take where the device ended up for where it was goi
   tuner.lost(30s)
   adjustment = tuner.connected(31s, "a") else panic("a quick return is always judged")
   expect "{adjustment}".cut('.').0
-    == "The switch from a to b was early: the device began to leave after only 1s, and ended up on a"
+    == "The switch from a to b was early: "
+      + "the device began to leave after only 1s, and ended up on a"
 }
 
 test "after a late switch, a smaller lead is enough" {

@@ -90,7 +90,8 @@ fn take_scan(edit tuner: Tuner, world: Map<Text, Int>, now: Duration, readings: 
 fn last_provider(tuner: Tuner) -> Text? { tuner.episode?.stay.provider }
 
 // A switch either goes to a better provider, or spends the one downhill move of the provider that
-// it leaves. The second is worth more than all the ground that it can lose.
+// it leaves. The second is worth more than all the ground that it can lose. Replacing an old
+// reading gives every such move back, so that setback is counted in advance.
 spec fn progress(tuner: Tuner, world: Map<Text, Int>) -> Int {
   setback = if has_old_readings(tuner, world) { world.size * (world.size + 1) } else { 0 }
   spent(tuner.signals.left_downhill, world) * world.size + standing(tuner, world) - setback
