@@ -1,16 +1,13 @@
 # Notes
 
 ## Open questions about the spec
-- **Is endless switching among three or more providers allowed?** The spec's rule on margins only stops it between two. A margin may be zero or less, so A to B, B to C and C to A can all be due on the same readings while each pair still adds up to more than zero. We took the safer side, and added one exception to when the package switches: the device leaves a provider for one that reads no higher only once, until a reading changes on its way or it moves without advice. Any change counts, so a ring with noisy readings is only broken by tuning.
 - **Should a switch that keeps failing be given up?** Each failure raises its margin, but only to `max_margin`. A rival that leads by that much is advised again after every failure, even on steady readings. We kept rule 2, and read rule 5 as being about switches that complete, and that no dropout or move of the caller's undoes.
 - **Should a switch be blamed if a long outage follows it?** It isn't, since the outage may be a tunnel that no choice would have avoided. But a provider that reads well and always costs an outage longer than `judging_window` is then advised again without end, on any lead. The alternative is to blame a switch that failed or soon dropped out, however long the outage.
 - **Is a dropout late if no margin could have prevented it?** It is, if the rival could be heard at all. So nine power cuts at a strong provider take its margin to -6, and the device then leaves it for a worse one. The alternative is to require that the rival led by `min_margin` at some recent time.
-- **What if a switch is never reported as over?** It stays in progress. A timeout would let a second switch start while the device may still be making the first.
-- **Should a margin drift back when all goes well?** The spec only tunes by early, late and misdirected switches, so it doesn't.
 
 ## Rules that must always hold
 1. I'm never told to start a switch while another is in progress.
-2. I'm told to switch only when a rival has led by that pair's margin for that pair's waiting time, and then I am told, apart from the exception for rings above.
+2. I'm told to switch only when a rival has led by that pair's margin for that pair's waiting time, and then I am told, apart from the exception for rings below.
 3. One failure is blamed on at most one decision, and changes only that decision's pair.
 4. The margins for the two directions of a pair always add up to more than zero.
 5. Steady readings never keep my device switching forever, unless its switches keep failing or being undone.
@@ -23,8 +20,11 @@
 - No switch is advised while the provider in use has no live reading. If it's gone, the caller reports a loss.
 - Of the rivals that are due, the highest is chosen, and a tie goes to the name that sorts first.
 - If one call has two readings of a provider, the last counts, and the earlier one isn't a change in its reading.
+- The exception for rings: the device leaves a provider for one that reads no higher only once, until a reading changes on its way or it moves without advice. Any change counts, so a ring with noisy readings is only broken by tuning. A provider outside the ring can't reopen it.
+- On steady readings of n providers, at most n × (n + 1) advised switches complete, besides one that was already in progress. The count starts again at each unadvised move, and once if earlier readings differed.
 - The one move to a provider that reads no higher is used up when the device gets there, even by way of a dropout. A switch that fails or is canceled doesn't use it.
 - Every provider gets that move back when either end of an advised switch changes its reading, or the device connects to a different provider that wasn't advised. An expired reading doesn't give it back, and nor does a dropout that ends on the same provider.
+- A switch never times out. It stays in progress until the caller ends it.
 - A provider that was lost isn't named as the best until it's heard again.
 - A failure is judged when the device next connects. A switch that goes well isn't reported.
 - If several decisions could be blamed, a quick return comes first, then a switch that failed, then a misdirected one, and last a late one.
@@ -35,4 +35,5 @@
 - A switch that the tuner didn't advise is never blamed, but can show that the one before it was wrong.
 - Nothing is judged late within the judging window after a cancel, or after a switch that the tuner didn't advise, whatever reconnections and switches come between. The window is measured to the dropout, and a cancel with no switch in progress doesn't count.
 - A verdict on a route that's already at its limits is still returned, and says so.
+- Margins don't drift back when all goes well. Only a verdict or a restore changes one.
 - A margin stops falling where the way back would need more than `max_margin`, even if that's above `min_margin`.
