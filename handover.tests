@@ -409,8 +409,8 @@ test "a switch that fails with no outage is retried forever only if the lead rea
   expect attempts == expected
 }
 
-test "a switch that always ends in a long outage is retried forever, on any lead" {
-  (outage, expected) = each((5s, 1), (5001ms, 50))
+test "a switch that ends in an outage isn't retried on the same lead, however long that lasts" {
+  outage = each(5s, 5001ms, 8s)
   completes = each(false, true)
   var tuner = on_a(Settings { wait: 0s, wait_step: 0s }), attempts = 0
   for tick in 0..50 {
@@ -422,7 +422,28 @@ test "a switch that always ends in a long outage is retried forever, on any lead
     attempts += 1
   }
 
-  expect attempts == expected
+  expect attempts == 1
+}
+
+test "a switch that fails and costs a long outage is early" {
+  var tuner = on_a()
+  expect tuner.hear(1s, [("a", 50), ("b", 53)]) == :stay
+  expect tuner.hear(2s, [("a", 50), ("b", 53)]) == :switch_to("b")
+  tuner.lost(3s)
+  expect tuner.ruling(11s, "a") == "a>b early"
+  expect tuner.tuning("a", "b") == Tuning { margin: 4, wait: 1250ms }
+  for now in [12s, 14s] { expect tuner.hear(now, [("a", 50), ("b", 53)]) == :stay }
+}
+
+test "a long outage just after a switch is judged by where the device reconnects" {
+  (ended_on, ruling) =
+    each(("a", "a>b early"), ("b", "a>b early"), ("c", "a>b misdirected"), ("z", "nobody"))
+  var tuner = on_a()
+  expect tuner.hear(1s, [("a", 50), ("b", 53), ("c", 40)]) == :stay
+  expect tuner.hear(2s, [("a", 50), ("b", 53), ("c", 40)]) == :switch_to("b")
+  expect tuner.ruling(2s, "b") == "nobody"
+  tuner.lost(3s)
+  expect tuner.ruling(600s, ended_on) == ruling
 }
 
 test "a dropout is late even if the rival was too far behind for any margin to help" {
