@@ -68,7 +68,7 @@ fn check_call(edit tuner: Tuner, edit kept: Diary?, call: Call, watched: Text) -
 
 // Whether a verdict's evidence is true, and is about the route that's blamed.
 fn Diary.is_fair(self, blame: Blame, ended_on: Text, now: Duration, window: Duration) -> Bool {
-  if blame.ended_on != ended_on or @was_out_too_long(now, window) { return false }
+  if blame.ended_on != ended_on { return false }
   if (blame.verdict == :late) != (blame.evidence == :dropped_first) { return false }
   is_elsewhere = ended_on != blame.route.from and ended_on != blame.route.to
   if (blame.verdict == :misdirected) != is_elsewhere { return false }
@@ -79,7 +79,7 @@ fn Diary.is_fair(self, blame: Blame, ended_on: Text, now: Duration, window: Dura
       @arrived?.route == blame.route and @brief_stay(now, window) == blame.evidence
     }
     :dropped_first => {
-      @was_lost_under_advice(window)
+      @was_briefly_lost_under_advice(now, window)
         and blame.route.from == @provider
         and blame.route.to == ended_on
     }
@@ -96,7 +96,6 @@ fn Diary.is_vigilant(
   window: Duration,
   watched: Text,
 ) -> Bool {
-  if @was_out_too_long(now, window) { return true }
   if @arrived?.route.from == ended_on and @brief_stay(now, window) is not none {
     return blame?.route == @arrived?.route and blame?.verdict == :early
   }
@@ -117,17 +116,14 @@ fn Diary.is_vigilant(
   }
 
   was_known = @leaving is not none or @could_hear_when_lost
-  if was_known and @was_lost_under_advice(window) { blame?.verdict == :late } else { blame is none }
+  is_late = was_known and @was_briefly_lost_under_advice(now, window)
+  if is_late { blame?.verdict == :late } else { blame is none }
 }
 
-// Whether there was a dropout, and the caller hadn't just overruled the tuner.
-fn Diary.was_lost_under_advice(self, window: Duration) -> Bool {
+// Whether there was a short outage, and the caller hadn't just overruled the tuner.
+fn Diary.was_briefly_lost_under_advice(self, now: Duration, window: Duration) -> Bool {
   lost_at = @lost_at else return false
-  not (@overruled_at is some(at) and lost_at - at <= window)
-}
-
-fn Diary.was_out_too_long(self, now: Duration, window: Duration) -> Bool {
-  @lost_at is some(at) and now - at > window
+  now - lost_at <= window and not (@overruled_at is some(at) and lost_at - at <= window)
 }
 
 // Returns how the stay ended, if that was soon after the end of the switch that began it.

@@ -181,7 +181,6 @@ fn Model.suspects(self, now: Duration, ended_on: Text) -> List<Blame> {
     @events.find_last_where(event => event.what is not (:advised(_) | :dropped(_))) else return []
   trouble = @events[settled + 1..]
   dropout = trouble.first_where(event => event.what is :dropped(_))
-  if dropout is some(loss) and not @is_soon(loss.at, now) { return [] }
 
   var returns = List<Blame>(), failures = List<Blame>(), others = List<Blame>()
   if @brief_stay(now, trouble) is some((Event { what: :advised(route), audible, .. }, evidence)) {
@@ -205,7 +204,7 @@ fn Model.suspects(self, now: Duration, ended_on: Text) -> List<Blame> {
     was_known = audible.has(ended_on) or trouble[0].what == :advised(route)
     was_overruled =
       @events.any(event => event.what is :canceled | :moved_unadvised and @is_soon(event.at, at))
-    if was_known and not was_overruled {
+    if was_known and not was_overruled and @is_soon(at, now) {
       others.push(Blame { route, verdict: :late, evidence: :dropped_first, ended_on })
     }
   }
