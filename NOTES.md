@@ -2,7 +2,6 @@
 
 ## Open questions about the spec
 - **Should a switch that keeps failing be given up?** Each failure raises its margin, but only to `max_margin`. A rival that leads by that much is advised again after every failure, even on steady readings. We kept rule 2, and read rule 5 as being about switches that complete, and that no dropout or move of the caller's undoes.
-- **Should a switch be blamed if a long outage follows it?** It isn't, since the outage may be a tunnel that no choice would have avoided. But a provider that reads well and always costs an outage longer than `judging_window` is then advised again without end, on any lead. The alternative is to blame a switch that failed or soon dropped out, however long the outage.
 - **Is a dropout late if no margin could have prevented it?** It is, if the rival could be heard at all. So nine power cuts at a strong provider take its margin to -6, and the device then leaves it for a worse one. The alternative is to require that the rival led by `min_margin` at some recent time.
 
 ## Rules that must always hold
@@ -12,6 +11,7 @@
 4. The margins for the two directions of a pair always add up to more than zero.
 5. Steady readings never keep my device switching forever, unless its switches keep failing or being undone.
 6. No margin or waiting time is adjusted without an explanation that gives the true numbers, or goes beyond the limits that I set.
+7. The length of an outage never spares a switch from being judged early or misdirected.
 
 ## Other rules
 - A lead of exactly the margin counts, and so does one that has lasted exactly the waiting time.

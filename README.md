@@ -48,7 +48,9 @@ A quality is an Int in any unit, and higher is better, so negate a latency or a 
 |-|-|-|
 | early | The switch from A to B failed, or the device soon left B or dropped out, and it ended up back on A. | A to B's margin and wait rise by a step. |
 | misdirected | The same, but it ended up on C. | A to B's margin and wait rise by a step. |
-| late | The device dropped out on A, and reconnected to B, which it could already hear. | A to B's margin and wait fall by a step. |
+| late | The device dropped out on A, and soon reconnected to B, which it could already hear. | A to B's margin and wait fall by a step. |
+
+A switch is judged early or misdirected however long the outage that follows it. The tuner can't tell what caused an outage, so **a tunnel just after a switch can get that switch blamed.**
 
 A margin can fall below zero, so that the device leaves a provider that's about to vanish. The margin for the way back then rises if it has to, to keep up the pair's sum. To keep the device out of rings of three or more, it leaves a provider for one that reads no higher only once, until a reading changes on its way or the device moves without advice. NOTES.md has the finer rules.
 
@@ -61,7 +63,7 @@ The defaults suit signal strength in dB. Change any of them, as in `Tuner.new(Se
 | `wait`, `min_wait`, `max_wait`, `wait_step` | 1s, 0s, 4s, 250ms | The same, for how long it has to lead. |
 | `min_margin_sum` | 2 | The least that a pair's two margins add up to. |
 | `reading_lifetime` | 5s | How long a reading counts. **Make it longer than the time between your scans,** or no lead will last. |
-| `judging_window` | 5s | What "soon" means, and the longest outage that's judged. Keep it above `max_wait`, or quick returns may go unseen. |
+| `judging_window` | 5s | What "soon" means, and the longest outage that's judged late. Keep it above `max_wait`, or quick returns may go unseen. |
 
 ## What's proved
 These hold for any settings and any run of calls, including calls that are refused. The claims about one call are in handover.stet and src/, and those about a run are in laws/.
@@ -77,9 +79,10 @@ These hold for any settings and any run of calls, including calls that are refus
 **Blame**
 - A failure gets at most one verdict, however many calls come between the device's leaving a provider and settling again.
 - Only a switch that was advised is judged early or misdirected, and never twice or after it was canceled.
-- A quick return is always judged early, timed from the end of the first switch. Otherwise, an advised switch that ends anywhere but on its target is always blamed. But nothing is judged after an outage that's longer than the judging window.
+- A quick return is always judged early, timed from the end of the first switch. Otherwise, an advised switch that ends anywhere but on its target is always blamed.
 - Otherwise, after a brief stay, the switch that began it is misdirected just if the device ends up on a third provider that could be heard when it was advised. It's early just if the device drops out, comes back on the same provider, and could still hear the old one.
-- Otherwise, a dropout that ends on another provider is late just if that one could be heard then or had been advised, and you hadn't just overruled the tuner. Nothing else gets a verdict.
+- Otherwise, a dropout that ends on another provider is late just if that one could be heard then or had been advised, the outage was no longer than the judging window, and you hadn't just overruled the tuner. Nothing else gets a verdict.
+- A switch that's judged early or misdirected after an outage would be judged alike after one of any other length.
 - Each verdict's route, evidence and time match what you reported, and it's misdirected just when the device ended up on a third provider.
 - A late verdict needs a dropout, and never one within the judging window after you canceled a switch or made your own.
 

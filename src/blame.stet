@@ -72,9 +72,6 @@ pub fn next_stay(episode: Episode, ended_on: Str, now: Duration) -> Stay {
 // Judges an episode that has just ended with the device on `ended_on`. Several decisions may have
 // played a part, and the first of the rules below that fits picks one.
 pub fn judge(episode: Episode, ended_on: Str, now: Duration, window: Duration) -> Blame? {
-  // After a long outage, where the device turns up says nothing about where it should have been.
-  if episode.dropout is some(dropout) and now - dropout.at > window { return none }
-
   recent = recent_switch(episode, now, window)
   if recent is some((switch, evidence)) and ended_on == switch.route.from {
     return Blame { route: switch.route, verdict: :early, evidence, ended_on }
@@ -97,6 +94,9 @@ pub fn judge(episode: Episode, ended_on: Str, now: Duration, window: Duration) -
     if not dropout.heard.has(switch.route.from) { return none }
     return Blame { route: switch.route, verdict: :early, evidence, ended_on }
   }
+
+  // After a long outage, where the device turns up says nothing about where it should have gone.
+  if now - dropout.at > window { return none }
 
   // No margin would have helped if the rival was never heard, or the caller had taken over.
   if episode.attempt is none and not dropout.heard.has(ended_on) { return none }

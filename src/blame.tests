@@ -64,10 +64,10 @@ test "a dropout during a quick return blames the first switch, and not the retur
   expect ruling(leaving_and_dropped("a", 12s), "a", 13s) == "a>b early"
 }
 
-test "a long outage is nobody's fault" {
+test "a long outage rules out only a late verdict" {
   expect ruling(dropped(20s), "c", 25s) == "b>c late"
   expect ruling(dropped(20s), "c", 25001ms) == "nobody"
-  expect ruling(dropped(12s), "a", 1h) == "nobody"
+  expect ruling(dropped(12s), "a", 1h) == "a>b early"
 }
 
 test "the tuner isn't late when it has just been overruled" {
