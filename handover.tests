@@ -446,17 +446,73 @@ test "a long outage just after a switch is judged by where the device reconnects
   expect tuner.ruling(600s, ended_on) == ruling
 }
 
-test "a dropout is late even if the rival was too far behind for any margin to help" {
+test "power cuts teach nothing if the rival was too far behind for any margin to help" {
   var tuner = on_a()
   for day in 1..=9 {
     now = day * 24h
     expect tuner.hear(now, [("a", 50), ("b", 10)]) == :stay
     tuner.lost(now)
-    expect tuner.ruling(now + 1s, "b") == "a>b late"
+    expect tuner.ruling(now + 1s, "b") == "nobody"
     expect tuner.follow(now + 1h, [("a", 50), ("b", 10)]) == "a"
   }
 
-  expect tuner.tuning("a", "b").margin == -6 and tuner.tuning("b", "a").margin == 8
+  expect tuner.learned().is_empty()
+}
+
+test "a dropout is late only if the rival led by min_margin, and the outage was short" {
+  (theirs, back_at, is_late) = each((44, 6s, true), (43, 6s, false), (44, 6001ms, false))
+  var tuner = on_a()
+  expect tuner.hear(1s, [("a", 50), ("b", theirs)]) == :stay
+  tuner.lost(1s)
+  expect tuner.ruling(back_at, "b") == if is_late { "a>b late" } else { "nobody" }
+  expect tuner.tuning("a", "b")
+    == if is_late { Tuning { margin: 2, wait: 750ms } } else { Tuning { margin: 3, wait: 1s } }
+}
+
+test "only the latest readings before a dropout say how far behind the rival was" {
+  (earlier, latest, ruling) = each((50, 10, "nobody"), (10, 50, "a>b late"))
+  var tuner = on_a()
+  expect tuner.hear(1s, [("a", 50), ("b", earlier)]) == :stay
+  expect tuner.hear(2s, [("b", latest)]) == :stay
+  tuner.lost(2s)
+  expect tuner.hear(3s, [("b", earlier)]) == :disconnected("b")
+  expect tuner.ruling(3s, "b") == ruling
+}
+
+test "a rival's lead doesn't matter if the lost provider had no live reading" {
+  (lost_at, ruling) = each((6s, "nobody"), (7s, "a>b late"))
+  var tuner = on_a()
+  expect tuner.hear(1s, [("a", 50), ("b", 10)]) == :stay
+  expect tuner.hear(6s, [("b", 10)]) == :stay
+  tuner.lost(lost_at)
+  expect tuner.ruling(8s, "b") == ruling
+}
+
+test "a reading that ended with one dropout isn't live at the next" {
+  var tuner = on_a()
+  expect tuner.hear(1s, [("a", 50), ("b", 10)]) == :stay
+  tuner.lost(1s)
+  expect tuner.ruling(2s, "a") == "nobody"
+  tuner.lost(3s)
+  expect tuner.ruling(4s, "b") == "a>b late"
+}
+
+test "a rival's lead doesn't matter if the dropout came during a switch to it" {
+  var tuner = on_a()
+  expect tuner.hear(1s, [("a", 50), ("b", 53)]) == :stay
+  expect tuner.hear(2s, [("a", 50), ("b", 53)]) == :switch_to("b")
+  expect tuner.hear(3s, [("a", 50), ("b", 10)]) == :switching("b", 2s)
+  tuner.lost(3s)
+  expect tuner.ruling(4s, "b") == "a>b late"
+}
+
+test "a dropout is judged on readings at opposite ends of the range" {
+  (low, high) = (Int.min_value(), Int.max_value())
+  (ours, theirs, ruling) = each((high, low, "nobody"), (low, high, "a>b late"))
+  var tuner = on_a()
+  expect tuner.hear(1s, [("a", ours), ("b", theirs)]) == :stay
+  tuner.lost(1s)
+  expect tuner.ruling(2s, "b") == ruling
 }
 
 test "what one tuner has learned can be given to another" {
