@@ -1,7 +1,9 @@
 // What a dropout must and mustn't teach a tuner, whatever came before it. Each law returns whether
 // its rule held.
 
-import /handover { Blame, Tuner }
+import /handover { Blame, Route, Tuner }
+
+import ./calls { settled_on }
 
 // If a switch would be blamed after an outage of one length, it's blamed alike after any other.
 pub fn no_outage_spares_a_switch(
@@ -20,4 +22,36 @@ pub fn no_outage_spares_a_switch(
 
 fn blame_on_connecting(take tuner: Tuner, now: Duration, provider: Text) -> Blame? {
   tuner.connected(now, provider)?.blame
+}
+
+// With no switch in progress, a dropout that ends on a rival that was far behind lowers no margin.
+pub fn a_power_cut_lowers_no_margin(
+  edit tuner: Tuner,
+  lost_at: Duration,
+  back_at: Duration,
+  rival: Text,
+  route: Route,
+) -> Bool {
+  require settled_on(tuner) is not none, is_far_behind(tuner, rival, lost_at)
+
+  claim if succeeds { result }
+
+  before = tuner.tuning(route.from, route.to).margin
+  tuner.lost(lost_at)
+  _ = tuner.connected(back_at, rival)
+  tuner.tuning(route.from, route.to).margin >= before
+}
+
+// Whether the readings that are still live now show the rival's lead to be less than `min_margin`.
+pub fn is_far_behind(tuner: Tuner, rival: Text, now: Duration) -> Bool {
+  tuner.provider() is some(current)
+    and live_quality(tuner, current, now) is some(ours)
+    and live_quality(tuner, rival, now) is some(theirs)
+    and i128(theirs) - ours < tuner.settings().min_margin
+}
+
+// leads.stet proves that each quality and its time are those that were passed in.
+fn live_quality(tuner: Tuner, provider: Text, now: Duration) -> Int? {
+  signal = try tuner.signals.heard.get(provider)
+  if signal.heard_at >= now - tuner.settings().reading_lifetime { signal.quality } else { none }
 }

@@ -4,6 +4,7 @@ import /handover { Blame, Evidence, Route, Settings, Tuner }
 import /src/blame { Switch }
 
 import ./calls { Call, Reply, make_call }
+import ./dropouts { is_far_behind }
 
 // `could_hear` is whether the watched provider had a live reading when the switch was advised.
 data Move { route: Route, at: Duration, could_hear: Bool }
@@ -19,9 +20,10 @@ data Diary {
   // The switch that has been advised since, and when.
   leaving: Move? = none,
 
-  // When the connection dropped, and whether the watched provider had a live reading just after.
+  // When the connection dropped, and what the live readings then showed of the watched provider.
   lost_at: Duration? = none,
   could_hear_when_lost: Bool = false,
+  was_far_behind_when_lost: Bool = false,
 
   // When the caller last canceled a switch, or made one that wasn't advised.
   overruled_at: Duration? = none,
@@ -47,6 +49,7 @@ fn check_call(edit tuner: Tuner, edit kept: Diary?, call: Call, watched: Text) -
   claim tuner.settings() == (old tuner).settings() and is_up_to_date(kept, tuner, watched)
 
   window = tuner.settings().judging_window
+  was_far_behind = call is :lost(now) and is_far_behind(tuner, watched, now)
   reply = make_call(edit tuner, call)
   if reply is :refused { return true }
 
@@ -62,7 +65,7 @@ fn check_call(edit tuner: Tuner, edit kept: Diary?, call: Call, watched: Text) -
     if blame is some(given) and not diary.is_fair(given, ended_on, now, window) { is_right = false }
   }
 
-  diary.note(call, reply, tuner.quality(watched) is not none)
+  diary.note(call, reply, tuner.quality(watched) is not none, was_far_behind)
   is_right
 }
 
@@ -115,8 +118,8 @@ fn Diary.is_vigilant(
     return blame?.verdict == :misdirected
   }
 
-  was_known = @leaving is not none or @could_hear_when_lost
-  is_late = was_known and @was_briefly_lost_under_advice(now, window)
+  was_in_reach = @leaving is not none or (@could_hear_when_lost and not @was_far_behind_when_lost)
+  is_late = was_in_reach and @was_briefly_lost_under_advice(now, window)
   if is_late { blame?.verdict == :late } else { blame is none }
 }
 
@@ -137,7 +140,7 @@ fn Diary.brief_stay(self, now: Duration, window: Duration) -> Evidence? {
   }
 }
 
-fn Diary.note(edit self, call: Call, reply: Reply, could_hear: Bool) {
+fn Diary.note(edit self, call: Call, reply: Reply, could_hear: Bool, was_far_behind: Bool) {
   match call {
     :observe(now, _) => if reply is :advice(:switch_to(to)) {
       @leaving = Move { route: Route { from: @provider, to }, at: now, could_hear }
@@ -146,6 +149,7 @@ fn Diary.note(edit self, call: Call, reply: Reply, could_hear: Bool) {
     :lost(now) => if @lost_at is none {
       @lost_at = now
       @could_hear_when_lost = could_hear
+      @was_far_behind_when_lost = was_far_behind
     }
     :cancel(now) => if @leaving is not none and @lost_at is none {
       @leaving = none

@@ -19,7 +19,7 @@ type Happening =
   // The device connected for the first time, or after a dropout.
   | joined
 
-data Event { what: Happening, at: Duration, audible: List<Text> }
+data Event { what: Happening, at: Duration, audible: Map<Text, Int> }
 
 // An advised switch, with the readings that it was advised on.
 data Leg { from: Reading, to: Reading, was_made: Bool = false }
@@ -59,7 +59,8 @@ fn Model.audible(self, now: Duration) -> List<Text> {
 }
 
 fn Model.log(edit self, now: Duration, take what: Happening) {
-  @events.push(Event { what, at: now, audible: @audible(now) })
+  audible = Map.of(@audible(now), name => (name, @heard[name].quality))
+  @events.push(Event { what, at: now, audible })
   @frames.clear()
 }
 
@@ -201,10 +202,12 @@ fn Model.suspects(self, now: Duration, ended_on: Text) -> List<Blame> {
 
   if dropout is some(Event { what: :dropped(from), at, audible }) and from != ended_on {
     route = Route { from, to: ended_on }
-    was_known = audible.has(ended_on) or trouble[0].what == :advised(route)
+    was_close = audible.has(ended_on)
+      and (not audible.has(from) or audible[ended_on] >= audible[from] + @settings.min_margin)
+    was_in_reach = was_close or trouble[0].what == :advised(route)
     was_overruled =
       @events.any(event => event.what is :canceled | :moved_unadvised and @is_soon(event.at, at))
-    if was_known and not was_overruled and @is_soon(at, now) {
+    if was_in_reach and not was_overruled and @is_soon(at, now) {
       others.push(Blame { route, verdict: :late, evidence: :dropped_first, ended_on })
     }
   }
