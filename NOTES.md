@@ -2,7 +2,6 @@
 
 ## Open questions about the spec
 - **Should a switch that keeps failing be given up?** Each failure raises its margin, but only to `max_margin`. A rival that leads by that much is advised again after every failure, even on steady readings. We kept rule 2, and read rule 5 as being about switches that complete, and that no dropout or move of the caller's undoes.
-- **Is a dropout late if no margin could have prevented it?** It is, if the rival could be heard at all. So nine power cuts at a strong provider take its margin to -6, and the device then leaves it for a worse one. The alternative is to require that the rival led by `min_margin` at some recent time.
 
 ## Rules that must always hold
 1. I'm never told to start a switch while another is in progress.
@@ -12,6 +11,7 @@
 5. Steady readings never keep my device switching forever, unless its switches keep failing or being undone.
 6. No margin or waiting time is adjusted without an explanation that gives the true numbers, or goes beyond the limits that I set.
 7. The length of an outage never spares a switch from being judged early or misdirected.
+8. With no switch in progress, a dropout lowers no margin if the live readings showed the rival's lead to be less than `min_margin`.
 
 ## Other rules
 - A lead of exactly the margin counts, and so does one that has lasted exactly the waiting time.
@@ -25,7 +25,7 @@
 - The one move to a provider that reads no higher is used up when the device gets there, even by way of a dropout. A switch that fails or is canceled doesn't use it.
 - Every provider gets that move back when either end of an advised switch changes its reading, or the device connects to a different provider that wasn't advised. An expired reading doesn't give it back, and nor does a dropout that ends on the same provider.
 - A switch never times out. It stays in progress until the caller ends it.
-- A provider that was lost isn't named as the best until it's heard again.
+- A provider that was lost has no live reading until it's heard again. So it isn't named as the best, and a second dropout from it can be late whatever the rival reads.
 - A failure is judged when the device next connects. A switch that goes well isn't reported.
 - If several decisions could be blamed, a quick return comes first, then a switch that failed, then a misdirected one, and last a late one.
 - A quick return is timed from the end of one switch to the start of the next.

@@ -48,9 +48,11 @@ A quality is an Int in any unit, and higher is better, so negate a latency or a 
 |-|-|-|
 | early | The switch from A to B failed, or the device soon left B or dropped out, and it ended up back on A. | A to B's margin and wait rise by a step. |
 | misdirected | The same, but it ended up on C. | A to B's margin and wait rise by a step. |
-| late | The device dropped out on A, and soon reconnected to B, which it could already hear. | A to B's margin and wait fall by a step. |
+| late | The device dropped out on A, and soon reconnected to B, which already led by at least `min_margin`. | A to B's margin and wait fall by a step. |
 
 A switch is judged early or misdirected however long the outage that follows it. The tuner can't tell what caused an outage, so **a tunnel just after a switch can get that switch blamed.**
+
+The lead that a late verdict needs keeps a power cut at a strong provider from lowering a margin. **Only the latest readings count,** if they're still live at the dropout, so it doesn't matter how close B was earlier. If A had no live reading, it's enough that B could be heard. If the device was already switching to B, no reading is needed.
 
 A margin can fall below zero, so that the device leaves a provider that's about to vanish. The margin for the way back then rises if it has to, to keep up the pair's sum. To keep the device out of rings of three or more, it leaves a provider for one that reads no higher only once, until a reading changes on its way or the device moves without advice. NOTES.md has the finer rules.
 
@@ -81,7 +83,7 @@ These hold for any settings and any run of calls, including calls that are refus
 - Only a switch that was advised is judged early or misdirected, and never twice or after it was canceled.
 - A quick return is always judged early, timed from the end of the first switch. Otherwise, an advised switch that ends anywhere but on its target is always blamed.
 - Otherwise, after a brief stay, the switch that began it is misdirected just if the device ends up on a third provider that could be heard when it was advised. It's early just if the device drops out, comes back on the same provider, and could still hear the old one.
-- Otherwise, a dropout that ends on another provider is late just if that one could be heard then or had been advised, the outage was no longer than the judging window, and you hadn't just overruled the tuner. Nothing else gets a verdict.
+- Otherwise, a dropout that ends on another provider is late just if that one was in reach, the outage was no longer than the judging window, and you hadn't just overruled the tuner. It's in reach if the device was switching to it, or it could be heard and the live readings didn't show its lead to be less than `min_margin`. Nothing else gets a verdict.
 - A switch that's judged early or misdirected after an outage would be judged alike after one of any other length.
 - Each verdict's route, evidence and time match what you reported, and it's misdirected just when the device ended up on a third provider.
 - A late verdict needs a dropout, and never one within the judging window after you canceled a switch or made your own.
@@ -89,6 +91,7 @@ These hold for any settings and any run of calls, including calls that are refus
 **Tuning**
 - A pair's two margins always add up to more than zero, and every margin and wait is within your limits.
 - Apart from a restore, only `connected` changes a tuning. It changes at most one pair, by one step or as far as the limits allow, and returns an adjustment with the true numbers before and after.
+- With no switch in progress, a dropout lowers no margin if the live readings showed the rival's lead to be less than `min_margin`.
 - What one tuner has learned is always accepted by another with the same settings, and gives it the same tunings.
 
 No call panics. Settings, restored tunings and the order of times are your input, so they're checked at run time. A time is refused only if an accepted call had a later one.

@@ -170,7 +170,7 @@ pub fn Tuner.connected(edit self, now: Duration, provider: Str) -> Adjustment? f
   }
 
   @episode = Episode { stay: blame.next_stay(ended, provider, now) }
-  culprit = try blame.judge(ended, provider, now, @tunings.settings.judging_window)
+  culprit = try blame.judge(ended, provider, now, @tunings.settings)
   adjustment.adjust(edit @tunings, culprit)
 }
 
@@ -185,7 +185,7 @@ pub fn Tuner.lost(edit self, now: Duration) fails TimeWentBack {
   @advance_to(now)
   edit episode = @episode else return
   if episode.dropout is not none { return }
-  episode.dropout = Dropout { at: now, heard: @signals.heard.keys() }
+  episode.dropout = Dropout { at: now, heard: @signals.qualities() }
 
   // However good its last reading was, it shouldn't be recommended until it's heard again.
   @signals.forget(episode.stay.provider)

@@ -225,7 +225,7 @@ test "a cancel still counts after a switch that was advised and completed" {
   expect tuner.hear(12s, [("a", 50), ("b", 55)]) == :stay
   expect tuner.hear(13s, [("a", 50), ("b", 55)]) == :switch_to("b")
   expect tuner.ruling(14s, "b") == "nobody"
-  expect tuner.hear(15s, [("d", 40)]) == :stay
+  expect tuner.hear(15s, [("d", 50)]) == :stay
   tuner.lost(lost_at)
   expect tuner.ruling(17s, "d") == ruling
 }

@@ -1,5 +1,6 @@
 // Decides which decision, if any, is to blame for how the device came to be where it is.
 
+import ./settings { Settings }
 import ./tunings { Route }
 
 // A switch that the tuner advised. The alternatives are the other rivals that it could hear then.
@@ -19,8 +20,15 @@ pub data Stay {
   overruled_at: Duration? = none,
 }
 
-// A lost connection, with the providers that could be heard when it happened.
-pub data Dropout { at: Duration, heard: List<Text> }
+// A lost connection, with the readings that were live when it happened.
+pub data Dropout { at: Duration, heard: Map<Text, Int> }
+
+// Whether the route's rival was heard, and no reading showed its lead to be less than this margin.
+fn Dropout.may_have_led(self, route: Route, margin: Int) -> Bool {
+  theirs = @heard.get(route.to) else return false
+  ours = @heard.get(route.from) else return true
+  i128(theirs) - ours >= margin
+}
 
 // A stay, and all that has happened since to end it. A switch that ends in a dropout is one
 // failure, so the two are judged together.
@@ -71,7 +79,8 @@ pub fn next_stay(episode: Episode, ended_on: Str, now: Duration) -> Stay {
 
 // Judges an episode that has just ended with the device on `ended_on`. Several decisions may have
 // played a part, and the first of the rules below that fits picks one.
-pub fn judge(episode: Episode, ended_on: Str, now: Duration, window: Duration) -> Blame? {
+pub fn judge(episode: Episode, ended_on: Str, now: Duration, settings: Settings) -> Blame? {
+  window = settings.judging_window
   recent = recent_switch(episode, now, window)
   if recent is some((switch, evidence)) and ended_on == switch.route.from {
     return Blame { route: switch.route, verdict: :early, evidence, ended_on }
@@ -98,10 +107,13 @@ pub fn judge(episode: Episode, ended_on: Str, now: Duration, window: Duration) -
   // After a long outage, where the device turns up says nothing about where it should have gone.
   if now - dropout.at > window { return none }
 
-  // No margin would have helped if the rival was never heard, or the caller had taken over.
-  if episode.attempt is none and not dropout.heard.has(ended_on) { return none }
-  if episode.stay.overruled_at is some(at) and dropout.at - at <= window { return none }
+  // No margin would have helped if the rival was unheard or far behind, or the caller took over.
   route = Route { from: episode.stay.provider, to: ended_on }
+  if episode.attempt is none and not dropout.may_have_led(route, settings.min_margin) {
+    return none
+  }
+
+  if episode.stay.overruled_at is some(at) and dropout.at - at <= window { return none }
   Blame { route, verdict: :late, evidence: :dropped_first, ended_on }
 }
 

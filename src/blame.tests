@@ -10,8 +10,8 @@ fn switch_of(from: Str, to: Str, started_at: Duration) -> Switch {
 // The device came to b from a at 10s. It could hear c then, but not d.
 const on_b = Stay { provider: "b", arrival: Arrival { switch: switch_of("a", "b", 9s), at: 10s } }
 
-fn dropped(at: Duration, take heard: List<Text> = ["a", "b", "c", "d"]) -> Episode {
-  Episode { stay: on_b, dropout: Dropout { at, heard } }
+fn dropped(at: Duration, heard: List<Text> = ["a", "b", "c", "d"]) -> Episode {
+  Episode { stay: on_b, dropout: Dropout { at, heard: Map.of(heard, name => (name, 50)) } }
 }
 
 fn leaving(to: Str, at: Duration) -> Episode {
@@ -19,11 +19,11 @@ fn leaving(to: Str, at: Duration) -> Episode {
 }
 
 fn leaving_and_dropped(to: Str, at: Duration) -> Episode {
-  Episode { ..leaving(to, at), dropout: Dropout { at, heard: [] } }
+  Episode { ..leaving(to, at), dropout: Dropout { at, heard: Map() } }
 }
 
 fn ruling(episode: Episode, ended_on: Str, now: Duration) -> Text {
-  blame = judge(episode, ended_on, now, 5s) else return "nobody"
+  blame = judge(episode, ended_on, now, Settings {}) else return "nobody"
   "{blame.route.from}>{blame.route.to} {blame.verdict.name}"
 }
 
@@ -77,6 +77,6 @@ test "the tuner isn't late when it has just been overruled" {
 }
 
 test "the evidence says how the stay ended" {
-  expect judge(dropped(12s), "a", 13s, 5s)?.evidence == :dropped_after(2s)
-  expect judge(leaving("a", 11s), "a", 13s, 5s)?.evidence == :left_after(1s)
+  expect judge(dropped(12s), "a", 13s, Settings {})?.evidence == :dropped_after(2s)
+  expect judge(leaving("a", 11s), "a", 13s, Settings {})?.evidence == :left_after(1s)
 }

@@ -23,6 +23,14 @@ pub fn Signals.new() -> Signals { Signals { heard: Map(), left_downhill: Set(), 
 
 pub fn Signals.quality(self, provider: Str) -> Int? { @heard.get(provider)?.quality }
 
+pub fn Signals.qualities(self) -> Map<Text, Int> {
+  claim every provider: Text { result.get(provider) == @quality(provider) }
+
+  var qualities = Map<Text, Int>()
+  for provider, signal in @heard { qualities[provider] = signal.quality }
+  qualities
+}
+
 // Returns the provider that reads highest. A tie goes to the name that sorts first.
 pub fn Signals.best(self) -> Text? { @best_where(_ => true) }
 
