@@ -409,6 +409,17 @@ test "a switch that fails with no outage is retried forever only if the lead rea
   expect attempts == expected
 }
 
+test "a provider that reads well but refuses the device is soon tried only once a minute" {
+  var tuner = on_a(), attempts = 0
+  for second in 1..=3600 {
+    _ = tuner.connected(second * 1s, "a")
+    if tuner.hear(second * 1s, [("a", 50), ("b", 70)]) == :switch_to("b") { attempts += 1 }
+  }
+
+  // The tenth try is at max_margin, at 35s. Then there's one every 65s.
+  expect attempts == 64
+}
+
 test "a switch that ends in an outage isn't retried on the same lead, however long that lasts" {
   outage = each(5s, 5001ms, 8s)
   completes = each(false, true)
