@@ -5,6 +5,7 @@ import /handover { Reading, Route, Settings, Tuner }
 import /src/signals { last_reading }
 
 import ./calls { Call, make_call, settled_on }
+import ./pauses { Pause, pause_after }
 
 data Heard { quality: Int, at: Duration }
 
@@ -16,6 +17,8 @@ data Watch {
 
   // The first of an unbroken series of scans, up to now, at which the rival led.
   led_since: Duration? = none,
+
+  pause: Pause? = none,
 }
 
 // A switch is advised only when its rival has led by the margin for the waiting time. And whenever
@@ -48,7 +51,9 @@ fn watch_call(edit tuner: Tuner, edit watch: Watch, call: Call, route: Route) ->
   }
 
   was_on = tuner.provider()
-  if make_call(edit tuner, call) is :refused { return true }
+  reply = make_call(edit tuner, call)
+  if reply is :refused { return true }
+  watch.pause = pause_after(watch.pause, call, reply, route)
   if call.time() is some(now) { watch.expire(now - tuner.settings().reading_lifetime) }
   if call is :lost(_) and was_on == route.from { watch.ours = none }
   if call is :lost(_) and was_on == route.to { watch.theirs = none }
@@ -70,6 +75,7 @@ fn watch_scan(
 
   was_settled_here = settled_on(tuner) == route.from
   advice = tuner.observe(now, readings) catch _ { return true }
+  watch.pause = pause_after(watch.pause, :observe(now, readings), :advice(advice), route)
   watch.expire(now - tuner.settings().reading_lifetime)
   watch.hear(now, readings, route)
   if not was_settled_here { return true }
@@ -123,7 +129,7 @@ fn quality_in(readings: [Reading], provider: Text) -> Int? {
 fn Watch.leads(self, margin: Int, is_in_ring: Bool) -> Bool {
   (some(ours), some(theirs)) = (@ours, @theirs) else return false
   lead = i128(theirs.quality) - ours.quality
-  lead >= margin and (lead > 0 or not is_in_ring)
+  lead >= margin and @pause is none and (lead > 0 or not is_in_ring)
 }
 
 // Both providers have to have been read again, once the wait was over.

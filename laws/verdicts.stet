@@ -1,6 +1,6 @@
 // Verdicts fit what the caller reported, in any run of calls.
 
-import /handover { Blame, Evidence, Route, Settings, Tuner }
+import /handover { Adjustment, Blame, Evidence, Route, Settings, Tuner }
 import /src/blame { Switch }
 
 import ./calls { Call, Reply, make_call }
@@ -20,6 +20,9 @@ data Diary {
   // The switch that has been advised since, and when.
   leaving: Move? = none,
 
+  // Whether any switch has been advised since it arrived, even one that failed or was canceled.
+  was_told_to_leave: Bool = false,
+
   // When the connection dropped, and what the live readings then showed of the watched provider.
   lost_at: Duration? = none,
   could_hear_when_lost: Bool = false,
@@ -29,7 +32,8 @@ data Diary {
   overruled_at: Duration? = none,
 }
 
-// Returns whether every verdict was fair, and none was missed. The watched provider can be any.
+// Returns whether every verdict and pause was fair, and none was missed. The watched provider can
+// be any.
 pub fn verdicts_fit_what_happened(settings: Settings, calls: [Call], watched: Text) -> Bool {
   claim if succeeds { result }
 
@@ -63,6 +67,9 @@ fn check_call(edit tuner: Tuner, edit kept: Diary?, call: Call, watched: Text) -
   if call is :connected(now, ended_on) {
     is_right = diary.is_vigilant(blame, ended_on, now, window, watched)
     if blame is some(given) and not diary.is_fair(given, ended_on, now, window) { is_right = false }
+    if reply is :adjusted(made) and made.pause != diary.pause_for(made, tuner.settings()) {
+      is_right = false
+    }
   }
 
   diary.note(call, reply, tuner.quality(watched) is not none, was_far_behind)
@@ -123,6 +130,13 @@ fn Diary.is_vigilant(
   if is_late { blame?.verdict == :late } else { blame is none }
 }
 
+// Returns the pause that should begin with this adjustment.
+fn Diary.pause_for(self, made: Adjustment, settings: Settings) -> Duration? {
+  if made.blame.verdict == :late or made.before.margin < settings.max_margin { return none }
+  if @arrived?.route == made.blame.route and @was_told_to_leave { return none }
+  if settings.retry_pause == 0s { none } else { settings.retry_pause }
+}
+
 // Whether there was a short outage, and the caller hadn't just overruled the tuner.
 fn Diary.was_briefly_lost_under_advice(self, now: Duration, window: Duration) -> Bool {
   lost_at = @lost_at else return false
@@ -144,6 +158,7 @@ fn Diary.note(edit self, call: Call, reply: Reply, could_hear: Bool, was_far_beh
   match call {
     :observe(now, _) => if reply is :advice(:switch_to(to)) {
       @leaving = Move { route: Route { from: @provider, to }, at: now, could_hear }
+      @was_told_to_leave = true
     }
     :connected(now, provider) => @note_connection(now, provider)
     :lost(now) => if @lost_at is none {
@@ -164,6 +179,7 @@ fn Diary.note_connection(edit self, now: Duration, provider: Text) {
     @arrived = none
   } else if @leaving is some(switch) and switch.route.to == provider {
     @arrived = Move { ..switch, at: now }
+    @was_told_to_leave = false
   } else if provider != @provider {
     @arrived = none
     @overruled_at = now

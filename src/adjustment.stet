@@ -15,6 +15,9 @@ pub data Adjustment {
   // The margin for the way back, which only changes to keep up the pair's sum.
   back_margin_before: Int,
   back_margin_after: Int,
+
+  // If this verdict began a pause of the blamed route, how long that lasts.
+  pause: Duration? = none,
 }
 
 // Whether an adjustment gives the true numbers, moves them the right way, and leaves nothing out.

@@ -23,6 +23,10 @@ pub data Settings {
 
   // Two events that are further apart than this are taken to be unrelated.
   judging_window: Duration = 5s,
+
+  // How long a route is left alone when a switch along it fails even at max_margin. Zero means no
+  // pause.
+  retry_pause: Duration = 60s,
 }
 
 pub table BadSettings | rule: Str {
@@ -31,6 +35,7 @@ pub table BadSettings | rule: Str {
   wait                | "wait must be between min_wait and max_wait, and min_wait can't be negative"
   step                | "margin_step and wait_step can't be negative"
   period              | "reading_lifetime and judging_window must be more than zero"
+  retry_pause         | "retry_pause can't be negative"
 }
 
 pub BadSettings is Shown {
@@ -43,5 +48,6 @@ pub fn Settings.problem(self) -> BadSettings? {
   if not (0s <= @min_wait <= @wait <= @max_wait) { return :wait }
   if @margin_step < 0 or @wait_step < 0s { return :step }
   if @reading_lifetime <= 0s or @judging_window <= 0s { return :period }
+  if @retry_pause < 0s { return :retry_pause }
   none
 }

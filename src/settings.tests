@@ -13,4 +13,6 @@ expect Settings { wait_step: -1ms }.problem() == :step
 expect Settings { margin_step: 0, wait_step: 0s }.problem() is none
 expect Settings { reading_lifetime: 0s }.problem() == :period
 expect Settings { judging_window: 0s }.problem() == :period
+expect Settings { retry_pause: -1us }.problem() == :retry_pause
+expect Settings { retry_pause: 0s }.problem() is none
 expect "{BadSettings.margin}" == "margin must be between min_margin and max_margin"

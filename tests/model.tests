@@ -24,6 +24,10 @@ data Event { what: Happening, at: Duration, audible: Map<Text, Int> }
 // An advised switch, with the readings that it was advised on.
 data Leg { from: Reading, to: Reading, was_made: Bool = false }
 
+// A decision that could be blamed. A switch wavered if it completed, and the tuner then advised
+// leaving.
+data Suspect { blame: Blame, has_wavered: Bool = false }
+
 pub type Model {
   settings: Settings,
   pub readonly provider: Text? = none,
@@ -33,6 +37,9 @@ pub type Model {
 
   // These go back to the last thing that showed the device not to be in a ring.
   legs: List<Leg> = [],
+
+  // The route and the end of every pause since the last restore.
+  pauses: List<(Route, Duration)> = [],
 
   // These go back to when leads last started again.
   frames: List<Frame> = [],
@@ -83,6 +90,9 @@ pub fn Model.observe(edit self, now: Duration, readings: [Reading]) -> Advice {
     rival != current
       and lead >= @tuning(current, rival).margin
       and (lead > 0 or not @has_left_for_no_better(current))
+      and not @pauses.any(
+        ((route, end)) => route == Route { from: current, to: rival } and now < end
+      )
   })
 
   @frames.push(Frame { now, heard: @heard, leaders })
@@ -135,7 +145,7 @@ pub fn Model.cancel(edit self, now: Duration) {
 
 // Returns whether the tunings were accepted.
 pub fn Model.restore(edit self, tunings: Map<Route, Tuning>) -> Bool {
-  restored = Model { ..self, tunings, frames: [] }
+  restored = Model { ..self, tunings, pauses: [], frames: [] }
   is_allowed = tunings.all((route, tuning) => {
     @allows_margin(tuning.margin)
       and @settings.min_wait <= tuning.wait <= @settings.max_wait
@@ -164,7 +174,15 @@ pub fn Model.connected(edit self, now: Duration, provider: Text) -> Adjustment? 
 
   @log(now, what)
   @provider = provider
-  @adjust(try suspects.first())
+  culprit = try suspects.first()
+  var made = @adjust(culprit.blame)
+  was_refused = made.blame.verdict != :late and not culprit.has_wavered
+  if was_refused and made.before.margin == @settings.max_margin and @settings.retry_pause != 0s {
+    made.pause = @settings.retry_pause
+    @pauses.push((made.blame.route, now + @settings.retry_pause))
+  }
+
+  made
 }
 
 fn Model.end_leg(edit self, ended_on: Text) {
@@ -177,7 +195,7 @@ fn Model.end_leg(edit self, ended_on: Text) {
 }
 
 // Lists every decision that could be blamed, in the order that NOTES.md ranks them.
-fn Model.suspects(self, now: Duration, ended_on: Text) -> List<Blame> {
+fn Model.suspects(self, now: Duration, ended_on: Text) -> List<Suspect> {
   settled =
     @events.find_last_where(event => event.what is not (:advised(_) | :dropped(_))) else return []
   trouble = @events[settled + 1..]
@@ -212,7 +230,12 @@ fn Model.suspects(self, now: Duration, ended_on: Text) -> List<Blame> {
     }
   }
 
-  returns + failures + others
+  came = @events.find_last_where(event => event.what == :completed) else 0
+  was_told_to_leave = @events[came..].any(event => event.what is :advised(_))
+  (returns + failures + others).map(blame => {
+    has_completed = blame.evidence is :left_after(_) | :dropped_after(_)
+    Suspect { blame, has_wavered: has_completed and was_told_to_leave }
+  })
 }
 
 // If the device came here by advice and soon ran into trouble, returns the advice and the evidence.

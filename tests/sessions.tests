@@ -57,6 +57,8 @@ fn expect_true_story(made: Adjustment, left_for: Str, ended_on: Str, was_lost: B
   explanation = "{made}"
   story = explanation.cut(':').1 else panic("the evidence follows a colon")
   expect was_lost or not story.contains("dropped")
+  expect story.contains("paused") == (made.pause is not none)
+  if made.pause is some(length) { expect story.contains("paused for {length}") }
 
   words = story.words().map(word => word.trim_suffix(".").trim_suffix(","))
   for at in 1..words.size {
@@ -130,7 +132,7 @@ fn scan(edit world: Map<Text, Int>, edit rng: random.Rng) -> List<Reading> {
 
 const variants: List<Settings> = [
   Settings {},
-  Settings { margin: 1, margin_step: 2, min_margin_sum: 1, max_margin: 3 },
+  Settings { margin: 1, margin_step: 2, min_margin_sum: 1, max_margin: 3, retry_pause: 10s },
   Settings { margin: 1, wait: 0s, reading_lifetime: 750ms, judging_window: 1s },
 ]
 
@@ -157,6 +159,7 @@ fn random_settings(edit rng: random.Rng) -> Settings {
     wait_step: rng.below(3) * 1s,
     reading_lifetime: (1 + rng.below(6)) * 1s,
     judging_window: (1 + rng.below(8)) * 1s,
+    retry_pause: rng.below(5) * 3s,
   }
 }
 
@@ -240,4 +243,10 @@ test "they match in every run of six steps among three providers" {
   var session = Session.new(Settings { wait: 0s })
   session.connected(0s, "a")
   try_every_run(session, 0s, 6)
+}
+
+test "they match in every run of five steps when each route starts at max_margin" {
+  var session = Session.new(Settings { wait: 0s, wait_step: 0s, max_margin: 3, retry_pause: 6s })
+  session.connected(0s, "a")
+  try_every_run(session, 0s, 5)
 }

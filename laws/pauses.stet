@@ -1,0 +1,61 @@
+// Pauses, as a caller sees them. verdicts.stet proves when one begins, and leads.stet that a route
+// is paused for just as long as its adjustment said.
+
+import /handover { Route, Settings, Tuner }
+
+import ./calls { Call, Reply, make_call }
+
+pub data Pause { since: Duration, length: Duration }
+
+// Returns the route's pause after a call, going only by what the caller said and was told.
+pub fn pause_after(pause: Pause?, call: Call, reply: Reply, route: Route) -> Pause? {
+  if reply is :refused { return pause }
+  now = try call.time()  // Only a restore has no time, and it ends every pause.
+  if reply is :adjusted(made) and made.blame.route == route and made.pause is some(length) {
+    return Pause { since: now, length }
+  }
+
+  running = try pause
+  if now - running.since < running.length { running } else { none }
+}
+
+// The harm that a pause is there to prevent. If a switch at max_margin fails and leaves the device
+// where it was, it isn't advised again within `retry_pause`, unless a restore comes between.
+pub fn a_refused_switch_is_not_soon_retried(
+  settings: Settings,
+  calls: [Call],
+  route: Route,
+) -> Bool {
+  claim if succeeds { result }
+
+  var tuner = Tuner.new(settings), refused_at: Duration? = none
+  for call in calls {
+    if retries_too_soon(edit tuner, edit refused_at, call, route) { return false }
+  }
+
+  true
+}
+
+fn retries_too_soon(
+  edit tuner: Tuner,
+  edit refused_at: Duration?,
+  call: Call,
+  route: Route,
+) -> Bool {
+  claim not result
+
+  Settings { max_margin, retry_pause, .. } = tuner.settings()
+  was_trying_at_limit =
+    tuner.switch_in_progress() == route and tuner.tuning(route.from, route.to).margin == max_margin
+  reply = make_call(edit tuner, call)
+  if reply is :refused { return false }
+  if call is :restore(_) { refused_at = none }
+  if call is :connected(now, provider) and was_trying_at_limit and provider == route.from {
+    refused_at = now
+  }
+
+  call is :observe(now, _)
+    and tuner.switch_in_progress() == route
+    and refused_at is some(at)
+    and now - at < retry_pause
+}
