@@ -1,17 +1,17 @@
 # Notes
 
 ## Open questions about the spec
-- **Should a switch that keeps failing be given up?** Each failure raises its margin, but only to `max_margin`. A rival that leads by that much is advised again after every failure, even on steady readings. We kept rule 2, and read rule 5 as being about switches that complete, and that no dropout or move of the caller's undoes.
 
 ## Rules that must always hold
 1. I'm never told to start a switch while another is in progress.
-2. I'm told to switch only when a rival has led by that pair's margin for that pair's waiting time, and then I am told, apart from the exception for rings below.
+2. I'm told to switch only when a rival has led by that pair's margin for that pair's waiting time, and then I am told, apart from a paused route and the exception for rings below.
 3. One failure is blamed on at most one decision, and changes only that decision's pair.
 4. The margins for the two directions of a pair always add up to more than zero.
 5. Steady readings never keep my device switching forever, unless its switches keep failing or being undone.
 6. No margin or waiting time is adjusted without an explanation that gives the true numbers, or goes beyond the limits that I set.
 7. The length of an outage never spares a switch from being judged early or misdirected.
 8. With no switch in progress, a dropout lowers no margin if the live readings showed the rival's lead to be less than `min_margin`.
+9. I'm never told to take a paused route, and every pause is explained and ends on time.
 
 ## Other rules
 - A lead of exactly the margin counts, and so does one that has lasted exactly the waiting time.
@@ -35,5 +35,6 @@
 - A switch that the tuner didn't advise is never blamed, but can show that the one before it was wrong.
 - Nothing is judged late within the judging window after a cancel, or after a switch that the tuner didn't advise, whatever reconnections and switches come between. The window is measured to the dropout, and a cancel with no switch in progress doesn't count.
 - A verdict on a route that's already at its limits is still returned, and says so.
+- A pause goes on even if a late verdict lowers its route's margin.
 - Margins don't drift back when all goes well. Only a verdict or a restore changes one.
 - A margin stops falling where the way back would need more than `max_margin`, even if that's above `min_margin`.

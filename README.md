@@ -56,6 +56,11 @@ The lead that a late verdict needs keeps a power cut at a strong provider from l
 
 A margin can fall below zero, so that the device leaves a provider that's about to vanish. The margin for the way back then rises if it has to, to keep up the pair's sum. To keep the device out of rings of three or more, it leaves a provider for one that reads no higher only once, until a reading changes on its way or the device moves without advice. NOTES.md has the finer rules.
 
+## Pauses
+A provider may read well and still refuse the device. So an early or misdirected verdict on a route whose margin was already at `max_margin` pauses that route for `retry_pause`, from the verdict. The adjustment's `pause` holds that length, and its explanation gives it too. There's no pause if the switch completed and the tuner then advised leaving, since a wavering signal isn't a refusal.
+
+No lead counts on a paused route, and a new one can start at a scan at or after the pause's end. Other routes aren't paused, even the way back or those to the same provider. A pause changes neither the rules for verdicts nor what `:disconnected` names. An accepted restore ends every pause, and nothing else ends one sooner. Pauses aren't part of `learned()`.
+
 ## Settings
 The defaults suit signal strength in dB. Change any of them, as in `Tuner.new(Settings { wait: 2s })`.
 
@@ -66,6 +71,7 @@ The defaults suit signal strength in dB. Change any of them, as in `Tuner.new(Se
 | `min_margin_sum` | 2 | The least that a pair's two margins add up to. |
 | `reading_lifetime` | 5s | How long a reading counts. **Make it longer than the time between your scans,** or no lead will last. |
 | `judging_window` | 5s | What "soon" means, and the longest outage that's judged late. Keep it above `max_wait`, or quick returns may go unseen. |
+| `retry_pause` | 60s | How long a route is paused. Zero means no pause, and less is refused. |
 
 ## What's proved
 These hold for any settings and any run of calls, including calls that are refused. The claims about one call are in handover.stet and src/, and those about a run are in laws/.
@@ -74,7 +80,7 @@ These hold for any settings and any run of calls, including calls that are refus
 - A switch is never advised while another is in progress, and only `connected`, `lost` or `cancel` ends one. Until then, every scan returns `:switching`, with its target and the time that it was advised.
 - A scan returns `:disconnected` just when the device has no provider, and names one with the highest live reading, if there is any.
 - A switch is advised only to a rival that has led by that direction's margin for its whole wait, going by the readings and times that you passed in, with neither reading expiring on the way.
-- If the device is connected and isn't switching, and a scan shows that a rival has done so since the last switch, reconnection, cancel or restore, a switch is advised, to the highest such rival. The one exception is the rule on rings above.
+- If the device is connected and isn't switching, and a scan shows that a rival has done so since the last switch, reconnection, cancel or restore, a switch is advised, to the highest such rival. The exceptions are pauses and the rule on rings.
 - That rule holds back a switch only if the rival reads no higher, and the device has come full circle: it completed such a switch from this provider, has moved only as advised since, and no provider on its way has changed its reading.
 - While the readings of n providers hold steady, at most n × (n + 1) advised switches complete, whatever has been learned and however long they take. The count can start again once if the readings were different earlier, and each time that the device connects to a different provider in any other way, as after a dropout. Add one if a switch was already in progress. Switches that fail or are canceled aren't counted, and may be advised again without end.
 
@@ -87,6 +93,11 @@ These hold for any settings and any run of calls, including calls that are refus
 - A switch that's judged early or misdirected after an outage would be judged alike after one of any other length.
 - Each verdict's route, evidence and time match what you reported, and it's misdirected just when the device ended up on a third provider.
 - A late verdict needs a dropout, and never one within the judging window after you canceled a switch or made your own.
+
+**Pauses**
+- An adjustment has a pause in just the cases above, and its length is `retry_pause`.
+- A route is paused from such an adjustment until that time has passed or a restore is accepted, and at no other time. No lead counts on it meanwhile, so it's never advised.
+- If a switch at `max_margin` fails and you report that the device stayed put, it isn't advised again within `retry_pause`, unless a restore comes between.
 
 **Tuning**
 - A pair's two margins always add up to more than zero, and every margin and wait is within your limits.

@@ -103,8 +103,11 @@ pub fn Tuner.observe(edit self, now: Duration, readings: [Reading]) -> Advice fa
       and every rival, _ in @signals.heard { not @signals.is_due(rival, from, @tunings) }
   }
 
-  // This is for laws/steady_readings.stet.
+  // These are for laws/steady_readings.stet and laws/leads.stet.
   claim if succeeds { @signals.only_learned(readings, old @signals) }
+  claim if succeeds {
+    @signals.has_expired_pauses(now, @settings().retry_pause, old @signals)
+  }
 
   @advance_to(now)
   @signals.record(now, readings)
@@ -118,6 +121,7 @@ pub fn Tuner.observe(edit self, now: Duration, readings: [Reading]) -> Advice fa
   rival = @signals.due_rival(current, @tunings) else return :stay
   route = Route { from: current, to: rival }
   @signals.note_advised(route)
+  if edit episode.stay.arrival is some(arrival) { arrival.was_told_to_leave = true }
   episode.attempt = Switch {
     route,
     started_at: now,
@@ -171,7 +175,9 @@ pub fn Tuner.connected(edit self, now: Duration, provider: Str) -> Adjustment? f
 
   @episode = Episode { stay: blame.next_stay(ended, provider, now) }
   culprit = try blame.judge(ended, provider, now, @tunings.settings)
-  adjustment.adjust(edit @tunings, culprit)
+  made = adjustment.adjust(edit @tunings, culprit, ended.has_wavered(culprit.route))
+  if made.pause is not none { @signals.pause(made.blame.route, now) }
+  made
 }
 
 // Reports that the device has no connection, which also ends any switch in progress. Don't report a
@@ -231,13 +237,15 @@ pub fn Tuner.settings(self) -> Settings { @tunings.settings }
 // Returns the tuning of every route that has been adjusted or restored, to keep across a restart.
 pub fn Tuner.learned(self) -> Map<Route, Tuning> { @tunings.learned }
 
-// Replaces all that has been learned. Routes that are left out go back to the settings' values.
+// Replaces all that has been learned, and ends every pause. Routes that are left out go back to the
+// settings' values.
 pub fn Tuner.restore(edit self, learned: Map<Route, Tuning>) fails BadTuning {
   claim if succeeds { identical(@learned(), learned) } else { identical(self, old self) }
   claim @switch_in_progress() == (old self).switch_in_progress()
   claim @settings() == (old self).settings() and @latest == old @latest
 
   @tunings.restore(learned)
+  @signals.end_all_pauses()
   @signals.restart_leads()
 }
 
@@ -248,9 +256,14 @@ fn Tuner.advance_to(edit self, now: Duration) {
     @signals.has_expired(now - @tunings.settings.reading_lifetime, is_unheard, old @signals)
   }
 
+  claim if succeeds {
+    @signals.has_expired_pauses(now, @settings().retry_pause, old @signals)
+  }
+
   if @latest is some(latest) and now < latest { fail TimeWentBack { now, latest } }
   @latest = now
   @signals.forget_before(now - @tunings.settings.reading_lifetime)
+  @signals.expire_pauses(now, @tunings.settings.retry_pause)
 
   // Nobody can be said to have led a provider while it went unheard.
   if @provider() is some(current) and @signals.quality(current) is none { @signals.restart_leads() }

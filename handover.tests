@@ -397,9 +397,10 @@ test "it's no ring if a reading changed along the way" {
   expect tuner.follow(2h, [("a", 50), ("b", 49), ("c", 10)]) == "ab"
 }
 
-test "a switch that fails with no outage is retried forever only if the lead reaches max_margin" {
-  (lead, expected) = each((5, 3), (11, 9), (12, 50))
-  var tuner = on_a(Settings { wait: 0s, wait_step: 0s }), attempts = 0
+test "a failing switch is retried until the margin passes the lead, or else once for each pause" {
+  (lead, retry_pause, expected) =
+    each((5, 60s, 3), (11, 60s, 9), (12, 60s, 10), (12, 10s, 14), (12, 0s, 50))
+  var tuner = on_a(Settings { wait: 0s, wait_step: 0s, retry_pause }), attempts = 0
   for tick in 0..50 {
     if tuner.hear(tick * 1s, [("a", 50), ("b", 50 + lead)]) == :stay { continue }
     expect tuner.ruling(tick * 1s, "a") == "a>b early"

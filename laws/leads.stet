@@ -83,6 +83,7 @@ fn watch_scan(
   // The watch and the tuner agree on the readings, so on the lead, and so on whether it's due.
   prove is_same(watch.ours, tuner, route.from)
   prove is_same(watch.theirs, tuner, route.to)
+  prove watch.pause?.since == tuner.signals.paused.get(route)
   tuning = tuner.tuning(route.from, route.to)
   prove tuning.wait >= 0s
   is_in_ring = tuner.signals.left_downhill.has(route.from)
@@ -148,6 +149,8 @@ spec fn Watch.agrees_with(self, tuner: Tuner, route: Route) -> Bool {
   is_same(@ours, tuner, route.from)
     and is_same(@theirs, tuner, route.to)
     and @led_since == if settled_on(tuner) == route.from { since } else { none }
+    and @pause?.since == tuner.signals.paused.get(route)
+    and if @pause is some(pause) { pause.length == tuner.settings().retry_pause }
 }
 
 spec fn is_same(heard: Heard?, tuner: Tuner, provider: Text) -> Bool {

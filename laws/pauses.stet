@@ -42,7 +42,10 @@ fn retries_too_soon(
   call: Call,
   route: Route,
 ) -> Bool {
+  proved require is_remembered(refused_at, tuner, route)
+
   claim not result
+  claim is_remembered(refused_at, tuner, route)
 
   Settings { max_margin, retry_pause, .. } = tuner.settings()
   was_trying_at_limit =
@@ -58,4 +61,16 @@ fn retries_too_soon(
     and tuner.switch_in_progress() == route
     and refused_at is some(at)
     and now - at < retry_pause
+}
+
+// Whether the refusal is in the past, and the route is paused and unused if it was recent.
+spec fn is_remembered(refused_at: Duration?, tuner: Tuner, route: Route) -> Bool {
+  at = refused_at else return true
+  tuner.latest is some(now)
+    and at <= now
+    and if now - at < tuner.settings().retry_pause {
+      tuner.signals.paused.get(route) is some(since)
+        and at <= since
+        and tuner.switch_in_progress() != route
+    }
 }

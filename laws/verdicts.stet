@@ -196,6 +196,9 @@ spec fn is_up_to_date(kept: Diary?, tuner: Tuner, watched: Text) -> Bool {
     and diary.provider == episode.stay.provider
     and diary.arrived?.route == episode.stay.arrival?.switch.route
     and diary.arrived?.at == episode.stay.arrival?.at
+    and (if episode.stay.arrival is some(came) {
+      diary.was_told_to_leave == came.was_told_to_leave
+    })
     and diary.leaving?.route == episode.attempt?.route
     and diary.leaving?.at == episode.attempt?.started_at
     and diary.lost_at == episode.dropout?.at
@@ -203,7 +206,11 @@ spec fn is_up_to_date(kept: Diary?, tuner: Tuner, watched: Text) -> Bool {
     and heard_the_same(diary.arrived, episode.stay.arrival?.switch, watched)
     and heard_the_same(diary.leaving, episode.attempt, watched)
     and if episode.dropout is some(dropout) and watched != diary.provider {
+      was_far_behind = dropout.heard.get(diary.provider) is some(ours)
+        and dropout.heard.get(watched) is some(theirs)
+        and theirs - ours < tuner.settings().min_margin
       diary.could_hear_when_lost == dropout.heard.has(watched)
+        and diary.was_far_behind_when_lost == was_far_behind
     }
 }
 

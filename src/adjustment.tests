@@ -5,7 +5,7 @@ import ./tunings { Route }
 fn explain(settings: Settings, verdict: Verdict, evidence: Evidence, ended_on: Str) -> Text {
   var tunings = Tunings.new(settings)
   route = Route { from: "a", to: "b" }
-  "{adjust(edit tunings, Blame { route, verdict, evidence, ended_on })}"
+  "{adjust(edit tunings, Blame { route, verdict, evidence, ended_on }, has_wavered: false)}"
 }
 
 expect explain(Settings {}, :early, :left_after(2s), "a")
@@ -18,7 +18,8 @@ expect explain(Settings {}, :misdirected, :dropped_after(500ms), "c")
 
 expect explain(Settings { max_margin: 3 }, :early, :not_completed, "a")
   == "The switch from a to b was early: it never completed, and the device ended up on a. "
-    + "Its margin stays at 3, as far as the settings allow, and its wait rose from 1s to 1.25s."
+    + "Its margin stays at 3, as far as the settings allow, and its wait rose from 1s to 1.25s. "
+    + "This route is now paused for 60s."
 
 expect explain(Settings { margin: 1 }, :late, :dropped_first, "b")
   == "The switch from a to b was late: the connection dropped first, and came back on b. "

@@ -6,7 +6,13 @@ import ./tunings { Route }
 // A switch that the tuner advised. The alternatives are the other rivals that it could hear then.
 pub data Switch { route: Route, started_at: Duration, alternatives: List<Text> }
 
-pub data Arrival { switch: Switch, at: Duration }
+pub data Arrival {
+  switch: Switch,
+  at: Duration,
+
+  // Whether any switch has been advised since, even one that failed or was canceled.
+  was_told_to_leave: Bool = false,
+}
 
 // The device's time on one provider.
 pub data Stay {
@@ -48,6 +54,11 @@ spec fn Switch.is_consistent(self) -> Bool {
 // Whether the device came by this route, or has tried to leave by it.
 pub spec fn Episode.involves(self, route: Route) -> Bool {
   @stay.arrival?.switch.route == route or @attempt?.route == route
+}
+
+// Whether the device came by this route, and the tuner then advised it to leave.
+pub fn Episode.has_wavered(self, route: Route) -> Bool {
+  @stay.arrival is some(arrival) and arrival.switch.route == route and arrival.was_told_to_leave
 }
 
 pub type Verdict = early | late | misdirected

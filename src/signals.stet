@@ -17,9 +17,14 @@ pub type Signals {
 
   // The readings of both ends of each advised switch. If one changes, the device isn't in a ring.
   pub readonly trail: Map<Text, Int>,
+
+  // The routes on which no lead counts for now, and when the pause of each began.
+  pub readonly paused: Map<Route, Duration>,
 }
 
-pub fn Signals.new() -> Signals { Signals { heard: Map(), left_downhill: Set(), trail: Map() } }
+pub fn Signals.new() -> Signals {
+  Signals { heard: Map(), left_downhill: Set(), trail: Map(), paused: Map() }
+}
 
 pub fn Signals.quality(self, provider: Str) -> Int? { @heard.get(provider)?.quality }
 
@@ -74,6 +79,16 @@ pub fn Signals.forget_trail(edit self) {
   @trail.clear()
   @left_downhill.clear()
 }
+
+pub fn Signals.pause(edit self, route: Route, now: Duration) { @paused[route] = now }
+
+pub fn Signals.expire_pauses(edit self, now: Duration, length: Duration) {
+  claim @has_expired_pauses(now, length, old self)
+
+  @paused.retain((_, since) => now - since < length)
+}
+
+pub fn Signals.end_all_pauses(edit self) { @paused.clear() }
 
 pub fn Signals.restart_leads(edit self) {
   claim @has_same_readings(old self)
@@ -136,7 +151,8 @@ pub fn Signals.leads(self, rival: Str, current: Str, tunings: Tunings) -> Bool {
   ours = @quality(current) else return false
   theirs = @quality(rival) else return false
   if theirs <= ours and @left_downhill.has(current) { return false }
-  rival != current and i128(theirs) - ours >= tunings.get(Route { from: current, to: rival }).margin
+  route = Route { from: current, to: rival }
+  rival != current and i128(theirs) - ours >= tunings.get(route).margin and not @paused.has(route)
 }
 
 // A lead counts only up to the older of the two readings that show it. Otherwise one freak reading
@@ -205,6 +221,19 @@ pub spec fn Signals.has_expired(self, cutoff: Duration, restarts: Bool, before: 
     } else {
       not @heard.has(provider)
     }
+  }
+}
+
+// Whether just the pauses that have lasted their whole length are gone.
+pub spec fn Signals.has_expired_pauses(
+  self,
+  now: Duration,
+  length: Duration,
+  before: Signals,
+) -> Bool {
+  every route: Route {
+    was = before.paused.get(route)
+    @paused.get(route) == if was is some(since) and now - since < length { was } else { none }
   }
 }
 

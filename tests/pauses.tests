@@ -1,0 +1,146 @@
+// When a route is paused, and what that does and doesn't hold back.
+
+import handover { BadTuning, Reading, Route, Settings, Tuner, Tuning }
+
+const a_to_b = Route { from: "a", to: "b" }
+
+fn scan(qualities: [(Str, Int)]) -> List<Reading> {
+  qualities.map(((provider, quality)) => Reading { provider, quality })
+}
+
+const b_leads = scan([("a", 50), ("b", 70)])
+
+// Scans every second until a switch is advised, and says where to and when.
+fn next_switch(edit tuner: Tuner, start: Duration, readings: [Reading]) -> Text {
+  for second in 0..200 {
+    now = start + second * 1s
+    if tuner.observe(now, readings) is :switch_to(rival) { return "{rival} at {now}" }
+  }
+
+  "none"
+}
+
+// Returns a tuner that began a switch from a to b at 2s.
+fn trying_b(settings: Settings = Settings {}, margin: Int = 12) -> Tuner {
+  var tuner = Tuner.new(settings)
+  expect tuner.connected(0s, "a") is none
+  tuner.restore(Map.of_pairs([(a_to_b, Tuning { margin, wait: 1s })]))
+  expect next_switch(edit tuner, 1s, b_leads) == "b at 2s"
+  tuner
+}
+
+// Returns a tuner on a, whose route to b was paused at 3s.
+fn refused_by_b() -> Tuner {
+  var tuner = trying_b()
+  expect tuner.connected(3s, "a")?.pause == 60s
+  tuner
+}
+
+// Returns a tuner that reached b at 2s, and began a switch back at 4s.
+fn told_to_leave_b() -> Tuner {
+  var tuner = trying_b()
+  expect tuner.connected(2s, "b") is none
+  expect next_switch(edit tuner, 3s, scan([("a", 50), ("b", 40)])) == "a at 4s"
+  tuner
+}
+
+expect Tuner.new(Settings { retry_pause: -1s }) fails :retry_pause
+
+test "a switch that fails at max_margin pauses its route, and says so" {
+  var tuner = trying_b()
+  made = tuner.connected(3s, "a") else panic("a switch that fails is always judged")
+  expect made.after == Tuning { margin: 12, wait: 1250ms } and made.pause == 60s
+  expect made.blame.verdict == :early and "{made}".ends_with(" This route is now paused for 60s.")
+  expect next_switch(edit tuner, 3s, b_leads) == "b at 65s"
+}
+
+test "there's no pause if the margin could still rise, or retry_pause is zero" {
+  (margin, retry_pause) = each((11, 60s), (12, 0s))
+  var tuner = trying_b(Settings { retry_pause }, margin)
+  made = tuner.connected(3s, "a") else panic("a switch that fails is always judged")
+  expect made.after.margin == 12 and made.pause is none and not "{made}".contains("pause")
+  expect next_switch(edit tuner, 4s, b_leads) == "b at 6s"
+}
+
+test "a lead can start at the end of a pause, and no sooner" {
+  (start, expected) = each((63s, "b at 64.25s"), (63s - 1us, "b at 66.25s"))
+  var tuner = refused_by_b()
+  expect tuner.observe(start, b_leads) == :stay
+  expect next_switch(edit tuner, 64250ms, b_leads) == expected
+}
+
+test "a restore ends a pause, which isn't part of what was learned" {
+  var tuner = refused_by_b()
+  tuner.restore(tuner.learned())
+  expect next_switch(edit tuner, 4s, b_leads) == "b at 6s"
+}
+
+test "a pause outlasts a refused restore, a late verdict, a move away and expired readings" {
+  var tuner = refused_by_b()
+  expect tuner.restore(Map.of_pairs([(a_to_b, Tuning { margin: 13, wait: 1s })])) fails BadTuning {
+    ..,
+  }
+
+  tuner.cancel(3s)
+  tuner.lost(4s)
+  late = tuner.connected(5s, "b") else panic("b led at the dropout")
+  expect late.after.margin == 11 and late.pause is none
+  expect tuner.connected(20s, "a") is none
+  expect next_switch(edit tuner, 30s, b_leads) == "b at 64s"
+}
+
+test "another route to the same provider isn't paused" {
+  var tuner = refused_by_b()
+  readings = b_leads + scan([("c", 55)])
+  expect next_switch(edit tuner, 4s, readings) == "c at 5s"
+  expect tuner.connected(5s, "c") is none
+  expect next_switch(edit tuner, 6s, readings) == "b at 7s"
+}
+
+test "the way back isn't paused" {
+  var tuner = refused_by_b()
+  expect tuner.connected(4s, "b") is none
+  expect next_switch(edit tuner, 5s, scan([("a", 50), ("b", 40)])) == "a at 6s"
+}
+
+test "a device that's lost is still told of the provider that refused it" {
+  var tuner = refused_by_b()
+  tuner.lost(4s)
+  expect tuner.observe(5s, b_leads) == :disconnected("b")
+}
+
+test "a misdirected switch is paused too, from its verdict and not from its dropout" {
+  var tuner = trying_b()
+  tuner.lost(3s)
+  made = tuner.connected(100s, "c")
+  expect made?.blame.verdict == :misdirected and made?.pause == 60s
+  expect tuner.connected(101s, "a") is none
+  expect next_switch(edit tuner, 102s, b_leads) == "b at 162s"
+}
+
+test "a quick return that the tuner advised begins no pause" {
+  var tuner = told_to_leave_b()
+  made = tuner.connected(4s, "a")
+  expect made?.blame.route == a_to_b and made?.blame.verdict == :early and made?.pause is none
+  expect next_switch(edit tuner, 5s, b_leads) == "b at 7s"
+}
+
+test "advice to leave still counts if it was canceled, failed or ended in a dropout" {
+  var tuner = told_to_leave_b()
+  match each(0..3) {
+    0 => tuner.cancel(4s)
+    1 => _ = tuner.connected(4s, "b")
+    else => tuner.lost(4s)
+  }
+
+  made = tuner.connected(5s, "a")
+  expect made?.blame.route == a_to_b and made?.pause is none
+}
+
+test "a quick return by the caller's own choice, or by a dropout, begins a pause" {
+  var tuner = trying_b()
+  expect tuner.connected(2s, "b") is none
+  if each(false, true) { tuner.lost(3s) }
+  expect tuner.connected(4s, "a")?.pause == 60s
+  expect next_switch(edit tuner, 5s, b_leads) == "b at 66s"
+}
