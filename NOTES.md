@@ -1,13 +1,18 @@
 # Notes
 
 ## Open questions about the spec
+- **Should a refusal just after another switch begin a pause?** Say that a reads 50, b 70 and c 90, and each try at c drops the device back on a. The route from a to c is paused, so the device goes to b, and is at once sent on to c. That's a quick return, so a to b takes the blame, and isn't paused, since the tuner advised leaving b. Then b to c is never blamed, and is retried without end, some 500 times an hour. We kept to the ticket. The alternative is to spare a switch its pause only if the device didn't drop out as it left.
+- **Does advice to leave spare a switch its pause if that advice was canceled or failed?** We took the ticket at its word, so it does, for the rest of that stay: the signal did waver. The alternative is to count only advice that was still in progress when the stay ended.
 
 ## Rules that must always hold
 1. I'm never told to start a switch while another is in progress.
 2. I'm told to switch only when a rival has led by that pair's margin for that pair's waiting time, and then I am told, apart from a paused route and the exception for rings below.
 3. One failure is blamed on at most one decision, and changes only that decision's pair.
 4. The margins for the two directions of a pair always add up to more than zero.
-5. Steady readings never keep my device switching forever, unless its switches keep failing or being undone.
+5. Steady readings never keep my device switching forever, except in these cases:
+   - A rival leads by `max_margin`, and the switch to it keeps being judged early or misdirected. It's then tried at most once for each `retry_pause`, unless it completed and the tuner advised leaving.
+   - A switch keeps being canceled, failing or being undone with no such verdict against it, as when it's undone after the judging window, or the blame goes to the switch before it.
+   - Its margin can't keep rising, because `margin_step` is zero, or late verdicts or restores keep lowering it.
 6. No margin or waiting time is adjusted without an explanation that gives the true numbers, or goes beyond the limits that I set.
 7. The length of an outage never spares a switch from being judged early or misdirected.
 8. With no switch in progress, a dropout lowers no margin if the live readings showed the rival's lead to be less than `min_margin`.

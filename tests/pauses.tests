@@ -144,3 +144,22 @@ test "a quick return by the caller's own choice, or by a dropout, begins a pause
   expect tuner.connected(4s, "a")?.pause == 60s
   expect next_switch(edit tuner, 5s, b_leads) == "b at 66s"
 }
+
+// These two show where rule 5 in NOTES.md stops.
+test "a margin that can't rise to max_margin begins no pause" {
+  var tuner = trying_b(Settings { margin_step: 0, wait_step: 0s }, margin: 11)
+  for second in 3..100 {
+    expect tuner.connected(second * 1s, "a") is some(made) and made.pause is none
+    expect next_switch(edit tuner, second * 1s, b_leads) == "b at {(second + 1) * 1s}"
+  }
+}
+
+test "a refusal that's also a quick return pauses neither switch" {
+  var tuner = trying_b()
+  expect tuner.connected(2s, "b") is none
+  expect next_switch(edit tuner, 3s, b_leads + scan([("c", 90)])) == "c at 4s"
+  tuner.lost(5s)
+  made = tuner.connected(6s, "a")
+  expect made?.blame.route == a_to_b and made?.pause is none
+  expect tuner.tuning("b", "c") == Tuning { margin: 3, wait: 1s }
+}
