@@ -334,6 +334,23 @@ test "a ring isn't reopened by a provider outside it, or by a dropout during eac
   expect visited == "bca"
 }
 
+test "a ring isn't reopened by a provider outside it that reads highest" {
+  var tuner = on_a(), visited = ""
+  tuner.restore(Map.of([("a", "b"), ("b", "c"), ("c", "a")], ((from, to)) => {
+    (Route { from, to }, Tuning { margin: 0, wait: 0s })
+  }))
+
+  for tick in 1..=100 {
+    now = tick * 10s
+    advice = tuner.hear(now, [("a", 50), ("b", 50), ("c", 50), ("d", 51 + tick % 2)])
+    :switch_to(rival) = advice else continue
+    expect tuner.ruling(now, rival) == "nobody"
+    visited += rival
+  }
+
+  expect visited == "bca"
+}
+
 test "a provider that was left for no better isn't taken to be in range" {
   var tuner = on_a_ring()
   expect tuner.follow(1h, [("a", 50), ("b", 49), ("c", 48)]) == "bca"
