@@ -103,6 +103,12 @@ pub fn Tuner.observe(edit self, now: Duration, readings: [Reading]) -> Advice fa
       and every rival, _ in @signals.heard { not @signals.is_due(rival, from, @tunings) }
   }
 
+  // No provider gets onto the trail from outside a ring, or it could reopen that ring.
+  claim if succeeds {
+    advised: Route? = if result is :switch_to(_) { @switch_in_progress() } else { none }
+    @signals.has_traced(advised, old @signals)
+  }
+
   // These are for laws/steady_readings.stet and laws/leads.stet.
   claim if succeeds { @signals.only_learned(readings, old @signals) }
   claim if succeeds {
@@ -111,13 +117,16 @@ pub fn Tuner.observe(edit self, now: Duration, readings: [Reading]) -> Advice fa
 
   @advance_to(now)
   @signals.record(now, readings)
+  prove @signals.has_traced(none, old @signals)
 
   edit episode = @episode else return :disconnected(@signals.best())
   if episode.dropout is not none { return :disconnected(@signals.best()) }
   if episode.attempt is some(switch) { return :switching(switch.route.to, switch.started_at) }
 
   current = episode.stay.provider
+  spec recorded = @signals
   @signals.track_leads(now, current, @tunings)
+  proof signals.same_readings_contradict_alike(@signals, recorded, (old @signals).trail)
   rival = @signals.due_rival(current, @tunings) else return :stay
   route = Route { from: current, to: rival }
   @signals.note_advised(route)

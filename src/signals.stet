@@ -47,6 +47,7 @@ pub fn Signals.forget_before(edit self, cutoff: Duration) {
 
 pub fn Signals.record(edit self, now: Duration, readings: [Reading]) {
   claim @has_stored(now, readings, old self) and @only_learned(readings, old self)
+  claim @has_traced(none, old self)
 
   @store(now, readings)
   if @heard.any((provider, signal) => @trail.get(provider) is some(was) and was != signal.quality) {
@@ -256,4 +257,26 @@ pub spec fn Signals.only_learned(self, readings: [Reading], before: Signals) -> 
   every provider, signal in @heard {
     (last_reading(readings, provider) else before.quality(provider)) == signal.quality
   }
+}
+
+// Whether the trail gained just the ends of the advised switch, and was forgotten first just if a
+// reading on it changed.
+pub spec fn Signals.has_traced(self, advised: Route?, before: Signals) -> Bool {
+  is_kept = not @contradicts(before.trail)
+  every provider: Text {
+    was: Int? = if is_kept { before.trail.get(provider) } else { none }
+    is_an_end = provider == advised?.from or provider == advised?.to
+    @trail.get(provider) == (if is_an_end { @quality(provider) } else { was })
+      and @left_downhill.has(provider) == (is_kept and before.left_downhill.has(provider))
+  }
+}
+
+pub spec fn Signals.contradicts(self, trail: Map<Text, Int>) -> Bool {
+  any provider, signal in @heard { trail.get(provider) is some(was) and was != signal.quality }
+}
+
+pub proof fn same_readings_contradict_alike(one: Signals, other: Signals, trail: Map<Text, Int>) {
+  require one.has_same_readings(other)
+
+  claim one.contradicts(trail) == other.contradicts(trail)
 }
