@@ -6,6 +6,7 @@ import /src/signals { last_reading }
 
 import ./calls { Call, make_call, settled_on }
 import ./pauses { Pause, pause_after }
+import ./rings { Trip }
 
 data Heard { quality: Int, at: Duration }
 
@@ -18,12 +19,14 @@ data Watch {
   // The first of an unbroken series of scans, up to now, at which the rival led.
   led_since: Duration? = none,
 
+  // What may keep a lead from counting.
   pause: Pause? = none,
+  trip: Trip = Trip {},
 }
 
 // A switch is advised only when its rival has led by the margin for the waiting time. And whenever
-// one has, a switch is advised, to it or to a rival that ranks above it. Whether the rule on rings
-// applies is taken from the tuner, and rings.stet proves when it may.
+// one has, a switch is advised, to it or to a rival that ranks above it. Whether the route is
+// paused, and whether the rule on rings applies, are worked out from the calls and their replies.
 pub fn a_switch_is_advised_just_when_due(settings: Settings, calls: [Call], route: Route) -> Bool {
   require route.from != route.to
 
@@ -51,8 +54,25 @@ fn watch_call(edit tuner: Tuner, edit watch: Watch, call: Call, route: Route) ->
   }
 
   was_on = tuner.provider()
-  reply = make_call(edit tuner, call)
+  reply = watch.trip.follow(edit tuner, call)
   if reply is :refused { return true }
+
+  // The search is much shorter if it's first shown what the call does to any reading.
+  prove every name: Text {
+    was = (old tuner).signals.heard.get(name)
+    has_expired = call.time() is some(now)
+      and was is some(signal)
+      and signal.heard_at < now - tuner.settings().reading_lifetime
+    if has_expired or (call is :lost(_) and was_on == name) {
+      tuner.quality(name) is none
+    } else {
+      tuner.quality(name) == was?.quality
+        and tuner.signals.heard.get(name)?.heard_at == was?.heard_at
+    }
+  } by {
+    cases call
+  }
+
   watch.pause = pause_after(watch.pause, call, reply, route)
   if call.time() is some(now) { watch.expire(now - tuner.settings().reading_lifetime) }
   if call is :lost(_) and was_on == route.from { watch.ours = none }
@@ -74,7 +94,7 @@ fn watch_scan(
   claim watch.agrees_with(tuner, route)
 
   was_settled_here = settled_on(tuner) == route.from
-  advice = tuner.observe(now, readings) catch _ { return true }
+  :advice(advice) = watch.trip.follow_scan(edit tuner, now, readings) else return true
   watch.pause = pause_after(watch.pause, :observe(now, readings), :advice(advice), route)
   watch.expire(now - tuner.settings().reading_lifetime)
   watch.hear(now, readings, route)
@@ -86,7 +106,8 @@ fn watch_scan(
   prove watch.pause?.since == tuner.signals.paused.get(route)
   tuning = tuner.tuning(route.from, route.to)
   prove tuning.wait >= 0s
-  is_in_ring = tuner.signals.left_downhill.has(route.from)
+  is_in_ring = watch.trip.left_downhill.has(route.from)
+  prove is_in_ring == tuner.signals.left_downhill.has(route.from)
   watch.led_since = if watch.leads(tuning.margin, is_in_ring) {
     watch.led_since else now
   } else {
@@ -146,7 +167,8 @@ fn ranks_above(tuner: Tuner, winner: Text, loser: Text) -> Bool {
 
 spec fn Watch.agrees_with(self, tuner: Tuner, route: Route) -> Bool {
   since = tuner.signals.heard.get(route.to)?.leading_since
-  is_same(@ours, tuner, route.from)
+  @trip.agrees_with(tuner)
+    and is_same(@ours, tuner, route.from)
     and is_same(@theirs, tuner, route.to)
     and @led_since == if settled_on(tuner) == route.from { since } else { none }
     and @pause?.since == tuner.signals.paused.get(route)
