@@ -30,6 +30,7 @@ pub fn only_a_ring_holds_a_switch_back(settings: Settings, calls: [Call], home: 
 
   var tuner = Tuner.new(settings), trip = Trip {}
   for call in calls {
+    // This is what ties the tuner's trail to the calls that were made.
     invariant trip.agrees_with(tuner)
 
     _ = trip.follow(edit tuner, call)
@@ -66,6 +67,8 @@ pub fn Trip.follow_scan(edit self, edit tuner: Tuner, now: Duration, readings: [
 
   advice = tuner.observe(now, readings) catch _ { return :refused }
   latest = updated(@readings, readings)
+
+  // The trip and the tuner agree on the readings, and so on whether one has changed at a stop.
   prove every name: Text {
     if last_reading(readings, name) is some(quality) { tuner.quality(name) == quality }
   }
@@ -114,13 +117,7 @@ fn updated(earlier: Map<Text, Int>, readings: [Reading]) -> Map<Text, Int> {
   }
 
   var latest = copy earlier
-  for at, reading in readings {
-    invariant every name: Text {
-      latest.get(name) == (last_reading(readings[..at], name) else earlier.get(name))
-    }
-
-    latest[reading.provider] = reading.quality
-  }
+  for reading in readings { latest[reading.provider] = reading.quality }
 
   latest
 }

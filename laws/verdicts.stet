@@ -1,7 +1,7 @@
 // Verdicts fit what the caller reported, in any run of calls.
 
 import /handover { Adjustment, Blame, Evidence, Route, Settings, Tuner }
-import /src/blame { Switch }
+import /src/blame { Dropout, Switch }
 
 import ./calls { Call, Reply, make_call }
 import ./dropouts { is_far_behind }
@@ -56,6 +56,19 @@ fn check_call(edit tuner: Tuner, edit kept: Diary?, call: Call, watched: Text) -
   was_far_behind = call is :lost(now) and is_far_behind(tuner, watched, now)
   reply = make_call(edit tuner, call)
   if reply is :refused { return true }
+
+  // Two steps shorten the search. A new switch holds the other rivals that can be heard.
+  prove if reply is :advice(:switch_to(to)) and watched != to and watched != tuner.provider() {
+    tuner.episode?.attempt is some(switch)
+      and switch.alternatives.has(watched) == (tuner.quality(watched) is not none)
+  }
+
+  // A new dropout holds the readings that were live.
+  prove if call is :lost(_) and (old tuner).provider() is some(from) and watched != from {
+    tuner.episode?.dropout is some(dropout)
+      and dropout.heard.has(watched) == (tuner.quality(watched) is not none)
+      and was_far_behind == shows_far_behind(dropout, from, watched, tuner.settings())
+  }
 
   blame: Blame? = if reply is :adjusted(made) { made.blame } else { none }
   edit diary = kept else {
@@ -206,11 +219,9 @@ spec fn is_up_to_date(kept: Diary?, tuner: Tuner, watched: Text) -> Bool {
     and heard_the_same(diary.arrived, episode.stay.arrival?.switch, watched)
     and heard_the_same(diary.leaving, episode.attempt, watched)
     and if episode.dropout is some(dropout) and watched != diary.provider {
-      was_far_behind = dropout.heard.get(diary.provider) is some(ours)
-        and dropout.heard.get(watched) is some(theirs)
-        and theirs - ours < tuner.settings().min_margin
       diary.could_hear_when_lost == dropout.heard.has(watched)
-        and diary.was_far_behind_when_lost == was_far_behind
+        and diary.was_far_behind_when_lost
+          == shows_far_behind(dropout, diary.provider, watched, tuner.settings())
     }
 }
 
@@ -218,4 +229,10 @@ spec fn heard_the_same(noted: Move?, recorded: Switch?, watched: Text) -> Bool {
   if recorded is some(switch) and watched != switch.route.from and watched != switch.route.to {
     noted?.could_hear == switch.alternatives.has(watched)
   }
+}
+
+spec fn shows_far_behind(dropout: Dropout, from: Text, rival: Text, settings: Settings) -> Bool {
+  dropout.heard.get(from) is some(ours)
+    and dropout.heard.get(rival) is some(theirs)
+    and theirs - ours < settings.min_margin
 }
