@@ -81,7 +81,7 @@ These hold for any settings and any run of calls, including calls that are refus
 - A scan returns `:disconnected` just when the device has no provider, and names one with the highest live reading, if there is any.
 - A switch is advised only to a rival that has led by that direction's margin for its whole wait, going by the readings and times that you passed in, with neither reading expiring on the way.
 - If the device is connected and isn't switching, and a scan shows that a rival has done so since the last switch, reconnection, cancel or restore, a switch is advised, to the highest such rival. The exceptions are pauses and the rule on rings.
-- That rule holds back a switch just if the rival reads no higher, and the device has come full circle: it completed such a switch from this provider, and since that was advised, it has moved only as advised, and neither end of any advised switch has changed its reading. So a provider outside a ring can't reopen it. All of that goes by your calls and their replies.
+- That rule holds back a switch just if the rival reads no higher, and the device has come full circle: it completed such a switch from this provider, and nothing has reopened the ring since that was advised. Just two things do: a move that wasn't advised, and a changed reading at either end of a switch that was advised since the last reopening. So a provider outside a ring can't reopen it. All of that goes by your calls and their replies.
 - While the readings of n providers hold steady, at most n × (n + 1) advised switches complete, whatever has been learned and however long they take. The count can start again once if the readings were different earlier, and each time that the device connects to a different provider in any other way, as after a dropout. Add one if a switch was already in progress. Switches that fail or are canceled aren't counted, and rule 5 in NOTES.md says when they may be advised again without end.
 
 **Blame**
@@ -102,7 +102,7 @@ These hold for any settings and any run of calls, including calls that are refus
 **Tuning**
 - A pair's two margins always add up to more than zero, and every margin and wait is within your limits.
 - Apart from a restore, only `connected` changes a tuning. It changes at most one pair, by one step or as far as the limits allow, and returns an adjustment with the true numbers before and after.
-- With no switch in progress, a dropout lowers no margin if the live readings showed the rival's lead to be less than `min_margin`.
+- With no switch in progress, a dropout lowers no margin if it ends on a rival whose lead the live readings showed to be less than `min_margin`.
 - What one tuner has learned is always accepted by another with the same settings, and gives it the same tunings.
 
 No call panics. Settings, restored tunings and the order of times are your input, so they're checked at run time. A time is refused only if an accepted call had a later one.
@@ -110,7 +110,7 @@ No call panics. Settings, restored tunings and the order of times are your input
 ## What's only tested
 - How often a switch that keeps failing is tried in all. With a at 50, b at 70 and a scan each second, a b that refuses the device is tried 64 times in an hour.
 - Which of several equal providers `:disconnected` names.
-- Which settings are refused, and the wording of explanations.
+- Which settings are refused, and the wording of explanations, including that they mention a pause.
 - That tuning helps. On the demo's route, 60 laps have at most 12 dropouts, against 120 or more without it.
 
 A slow model in tests/ works out all advice, verdicts and tunings for itself. The tuner is compared with it in long random sessions under varied settings, and in every run of six steps in a small world of three providers.
