@@ -1,26 +1,28 @@
 # Notes
 
 ## Open questions about the spec
-- **Should a refusal just after another switch begin a pause?** Say that a reads 50, b 70 and c 90, and each try at c drops the device back on a. The route from a to c is paused, so the device goes to b, and is at once sent on to c. That's a quick return, so a to b takes the blame, and isn't paused, since the tuner advised leaving b. Then b to c is never blamed, and is retried without end, some 500 times an hour. We kept to the ticket. The alternative is to spare a switch its pause only if the device didn't drop out as it left.
-- **Does advice to leave spare a switch its pause if that advice was canceled or failed?** We took the ticket at its word, so it does, for the rest of that stay: the signal did waver. The alternative is to count only advice that was still in progress when the stay ended.
+- **Should a rescue that keeps failing ever be given up?** Say that a reads 35, which is weak, and b reads 42 and refuses the device. Rule 5 used to end the tries once the margin passed b's lead. But a rescue ignores the margin, and has to be advised whenever it's allowed, even straight after a pause. So b is tried once for each `retry_pause`, without end, and we widened rule 5's first exception to say so. The alternative is to stop after some number of tries, which leaves the device on a dying link.
 
 ## Rules that must always hold
 1. I'm never told to start a switch while another is in progress.
-2. I'm told to switch only when a rival has led by that pair's margin for that pair's waiting time, and then I am told, apart from a paused route and the exception for rings below.
+2. Apart from a rescue, I'm told to switch only when a rival has led by that pair's margin for that pair's waiting time, and then I am told, apart from a barred rival, a paused route and the exception for rings below.
 3. One failure is blamed on at most one decision, and changes only that decision's pair.
 4. The margins for the two directions of a pair always add up to more than zero.
 5. Steady readings never keep my device switching forever, except in these cases:
-   - A rival leads by `max_margin`, and the switch to it keeps being judged early or misdirected. It's then tried at most once for each `retry_pause`, unless it completed and the tuner advised leaving.
-   - A switch keeps being canceled, failing or being undone with no such verdict against it, as when it's undone after the judging window, or the blame goes to the switch before it.
+   - A rival leads by `max_margin`, or by enough for a rescue, and the switch to it keeps being judged early or misdirected. It's then tried at most once for each `retry_pause`, unless it completed and the tuner advised leaving.
+   - A switch keeps being canceled, or being undone with no such verdict against it, as when it's undone after the judging window, or it's a rescue that's spared.
    - Its margin can't keep rising, because `margin_step` is zero, or late verdicts or restores keep lowering it.
 6. No margin or waiting time is adjusted without an explanation that gives the true numbers, or goes beyond the limits that I set.
 7. The length of an outage never spares a switch from being judged early or misdirected.
-8. With no switch in progress, a dropout lowers no margin if the live readings showed the rival's lead to be less than `min_margin`.
+8. With no switch in progress, a dropout lowers no margin if the live readings showed the rival's lead to be less than `min_margin`, or the rival to be barred.
 9. I'm never told to take a paused route, and every pause is explained and ends on time.
+10. I'm never told to switch to a barred rival.
+11. Only a rescue skips a route's margin or wait, and when one is allowed, I'm told to switch.
+12. Two rescues are never advised less than `rescue_interval` apart.
 
 ## Other rules
 - A lead of exactly the margin counts, and so does one that has lasted exactly the waiting time.
-- A lead counts only up to the older of the two latest readings, so one freak reading can't cause a switch unless the wait is zero. By default, four late verdicts make it zero.
+- A lead counts only up to the older of the two latest readings, so one freak reading can't cause an ordinary switch unless the wait is zero. By default, four late verdicts make it zero.
 - A lead starts again when it's interrupted, when either reading expires, and after a switch, a reconnection, a cancel or a restore.
 - No switch is advised while the provider in use has no live reading. If it's gone, the caller reports a loss.
 - Of the rivals that are due, the highest is chosen, and a tie goes to the name that sorts first.
@@ -30,9 +32,9 @@
 - The one move to a provider that reads no higher is used up when the device gets there, even by way of a dropout. A switch that fails or is canceled doesn't use it.
 - Every provider gets that move back when either end of an advised switch changes its reading, or the device connects to a different provider that wasn't advised. An expired reading doesn't give it back, and nor does a dropout that ends on the same provider.
 - A switch never times out. It stays in progress until the caller ends it.
-- A provider that was lost has no live reading until it's heard again. So it isn't named as the best, and a second dropout from it can be late whatever the rival reads.
+- A provider that was lost has no live reading until it's heard again. So it isn't named as the best, and a second dropout from it can be late however far behind a usable rival reads.
 - A failure is judged when the device next connects. A switch that goes well isn't reported.
-- If several decisions could be blamed, a quick return comes first, then a switch that failed, then a misdirected one, and last a late one.
+- If several decisions could be blamed, a switch that failed comes first, then a quick return, then a misdirected one, and last a late one.
 - A quick return is timed from the end of one switch to the start of the next.
 - A completed switch is misdirected only if the provider that the device ended up on could be heard when the switch was advised.
 - A dropout soon after a switch, which ends back on the new provider, makes that switch early if the old provider could still be heard.
@@ -40,6 +42,9 @@
 - A switch that the tuner didn't advise is never blamed, but can show that the one before it was wrong.
 - Nothing is judged late within the judging window after a cancel, or after a switch that the tuner didn't advise, whatever reconnections and switches come between. The window is measured to the dropout, and a cancel with no switch in progress doesn't count.
 - A verdict on a route that's already at its limits is still returned, and says so.
+- Advice to leave spares a switch its pause, or a rescue its verdict, for the rest of that stay, even if the advice was canceled or failed.
+- A rescue goes by the live readings, even if the scan that advises it holds neither of them.
+- A late verdict never says that it was a rescue, even if the dropout came during one.
 - A pause goes on even if a late verdict lowers its route's margin.
 - Margins don't drift back when all goes well. Only a verdict or a restore changes one.
 - A margin stops falling where the way back would need more than `max_margin`, even if that's above `min_margin`.
