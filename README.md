@@ -87,7 +87,7 @@ These hold for any settings and any run of calls, including calls that are refus
 **Blame**
 - A failure gets at most one verdict, however many calls come between the device's leaving a provider and settling again.
 - Only a switch that was advised is judged early or misdirected, and never twice or after it was canceled.
-- A quick return is always judged early, timed from the end of the first switch. Otherwise, an advised switch that ends anywhere but on its target is always blamed.
+- An advised switch that ends anywhere but on its target is always blamed. Otherwise, a quick return is judged early, timed from the end of the first switch.
 - Otherwise, after a brief stay, the switch that began it is misdirected just if the device ends up on a third provider that could be heard when it was advised. It's early just if the device drops out, comes back on the same provider, and could still hear the old one.
 - Otherwise, a dropout that ends on another provider is late just if that one was in reach, the outage was no longer than the judging window, and you hadn't just overruled the tuner. It's in reach if the device was switching to it, or it could be heard and the live readings didn't show its lead to be less than `min_margin`. Nothing else gets a verdict.
 - A switch that's judged early or misdirected after an outage would be judged alike after one of any other length.

@@ -136,10 +136,22 @@ test "an explanation doesn't take where the device ended up for where it was goi
   expect tuner.hear(12s, [("b", 55), ("c", 70)]) == :stay
   expect tuner.hear(13s, [("b", 55), ("c", 70)]) == :switch_to("c")
   tuner.lost(30s)
-  adjustment = tuner.connected(31s, "a") else panic("a quick return is always judged")
+  adjustment = tuner.connected(31s, "a") else panic("a switch that fails is always judged")
   expect "{adjustment}".cut('.').0
-    == "The switch from a to b was early: "
-      + "the device began to leave after only 1s, and ended up on a"
+    == "The switch from b to c was misdirected: it never completed, and the device ended up on a"
+}
+
+test "a switch that fails takes the blame, and not the sound switch before it" {
+  var tuner = on_a()
+  expect tuner.hear(1s, [("a", 50), ("b", 70)]) == :stay
+  expect tuner.hear(2s, [("a", 50), ("b", 70)]) == :switch_to("b")
+  expect tuner.ruling(2s, "b") == "nobody"
+  expect tuner.hear(3s, [("a", 50), ("b", 70), ("c", 90)]) == :stay
+  expect tuner.hear(4s, [("a", 50), ("b", 70), ("c", 90)]) == :switch_to("c")
+  if each(false, true) { tuner.lost(4s) }
+  expect tuner.ruling(5s, "a") == "b>c misdirected"
+  expect tuner.tuning("b", "c") == Tuning { margin: 4, wait: 1250ms }
+  expect tuner.tuning("a", "b") == Tuning { margin: 3, wait: 1s }
 }
 
 test "after a late switch, a smaller lead is enough" {
@@ -436,6 +448,24 @@ test "a provider that reads well but refuses the device is soon tried only once 
 
   // The tenth try is at max_margin, at 35s. Then there's one every 65s.
   expect attempts == 64
+}
+
+test "a provider that drops the device back on a isn't tried all day by way of b" {
+  var tuner = on_a(), attempts = 0
+  for second in 1..=3600 {
+    now = second * 1s
+    :switch_to(rival) = tuner.hear(now, [("a", 50), ("b", 70), ("c", 90)]) else continue
+    if rival == "c" {
+      attempts += 1
+      tuner.lost(now)
+    }
+
+    _ = tuner.connected(now, if rival == "c" { "a" } else { "b" })
+  }
+
+  // The route from b to c soon reaches max_margin, and is then tried once for each pause.
+  expect attempts == 66 and tuner.tuning("b", "c").margin == 12
+  expect tuner.tuning("a", "b") == Tuning { margin: 3, wait: 1s }
 }
 
 test "a switch that ends in an outage isn't retried on the same lead, however long that lasts" {

@@ -109,7 +109,7 @@ fn Diary.is_fair(self, blame: Blame, ended_on: Text, now: Duration, window: Dura
   }
 }
 
-// Whether a quick return was judged early, or else a switch that failed was blamed, or else there
+// Whether a switch that failed was blamed, or else a quick return was judged early, or else there
 // was a verdict just if the tuner could have done better.
 fn Diary.is_vigilant(
   self,
@@ -119,11 +119,11 @@ fn Diary.is_vigilant(
   window: Duration,
   watched: Text,
 ) -> Bool {
+  if @leaving?.route is some(route) and route.to != ended_on { return blame?.route == route }
+
   if @arrived?.route.from == ended_on and @brief_stay(now, window) is not none {
     return blame?.route == @arrived?.route and blame?.verdict == :early
   }
-
-  if @leaving?.route is some(route) and route.to != ended_on { return blame?.route == route }
 
   // The rest turns on whether one provider could be heard, so it's checked when that one is
   // watched.

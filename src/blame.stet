@@ -91,15 +91,15 @@ pub fn next_stay(episode: Episode, ended_on: Str, now: Duration) -> Stay {
 // Judges an episode that has just ended with the device on `ended_on`. Several decisions may have
 // played a part, and the first of the rules below that fits picks one.
 pub fn judge(episode: Episode, ended_on: Str, now: Duration, settings: Settings) -> Blame? {
+  if episode.attempt is some(switch) and ended_on != switch.route.to {
+    verdict: Verdict = if ended_on == switch.route.from { :early } else { :misdirected }
+    return Blame { route: switch.route, verdict, evidence: :not_completed, ended_on }
+  }
+
   window = settings.judging_window
   recent = recent_switch(episode, now, window)
   if recent is some((switch, evidence)) and ended_on == switch.route.from {
     return Blame { route: switch.route, verdict: :early, evidence, ended_on }
-  }
-
-  if episode.attempt is some(switch) and ended_on != switch.route.to {
-    verdict: Verdict = if ended_on == switch.route.from { :early } else { :misdirected }
-    return Blame { route: switch.route, verdict, evidence: :not_completed, ended_on }
   }
 
   // Moving on quickly is no mistake if the next provider couldn't be heard at the time.

@@ -45,6 +45,11 @@ test "a switch that fails is judged by where the device ends up" {
   expect ruling(episode, "d", 21s) == "b>c misdirected"
 }
 
+test "a switch that fails is blamed ahead of a quick return" {
+  episode = each(leaving("c", 12s), leaving_and_dropped("c", 12s))
+  expect ruling(episode, "a", 13s) == "b>c misdirected"
+}
+
 test "a dropout soon after a switch is judged by where the device reconnects" {
   expect ruling(dropped(12s), "a", 13s) == "a>b early"
   expect ruling(dropped(12s), "b", 13s) == "a>b early"

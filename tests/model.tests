@@ -232,7 +232,7 @@ fn Model.suspects(self, now: Duration, ended_on: Text) -> List<Suspect> {
 
   came = @events.find_last_where(event => event.what == :completed) else 0
   was_told_to_leave = @events[came..].any(event => event.what is :advised(_))
-  (returns + failures + others).map(blame => {
+  (failures + returns + others).map(blame => {
     has_completed = blame.evidence is :left_after(_) | :dropped_after(_)
     Suspect { blame, has_wavered: has_completed and was_told_to_leave }
   })

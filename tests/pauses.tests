@@ -145,7 +145,7 @@ test "a quick return by the caller's own choice, or by a dropout, begins a pause
   expect next_switch(edit tuner, 5s, b_leads) == "b at 66s"
 }
 
-// These two show where rule 5 in NOTES.md stops.
+// This shows where rule 5 in NOTES.md stops.
 test "a margin that can't rise to max_margin begins no pause" {
   var tuner = trying_b(Settings { margin_step: 0, wait_step: 0s }, margin: 11)
   for second in 3..100 {
@@ -154,12 +154,12 @@ test "a margin that can't rise to max_margin begins no pause" {
   }
 }
 
-test "a refusal that's also a quick return pauses neither switch" {
-  var tuner = trying_b()
+test "a refusal that's also a quick return pauses the switch that was refused" {
+  var tuner = trying_b(Settings { margin: 12 })
   expect tuner.connected(2s, "b") is none
   expect next_switch(edit tuner, 3s, b_leads + scan([("c", 90)])) == "c at 4s"
   tuner.lost(5s)
   made = tuner.connected(6s, "a")
-  expect made?.blame.route == a_to_b and made?.pause is none
-  expect tuner.tuning("b", "c") == Tuning { margin: 3, wait: 1s }
+  expect made?.blame.route == Route { from: "b", to: "c" } and made?.pause == 60s
+  expect tuner.tuning("a", "b") == Tuning { margin: 12, wait: 1s }
 }
