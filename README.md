@@ -61,6 +61,22 @@ A provider may read well and still refuse the device. So an early or misdirected
 
 No lead counts on a paused route, and a new one can start at a scan at or after the pause's end. Other routes aren't paused, even the way back or those to the same provider. A pause changes neither the rules for verdicts nor what `:disconnected` names. An accepted restore ends every pause, and nothing else ends one sooner. Pauses aren't part of `learned()`.
 
+## Levels
+By default the tuner knows only which provider reads higher. Three optional levels tell it what the readings mean. For Wi-Fi in dBm, start with these, and adjust them to your radio:
+
+```stet
+Tuner.new(Settings { usable_quality: -82, weak_quality: -75, good_quality: -60 })
+```
+
+A provider is weak if it reads below `weak_quality`. By the live readings, a rival is barred if:
+- it reads below `usable_quality`, or
+- the provider in use reads at least `good_quality`, or
+- it's weak, and trails the provider in use by at least `rescue_margin`.
+
+No lead counts for a barred rival, so a bar interrupts one. Levels don't end a switch in progress, or change what `:disconnected` names.
+
+**No tuning gets you off a provider that reads as good until it vanishes.** If yours do that, leave `good_quality` unset.
+
 ## Settings
 The defaults suit signal strength in dB. Change any of them, as in `Tuner.new(Settings { wait: 2s })`.
 
@@ -72,6 +88,8 @@ The defaults suit signal strength in dB. Change any of them, as in `Tuner.new(Se
 | `reading_lifetime` | 5s | How long a reading counts. **Make it longer than the time between your scans,** or no lead will last. |
 | `judging_window` | 5s | What "soon" means, and the longest outage that's judged late. Keep it above `max_wait`, or quick returns may go unseen. |
 | `retry_pause` | 60s | How long a route is paused. Zero means no pause, and less is refused. |
+| `usable_quality`, `weak_quality`, `good_quality` | unset | The levels. An unset one has no effect. Those that are set must be in this order, lowest first, and may be equal. |
+| `rescue_margin` | 5 | How far a rival has to lead a weak provider for a rescue. It's at least 1. |
 
 ## What's proved
 These hold for any settings and any run of calls, including calls that are refused. The claims about one call are in handover.stet and src/, and those about a run are in laws/.

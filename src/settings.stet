@@ -1,4 +1,4 @@
-// What the user chooses, and which choices make sense together.
+// What the user chooses, which choices make sense together, and what the levels say of a reading.
 
 // Margins are in the same unit as readings. The defaults suit signal strength in dB, read at least
 // every few seconds.
@@ -27,6 +27,15 @@ pub data Settings {
   // How long a route is left alone when a switch along it fails even at max_margin. Zero means no
   // pause.
   retry_pause: Duration = 60s,
+
+  // A rival below usable_quality can't be joined, a provider below weak_quality is about to fail,
+  // and one at good_quality or above isn't worth leaving. A level that's unset has no effect.
+  usable_quality: Int? = none,
+  weak_quality: Int? = none,
+  good_quality: Int? = none,
+
+  // How far a rival has to lead a weak provider for a rescue.
+  rescue_margin: Int = 5,
 }
 
 pub table BadSettings | rule: Str {
@@ -36,6 +45,8 @@ pub table BadSettings | rule: Str {
   step                | "margin_step and wait_step can't be negative"
   period              | "reading_lifetime and judging_window must be more than zero"
   retry_pause         | "retry_pause can't be negative"
+  levels              | "usable_quality, weak_quality and good_quality must be in order, lowest first"
+  rescue_margin       | "rescue_margin must be at least 1"
 }
 
 pub BadSettings is Shown {
@@ -49,5 +60,33 @@ pub fn Settings.problem(self) -> BadSettings? {
   if @margin_step < 0 or @wait_step < 0s { return :step }
   if @reading_lifetime <= 0s or @judging_window <= 0s { return :period }
   if @retry_pause < 0s { return :retry_pause }
+  if not @has_ordered_levels() { return :levels }
+  if @rescue_margin < 1 { return :rescue_margin }
   none
+}
+
+fn Settings.has_ordered_levels(self) -> Bool {
+  is_in_order(@usable_quality, @weak_quality)
+    and is_in_order(@weak_quality, @good_quality)
+    and is_in_order(@usable_quality, @good_quality)
+}
+
+fn is_in_order(lower: Int?, higher: Int?) -> Bool {
+  (some(low), some(high)) = (lower, higher) else return true
+  low <= high
+}
+
+pub fn Settings.is_weak(self, quality: Int) -> Bool {
+  @weak_quality is some(weak) and quality < weak
+}
+
+// Whether the levels rule out a rival that reads `theirs`. The provider in use reads `ours`, if it
+// has a live reading.
+pub fn Settings.bars(self, ours: Int?, theirs: Int) -> Bool {
+  if @usable_quality is some(usable) and theirs < usable { return true }
+  current = ours else return false
+  if @good_quality is some(good) and current >= good { return true }
+
+  // The device would be rescued straight back.
+  @is_weak(theirs) and i128(current) - theirs >= @rescue_margin
 }

@@ -15,4 +15,11 @@ expect Settings { reading_lifetime: 0s }.problem() == :period
 expect Settings { judging_window: 0s }.problem() == :period
 expect Settings { retry_pause: -1us }.problem() == :retry_pause
 expect Settings { retry_pause: 0s }.problem() is none
+expect Settings { usable_quality: 41, weak_quality: 40 }.problem() == :levels
+expect Settings { weak_quality: 71, good_quality: 70 }.problem() == :levels
+expect Settings { usable_quality: 71, good_quality: 70 }.problem() == :levels
+expect Settings { usable_quality: 40, weak_quality: 40, good_quality: 40 }.problem() is none
+expect Settings { weak_quality: 40 }.problem() is none
+expect Settings { rescue_margin: 0 }.problem() == :rescue_margin
+expect Settings { rescue_margin: 1 }.problem() is none
 expect "{BadSettings.margin}" == "margin must be between min_margin and max_margin"

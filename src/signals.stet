@@ -151,6 +151,7 @@ pub fn Signals.is_due(self, rival: Str, current: Str, tunings: Tunings) -> Bool 
 pub fn Signals.leads(self, rival: Str, current: Str, tunings: Tunings) -> Bool {
   ours = @quality(current) else return false
   theirs = @quality(rival) else return false
+  if tunings.settings.bars(ours, theirs) { return false }
   if theirs <= ours and @left_downhill.has(current) { return false }
   route = Route { from: current, to: rival }
   rival != current and i128(theirs) - ours >= tunings.get(route).margin and not @paused.has(route)

@@ -88,6 +88,7 @@ pub fn Model.observe(edit self, now: Duration, readings: [Reading]) -> Advice {
     ours = @quality(now, current) else return false
     lead = @heard[rival].quality - ours
     rival != current
+      and not @is_barred(ours, @heard[rival].quality)
       and lead >= @tuning(current, rival).margin
       and (lead > 0 or not @has_left_for_no_better(current))
       and not @pauses.any(
@@ -107,6 +108,16 @@ pub fn Model.observe(edit self, now: Duration, readings: [Reading]) -> Advice {
 
   :stay
 }
+
+fn Model.is_barred(self, ours: Int?, theirs: Int) -> Bool {
+  Settings { usable_quality, weak_quality, good_quality, rescue_margin, .. } = @settings
+  is_unusable = is_below(theirs, usable_quality)
+  is_needless = ours is some(quality) and good_quality is some(good) and good <= quality
+  is_far_behind = ours is some(quality) and theirs + rescue_margin <= quality
+  is_unusable or is_needless or (is_below(theirs, weak_quality) and is_far_behind)
+}
+
+fn is_below(quality: Int, level: Int?) -> Bool { level is some(limit) and quality < limit }
 
 fn Model.latest(self, provider: Str) -> Reading {
   Reading { provider, quality: @heard[provider].quality }

@@ -1,24 +1,12 @@
 // When a route is paused, and what that does and doesn't hold back.
 
-import handover { BadTuning, Reading, Route, Settings, Tuner, Tuning }
+import handover { BadTuning, Route, Settings, Tuner, Tuning }
+
+import ./helpers { next_switch, scan }
 
 const a_to_b = Route { from: "a", to: "b" }
 
-fn scan(qualities: [(Str, Int)]) -> List<Reading> {
-  qualities.map(((provider, quality)) => Reading { provider, quality })
-}
-
 const b_leads = scan([("a", 50), ("b", 70)])
-
-// Scans every second until a switch is advised, and says where to and when.
-fn next_switch(edit tuner: Tuner, start: Duration, readings: [Reading]) -> Text {
-  for second in 0..200 {
-    now = start + second * 1s
-    if tuner.observe(now, readings) is :switch_to(rival) { return "{rival} at {now}" }
-  }
-
-  "none"
-}
 
 // Returns a tuner that began a switch from a to b at 2s.
 fn trying_b(settings: Settings = Settings {}, margin: Int = 12) -> Tuner {

@@ -134,10 +134,11 @@ const variants: List<Settings> = [
   Settings {},
   Settings { margin: 1, margin_step: 2, min_margin_sum: 1, max_margin: 3, retry_pause: 10s },
   Settings { margin: 1, wait: 0s, reading_lifetime: 750ms, judging_window: 1s },
+  Settings { usable_quality: 2, weak_quality: 5, good_quality: 8, margin: 2, rescue_margin: 2 },
 ]
 
 test "advice, verdicts and tunings match the model, and no switch is blamed twice" {
-  settings = variants[each(0..3)]
+  settings = variants[each(0..variants.size)]
   var verdicts = Set<Verdict>()
   for seed in 0..150 { verdicts.add_all(run_session(seed, settings)) }
   expect verdicts == Set.of(Verdict.all)
@@ -163,8 +164,20 @@ fn random_settings(edit rng: random.Rng) -> Settings {
   }
 }
 
-fn run_unruly_session(edit rng: random.Rng) {
-  var session = Session.new(random_settings(edit rng)), now = -1m, world = Map<Text, Int>()
+// Each level may be unset, or equal to the next.
+fn with_random_levels(settings: Settings, edit rng: random.Rng) -> Settings {
+  levels = List.filled_by(3, _ => rng.below(11)).sorted()
+  Settings {
+    ..settings,
+    usable_quality: if rng.chance(0.6) { levels[0] } else { none },
+    weak_quality: if rng.chance(0.8) { levels[1] } else { none },
+    good_quality: if rng.chance(0.6) { levels[2] } else { none },
+    rescue_margin: 1 + rng.below(4),
+  }
+}
+
+fn run_unruly_session(settings: Settings, edit rng: random.Rng) {
+  var session = Session.new(settings), now = -1m, world = Map<Text, Int>()
   var in_range = names
   for _ in 0..300 {
     now += rng.below(2) * 1s
@@ -202,7 +215,15 @@ fn run_unruly_session(edit rng: random.Rng) {
 
 test "they match under any settings, with restores, repeats and refused calls" (seed: Int) {
   var rng = random.new(seed)
-  for _ in 0..5 { run_unruly_session(edit rng) }
+  for _ in 0..5 { run_unruly_session(random_settings(edit rng), edit rng) }
+}
+
+test "they match under any levels too" (seed: Int) {
+  var rng = random.new(seed)
+  for _ in 0..5 {
+    settings = random_settings(edit rng)
+    run_unruly_session(with_random_levels(settings, edit rng), edit rng)
+  }
 }
 
 type Step = favor(Text) | connect(Text) | lose | cancel | pause
