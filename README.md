@@ -48,11 +48,11 @@ A quality is an Int in any unit, and higher is better, so negate a latency or a 
 |-|-|-|
 | early | The switch from A to B failed, or the device soon left B or dropped out, and it ended up back on A. | A to B's margin and wait rise by a step. |
 | misdirected | The same, but it ended up on C. | A to B's margin and wait rise by a step. |
-| late | The device dropped out on A, and soon reconnected to B, which already led by at least `min_margin`. | A to B's margin and wait fall by a step. |
+| late | The device dropped out on A, and soon reconnected to B, which already led by at least `min_margin`, and wasn't barred. | A to B's margin and wait fall by a step. |
 
 A switch is judged early or misdirected however long the outage that follows it. The tuner can't tell what caused an outage, so **a tunnel just after a switch can get that switch blamed.**
 
-The lead that a late verdict needs keeps a power cut at a strong provider from lowering a margin. **Only the latest readings count,** if they're still live at the dropout, so it doesn't matter how close B was earlier. If A had no live reading, it's enough that B could be heard. If the device was already switching to B, no reading is needed.
+The lead that a late verdict needs keeps a power cut at a strong provider from lowering a margin. **Only the latest readings count,** if they're still live at the dropout, so it doesn't matter how close B was earlier. If A had no live reading, it's enough that B could be heard, and wasn't below `usable_quality`. If the device was already switching to B, no reading is needed.
 
 A margin can fall below zero, so that the device leaves a provider that's about to vanish. The margin for the way back then rises if it has to, to keep up the pair's sum. To keep the device out of rings of three or more, it leaves a provider for one that reads no higher only once, until a reading changes on its way or the device moves without advice. NOTES.md has the finer rules.
 

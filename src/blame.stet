@@ -29,11 +29,13 @@ pub data Stay {
 // A lost connection, with the readings that were live when it happened.
 pub data Dropout { at: Duration, heard: Map<Text, Int> }
 
-// Whether the route's rival was heard, and no reading showed its lead to be less than this margin.
-fn Dropout.may_have_led(self, route: Route, margin: Int) -> Bool {
+// Whether the route's rival was heard, and no reading showed it to be barred, or its lead to be
+// less than `min_margin`.
+fn Dropout.may_have_led(self, route: Route, settings: Settings) -> Bool {
   theirs = @heard.get(route.to) else return false
+  if settings.bars(@heard.get(route.from), theirs) { return false }
   ours = @heard.get(route.from) else return true
-  i128(theirs) - ours >= margin
+  i128(theirs) - ours >= settings.min_margin
 }
 
 // A stay, and all that has happened since to end it. A switch that ends in a dropout is one
@@ -118,11 +120,10 @@ pub fn judge(episode: Episode, ended_on: Str, now: Duration, settings: Settings)
   // After a long outage, where the device turns up says nothing about where it should have gone.
   if now - dropout.at > window { return none }
 
-  // No margin would have helped if the rival was unheard or far behind, or the caller took over.
+  // No margin would have helped if the rival was unheard, barred or far behind, or the caller took
+  // over.
   route = Route { from: episode.stay.provider, to: ended_on }
-  if episode.attempt is none and not dropout.may_have_led(route, settings.min_margin) {
-    return none
-  }
+  if episode.attempt is none and not dropout.may_have_led(route, settings) { return none }
 
   if episode.stay.overruled_at is some(at) and dropout.at - at <= window { return none }
   Blame { route, verdict: :late, evidence: :dropped_first, ended_on }

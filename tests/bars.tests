@@ -1,6 +1,6 @@
 // Which rivals the levels bar, and what that does and doesn't hold back.
 
-import handover { Settings, Tuner }
+import handover { Route, Settings, Tuner }
 
 import ./helpers { levels, next_switch, on_a, scan }
 
@@ -39,4 +39,37 @@ test "a device that's lost is still told of an unusable provider" {
   var tuner = on_a(levels)
   tuner.lost(1s)
   expect tuner.observe(1s, scan([("b", 29)])) == :disconnected("b")
+}
+
+// Whether a dropout on a just after this scan, which ends on b, is judged late.
+fn is_late_after(qualities: [(Str, Int)]) -> Bool {
+  var tuner = on_a(levels)
+  expect tuner.observe(1s, scan(qualities)) == :stay
+  tuner.lost(1s)
+  blame = tuner.connected(2s, "b")?.blame else return false
+  expect blame.verdict == :late and blame.route == Route { from: "a", to: "b" }
+  true
+}
+
+test "a dropout isn't late if the rival was barred" {
+  (ours, theirs) = each((70, 80), (31, 29), (44, 39))
+  expect not is_late_after([("a", ours), ("b", theirs)])
+}
+
+test "a dropout is late if the rival was just clear of each bar" {
+  (ours, theirs) = each((69, 80), (31, 30), (43, 39))
+  expect is_late_after([("a", ours), ("b", theirs)])
+}
+
+test "only usable_quality bars a rival if the lost provider had no live reading" {
+  expect not is_late_after([("b", 29)])
+  expect is_late_after([("b", 30)])
+}
+
+test "a bar doesn't matter if the dropout came during a switch to that rival" {
+  var tuner = on_a(levels)
+  expect next_switch(edit tuner, 1s, scan([("a", 50), ("b", 60)])) == "b at 2s"
+  expect tuner.observe(3s, scan([("b", 29)])) == :switching("b", 2s)
+  tuner.lost(3s)
+  expect tuner.connected(4s, "b")?.blame.verdict == :late
 }

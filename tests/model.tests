@@ -232,6 +232,7 @@ fn Model.suspects(self, now: Duration, ended_on: Text) -> List<Suspect> {
   if dropout is some(Event { what: :dropped(from), at, audible }) and from != ended_on {
     route = Route { from, to: ended_on }
     was_close = audible.has(ended_on)
+      and not @is_barred(audible.get(from), audible[ended_on])
       and (not audible.has(from) or audible[ended_on] >= audible[from] + @settings.min_margin)
     was_in_reach = was_close or trouble[0].what == :advised(route)
     was_overruled =
