@@ -1,5 +1,5 @@
 # handover
-A Stet package that decides when a moving device should leave one provider (an access point, a relay, a positioning source) for a better one. You pass in readings, completed switches and lost connections. It advises a switch when a rival has led by a margin for long enough. When something goes wrong, it blames at most one decision, adjusts that pair's margin and waiting time, and says why.
+A Stet package that decides when a moving device should leave one provider (an access point, a relay, a positioning source) for a better one. You pass in readings, completed switches and lost connections. It advises a switch when a rival has led by a margin for long enough, or at once if you've said what a weak link is and the device is on one. When something goes wrong, it blames at most one decision, adjusts that pair's margin and waiting time, and says why.
 
 Add it with `stet add PATH_TO_THIS_FOLDER local/handover`.
 
@@ -39,6 +39,7 @@ A quality is an Int in any unit, and higher is better, so negate a latency or a 
 | `lost(now)` | Reports that the device has no connection. Don't report one that you closed as part of a switch. |
 | `cancel(now)` | Turns down the advised switch, with no blame. |
 | `provider()`, `switch_in_progress()`, `tuning(from, to)`, `quality(provider)`, `settings()` | Read the tuner's state. |
+| `is_rescuing()` | Says whether the switch in progress is a rescue. It's false if there's none. |
 | `learned()`, `restore(learned)` | Carry the tunings across a restart. A restore fails with `BadTuning` if the settings don't allow one. |
 
 **End every `:switch_to` with `connected`, `lost` or `cancel`.** The switch is in progress until you do, and no other is advised. For a timeout, use the start time in `:switching`.
@@ -71,11 +72,20 @@ Tuner.new(Settings { usable_quality: -82, weak_quality: -75, good_quality: -60 }
 A provider is weak if it reads below `weak_quality`. By the live readings, a rival is barred if:
 - it reads below `usable_quality`, or
 - the provider in use reads at least `good_quality`, or
-- it's weak, and trails the provider in use by at least `rescue_margin`.
+- it's weak, and trails the provider in use by at least `rescue_margin`, so that the device would be rescued straight back.
 
 No lead counts for a barred rival, so a bar interrupts one. Levels don't end a switch in progress, or change what `:disconnected` names.
 
 **No tuning gets you off a provider that reads as good until it vanishes.** If yours do that, leave `good_quality` unset.
+
+## Rescues
+When the provider in use is weak, a scan advises a switch at once to a rival that leads by at least `rescue_margin`, whatever that route's margin and wait. Both readings must be live, the rival not barred, and the route not paused. The highest such rival is chosen. If an ordinary switch is due at that scan, it's advised instead.
+
+A rescue comes as `:switch_to`, and you end it like any switch. If you turn down switches when you're busy, ask `is_rescuing()` first.
+
+No rescue is advised until `rescue_interval` has passed since the last was advised, on any route and however it ended. A restore doesn't shorten that. Ordinary switches and their leads go on meanwhile.
+
+A rescue doesn't wait, so **one freak reading can cause one.** Smooth noisy readings before you pass them in.
 
 ## Settings
 The defaults suit signal strength in dB. Change any of them, as in `Tuner.new(Settings { wait: 2s })`.
@@ -90,6 +100,7 @@ The defaults suit signal strength in dB. Change any of them, as in `Tuner.new(Se
 | `retry_pause` | 60s | How long a route is paused. Zero means no pause, and less is refused. |
 | `usable_quality`, `weak_quality`, `good_quality` | unset | The levels. An unset one has no effect. Those that are set must be in this order, lowest first, and may be equal. |
 | `rescue_margin` | 5 | How far a rival has to lead a weak provider for a rescue. It's at least 1. |
+| `rescue_interval` | 5s | The least time between two rescues. It can't be negative. |
 
 ## What's proved
 These hold for any settings and any run of calls, including calls that are refused. The claims about one call are in handover.stet and src/, and those about a run are in laws/.

@@ -46,6 +46,9 @@ pub type Tuner {
   internal readonly signals: Signals,
   internal readonly episode: Episode?,
   internal readonly latest: Duration?,
+
+  // When the last rescue was advised, however it ended.
+  internal readonly rescued_at: Duration? = none,
 }
   claim if @episode is some(episode) { episode.is_consistent() }
   claim every _, signal in @signals.heard { @latest is some(latest) and signal.heard_at <= latest }
@@ -119,6 +122,7 @@ pub fn Tuner.observe(edit self, now: Duration, readings: [Reading]) -> Advice fa
   @signals.record(now, readings)
   prove @signals.has_traced(none, old @signals)
 
+  is_too_soon_to_rescue = @was_just_rescued(now)
   edit episode = @episode else return :disconnected(@signals.best())
   if episode.dropout is not none { return :disconnected(@signals.best()) }
   if episode.attempt is some(switch) { return :switching(switch.route.to, switch.started_at) }
@@ -127,7 +131,12 @@ pub fn Tuner.observe(edit self, now: Duration, readings: [Reading]) -> Advice fa
   spec recorded = @signals
   @signals.track_leads(now, current, @tunings)
   proof signals.same_readings_contradict_alike(@signals, recorded, (old @signals).trail)
-  rival = @signals.due_rival(current, @tunings) else return :stay
+  due = @signals.due_rival(current, @tunings)
+  is_rescue = due is none
+  if is_rescue and is_too_soon_to_rescue { return :stay }
+  rival = due else @signals.rescuer(current, @tunings.settings) else return :stay
+  if is_rescue { @rescued_at = now }
+
   route = Route { from: current, to: rival }
   @signals.note_advised(route)
   if edit episode.stay.arrival is some(arrival) { arrival.was_told_to_leave = true }
@@ -135,6 +144,7 @@ pub fn Tuner.observe(edit self, now: Duration, readings: [Reading]) -> Advice fa
     route,
     started_at: now,
     alternatives: @signals.heard.keys().filter(other => other != current and other != rival),
+    is_rescue,
   }
 
   :switch_to(rival)
@@ -236,6 +246,11 @@ pub fn Tuner.switch_in_progress(self) -> Route? {
   if episode.dropout is none { episode.attempt?.route } else { none }
 }
 
+// Whether a switch is in progress, and is a rescue from a weak provider.
+pub fn Tuner.is_rescuing(self) -> Bool {
+  @episode is some(episode) and episode.dropout is none and episode.attempt?.is_rescue == true
+}
+
 pub fn Tuner.tuning(self, from: Str, to: Str) -> Tuning { @tunings.get(Route { from, to }) }
 
 // Returns the provider's latest reading, unless that had expired by the time of the latest call.
@@ -276,6 +291,10 @@ fn Tuner.advance_to(edit self, now: Duration) {
 
   // Nobody can be said to have led a provider while it went unheard.
   if @provider() is some(current) and @signals.quality(current) is none { @signals.restart_leads() }
+}
+
+fn Tuner.was_just_rescued(self, now: Duration) -> Bool {
+  @rescued_at is some(at) and now - at < @tunings.settings.rescue_interval
 }
 
 spec fn Tuner.is_past(self, now: Duration) -> Bool { @latest is some(latest) and now < latest }

@@ -4,7 +4,12 @@ import ./settings { Settings }
 import ./tunings { Route }
 
 // A switch that the tuner advised. The alternatives are the other rivals that it could hear then.
-pub data Switch { route: Route, started_at: Duration, alternatives: List<Text> }
+pub data Switch {
+  route: Route,
+  started_at: Duration,
+  alternatives: List<Text>,
+  is_rescue: Bool = false,
+}
 
 pub data Arrival {
   switch: Switch,

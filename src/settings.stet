@@ -34,8 +34,9 @@ pub data Settings {
   weak_quality: Int? = none,
   good_quality: Int? = none,
 
-  // How far a rival has to lead a weak provider for a rescue.
+  // How far a rival has to lead a weak provider for a rescue, and the least time between two.
   rescue_margin: Int = 5,
+  rescue_interval: Duration = 5s,
 }
 
 pub table BadSettings | rule: Str {
@@ -47,6 +48,7 @@ pub table BadSettings | rule: Str {
   retry_pause         | "retry_pause can't be negative"
   levels              | "usable_quality, weak_quality and good_quality must be in order, lowest first"
   rescue_margin       | "rescue_margin must be at least 1"
+  rescue_interval     | "rescue_interval can't be negative"
 }
 
 pub BadSettings is Shown {
@@ -62,6 +64,7 @@ pub fn Settings.problem(self) -> BadSettings? {
   if @retry_pause < 0s { return :retry_pause }
   if not @has_ordered_levels() { return :levels }
   if @rescue_margin < 1 { return :rescue_margin }
+  if @rescue_interval < 0s { return :rescue_interval }
   none
 }
 

@@ -22,4 +22,6 @@ expect Settings { usable_quality: 40, weak_quality: 40, good_quality: 40 }.probl
 expect Settings { weak_quality: 40 }.problem() is none
 expect Settings { rescue_margin: 0 }.problem() == :rescue_margin
 expect Settings { rescue_margin: 1 }.problem() is none
+expect Settings { rescue_interval: -1ms }.problem() == :rescue_interval
+expect Settings { rescue_interval: 0s }.problem() is none
 expect "{BadSettings.margin}" == "margin must be between min_margin and max_margin"

@@ -1,5 +1,6 @@
 // The latest reading of each provider, and how long each rival has led the one in use.
 
+import ./settings { Settings }
 import ./tunings { Route, Tunings }
 
 // Higher is better, in any unit that all the providers share.
@@ -164,6 +165,36 @@ pub fn Signals.led_for(self, rival: Str, current: Str) -> Duration {
   theirs = @heard.get(rival) else return 0s
   since = theirs.leading_since else return 0s
   max(min(ours.heard_at, theirs.heard_at) - since, 0s)
+}
+
+// Returns the best of the rivals that the device could be rescued to.
+pub fn Signals.rescuer(self, current: Str, settings: Settings) -> Text? {
+  claim if result is some(rival) {
+    @can_rescue(rival, current, settings)
+  } else {
+    every rival, _ in @heard { not @can_rescue(rival, current, settings) }
+  }
+
+  claim if result is some(chosen) and @quality(chosen) is some(best) {
+    every rival, signal in @heard {
+      if rival != chosen and @can_rescue(rival, current, settings) {
+        best > signal.quality or (best == signal.quality and chosen < rival)
+      }
+    }
+  }
+
+  // Most scans find the provider in good health, and needn't search.
+  if not settings.is_weak(try @quality(current)) { return none }
+  @best_where(rival => @can_rescue(rival, current, settings))
+}
+
+pub fn Signals.can_rescue(self, rival: Str, current: Str, settings: Settings) -> Bool {
+  ours = @quality(current) else return false
+  theirs = @quality(rival) else return false
+  settings.is_weak(ours)
+    and i128(theirs) - ours >= settings.rescue_margin
+    and not settings.bars(ours, theirs)
+    and not @paused.has(Route { from: current, to: rival })
 }
 
 fn Signals.best_where(self, is_allowed: fn(Str) -> Bool) -> Text? {

@@ -1,5 +1,3 @@
-import ./settings { Settings }
-
 // Takes in some readings while the device is on "a", and returns the rival that's due.
 fn Signals.hear(edit self, now: Duration, readings: [(Str, Int)]) -> Text? {
   tunings = Tunings.new(Settings {})

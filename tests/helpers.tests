@@ -1,4 +1,4 @@
-// What the tests of pauses and levels share.
+// What the tests of pauses, bars and rescues share.
 
 import handover { Reading, Route, Settings, Tuner, Tuning }
 
@@ -19,11 +19,12 @@ pub fn on_a(settings: Settings, tunings: [(Str, Str, Int, Duration)] = []) -> Tu
   tuner
 }
 
-// Scans every second until a switch is advised, and says where to and when.
+// Scans every second until a switch is advised, and says where to, when, and if it's a rescue.
 pub fn next_switch(edit tuner: Tuner, start: Duration, readings: [Reading]) -> Text {
   for second in 0..200 {
     now = start + second * 1s
-    if tuner.observe(now, readings) is :switch_to(rival) { return "{rival} at {now}" }
+    :switch_to(rival) = tuner.observe(now, readings) else continue
+    return if tuner.is_rescuing() { "rescue to {rival} at {now}" } else { "{rival} at {now}" }
   }
 
   "none"

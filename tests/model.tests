@@ -19,7 +19,7 @@ type Happening =
   // The device connected for the first time, or after a dropout.
   | joined
 
-data Event { what: Happening, at: Duration, audible: Map<Text, Int> }
+data Event { what: Happening, at: Duration, audible: Map<Text, Int>, is_rescue: Bool }
 
 // An advised switch, with the readings that it was advised on.
 data Leg { from: Reading, to: Reading, was_made: Bool = false }
@@ -51,6 +51,8 @@ pub fn Model.switch_in_progress(self) -> Route? {
   if @events.last()?.what is some(:advised(route)) { route } else { none }
 }
 
+pub fn Model.is_rescuing(self) -> Bool { @events.last()?.is_rescue == true }
+
 pub fn Model.tuning(self, from: Str, to: Str) -> Tuning {
   @tunings.get(Route { from, to }) else Tuning { margin: @settings.margin, wait: @settings.wait }
 }
@@ -65,9 +67,9 @@ fn Model.audible(self, now: Duration) -> List<Text> {
   @heard.keys().filter(name => @quality(now, name) is not none)
 }
 
-fn Model.log(edit self, now: Duration, take what: Happening) {
+fn Model.log(edit self, now: Duration, take what: Happening, is_rescue: Bool = false) {
   audible = Map.of(@audible(now), name => (name, @heard[name].quality))
-  @events.push(Event { what, at: now, audible })
+  @events.push(Event { what, at: now, audible, is_rescue })
   @frames.clear()
 }
 
@@ -91,9 +93,7 @@ pub fn Model.observe(edit self, now: Duration, readings: [Reading]) -> Advice {
       and not @is_barred(ours, @heard[rival].quality)
       and lead >= @tuning(current, rival).margin
       and (lead > 0 or not @has_left_for_no_better(current))
-      and not @pauses.any(
-        ((route, end)) => route == Route { from: current, to: rival } and now < end
-      )
+      and not @is_paused(now, current, rival)
   })
 
   @frames.push(Frame { now, heard: @heard, leaders })
@@ -101,12 +101,30 @@ pub fn Model.observe(edit self, now: Duration, readings: [Reading]) -> Advice {
     shown_until = min(@heard[rival].at, @heard[current].at)
     wait = @tuning(current, rival).wait
     if wait > 0s and shown_until - @lead_start(rival, current) < wait { continue }
-    @legs.push(Leg { from: @latest(current), to: @latest(rival) })
-    @log(now, :advised(Route { from: current, to: rival }))
-    return :switch_to(rival)
+    return @advise(now, current, rival, is_rescue: false)
   }
 
-  :stay
+  rescuer = best_first.first_where(rival => @may_rescue(now, current, rival)) else return :stay
+  @advise(now, current, rescuer, is_rescue: true)
+}
+
+fn Model.advise(edit self, now: Duration, from: Str, to: Str, is_rescue: Bool) -> Advice {
+  @legs.push(Leg { from: @latest(from), to: @latest(to) })
+  @log(now, :advised(Route { from, to }), is_rescue)
+  :switch_to(to)
+}
+
+fn Model.may_rescue(self, now: Duration, from: Str, to: Str) -> Bool {
+  (some(ours), some(theirs)) = (@quality(now, from), @quality(now, to)) else return false
+  is_below(ours, @settings.weak_quality)
+    and theirs >= ours + @settings.rescue_margin
+    and not @is_barred(ours, theirs)
+    and not @is_paused(now, from, to)
+    and not @events.any(event => event.is_rescue and now < event.at + @settings.rescue_interval)
+}
+
+fn Model.is_paused(self, now: Duration, from: Str, to: Str) -> Bool {
+  @pauses.any(((route, end)) => route == Route { from, to } and now < end)
 }
 
 fn Model.is_barred(self, ours: Int?, theirs: Int) -> Bool {
@@ -229,7 +247,7 @@ fn Model.suspects(self, now: Duration, ended_on: Text) -> List<Suspect> {
     failures.push(Blame { route, verdict, evidence: :not_completed, ended_on })
   }
 
-  if dropout is some(Event { what: :dropped(from), at, audible }) and from != ended_on {
+  if dropout is some(Event { what: :dropped(from), at, audible, .. }) and from != ended_on {
     route = Route { from, to: ended_on }
     was_close = audible.has(ended_on)
       and not @is_barred(audible.get(from), audible[ended_on])

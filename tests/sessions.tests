@@ -89,6 +89,7 @@ fn Session.restore(edit self, learned: Map<Route, Tuning>) {
 fn Session.expect_same_state(self, now: Duration) {
   expect @tuner.provider() == @model.provider
   expect @tuner.switch_in_progress() == @model.switch_in_progress()
+  expect @tuner.is_rescuing() == @model.is_rescuing()
   for name in names { expect @tuner.quality(name) == @model.quality(now, name) }
 }
 
@@ -173,6 +174,7 @@ fn with_random_levels(settings: Settings, edit rng: random.Rng) -> Settings {
     weak_quality: if rng.chance(0.8) { levels[1] } else { none },
     good_quality: if rng.chance(0.6) { levels[2] } else { none },
     rescue_margin: 1 + rng.below(4),
+    rescue_interval: rng.below(5) * 1s,
   }
 }
 
@@ -268,6 +270,13 @@ test "they match in every run of six steps among three providers" {
 
 test "they match in every run of five steps when each route starts at max_margin" {
   var session = Session.new(Settings { wait: 0s, wait_step: 0s, max_margin: 3, retry_pause: 6s })
+  session.connected(0s, "a")
+  try_every_run(session, 0s, 5)
+}
+
+test "they match in every run of five steps when a provider that isn't favored is weak" {
+  var session =
+    Session.new(Settings { weak_quality: 1, rescue_interval: each(0s, 6s), max_margin: 3 })
   session.connected(0s, "a")
   try_every_run(session, 0s, 5)
 }

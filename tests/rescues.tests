@@ -1,0 +1,96 @@
+// When a rescue is advised, and what becomes of it.
+
+import handover { Settings, Tuner }
+
+import ./helpers { levels, next_switch, on_a, scan }
+
+const a_is_weak = scan([("a", 35), ("b", 42)])
+
+// Returns a tuner that began a rescue from a to b at 1s, on a lead that's too small for the route.
+fn rescuing_at_max_margin() -> Tuner {
+  var tuner = on_a(levels, [("a", "b", 12, 4s)])
+  expect next_switch(edit tuner, 1s, a_is_weak) == "rescue to b at 1s"
+  tuner
+}
+
+test "a weak provider is left at once for the highest rival, and a tie goes by name" {
+  (c, expected) = each((44, "rescue to b at 1s"), (45, "rescue to c at 1s"))
+  var tuner = on_a(levels)
+  expect next_switch(edit tuner, 1s, scan([("a", 39), ("c", c), ("b", 44)])) == expected
+}
+
+test "a rescue needs a whole rescue_margin, a weak provider and a usable rival" {
+  (ours, theirs) = each((39, 43), (40, 60), (10, 29))
+  var tuner = on_a(levels)
+  expect tuner.observe(1s, scan([("a", ours), ("b", theirs)])) == :stay
+  expect not tuner.is_rescuing()
+}
+
+test "a rescue needs both readings to be live, but not to be from the same scan" {
+  first = each(0, 1)
+  (now, expected) = each((6s, "rescue to b at 6s"), (6s + 1us, "none"))
+  var tuner = on_a(levels)
+  expect tuner.observe(1s, [a_is_weak[first]]) == :stay
+  expect next_switch(edit tuner, now, [a_is_weak[1 - first]]) == expected
+}
+
+test "an ordinary switch that's due comes before a rescue to a higher rival" {
+  var tuner = on_a(levels)
+  expect tuner.observe(1s, scan([("a", 45), ("b", 48)])) == :stay
+  expect next_switch(edit tuner, 2s, scan([("a", 35), ("b", 48), ("c", 60)])) == "b at 2s"
+}
+
+test "a rescue is in progress until it's ended like any switch" {
+  var tuner = rescuing_at_max_margin()
+  expect tuner.observe(1m, scan([("a", 80), ("b", 10)])) == :switching("b", 1s)
+  tuner.restore(Map())
+  expect tuner.is_rescuing()
+  match each(0..3) {
+    0 => tuner.cancel(1m)
+    1 => _ = tuner.connected(1m, each("a", "b"))
+    else => tuner.lost(1m)
+  }
+
+  expect not tuner.is_rescuing() and tuner.switch_in_progress() is none
+}
+
+test "neither a cancel nor a restore shortens the interval between rescues" {
+  var tuner = rescuing_at_max_margin()
+  tuner.cancel(1s)
+  expect tuner.observe(2s, a_is_weak) == :stay
+  if each(false, true) { tuner.restore(tuner.learned()) }
+  for now in [3s, 4s, 5s, 6s - 1us] { expect tuner.observe(now, a_is_weak) == :stay }
+  expect next_switch(edit tuner, 6s, a_is_weak) == "rescue to b at 6s"
+}
+
+test "the interval holds on another route, and after a dropout" {
+  var tuner = on_a(Settings { ..levels, margin: 12 })
+  expect next_switch(edit tuner, 1s, a_is_weak) == "rescue to b at 1s"
+  if each(false, true) { tuner.lost(1s) }
+  _ = tuner.connected(1s, "b")
+  expect next_switch(edit tuner, 2s, scan([("b", 35), ("c", 42)])) == "rescue to c at 6s"
+}
+
+test "ordinary switches go on during the interval, and don't lengthen it" {
+  var tuner = on_a(levels)
+  for (now, expected) in [(1s, "rescue to b at 1s"), (2s, "b at 3s"), (6s, "rescue to b at 6s")] {
+    expect next_switch(edit tuner, now, a_is_weak) == expected
+    tuner.cancel(now + 1s)
+  }
+}
+
+test "a rescue passes over a paused route for a lower rival" {
+  var tuner = on_a(Settings { ..levels, margin: 12 })
+  readings = a_is_weak + scan([("c", 41)])
+  expect next_switch(edit tuner, 1s, readings) == "rescue to b at 1s"
+  expect tuner.connected(2s, "a")?.pause == 60s
+  expect next_switch(edit tuner, 2s, readings) == "rescue to c at 6s"
+}
+
+test "readings at opposite ends of the range can cause a rescue, and none back" {
+  var tuner = on_a(Settings { weak_quality: 0, rescue_margin: Int.max_value() })
+  readings = scan([("a", Int.min_value()), ("b", Int.max_value())])
+  expect next_switch(edit tuner, 1s, readings) == "rescue to b at 1s"
+  expect tuner.connected(1s, "b") is none
+  expect next_switch(edit tuner, 2s, readings) == "none"
+}
