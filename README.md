@@ -85,6 +85,8 @@ A rescue comes as `:switch_to`, and you end it like any switch. If you turn down
 
 No rescue is advised until `rescue_interval` has passed since the last was advised, on any route and however it ended. A restore doesn't shorten that. Ordinary switches and their leads go on meanwhile.
 
+A rescue is judged, adjusted and paused like any switch. If it's early or misdirected, the adjustment's `blame.was_rescue` is true, and its explanation begins "The rescue from". There's one exception. If a rescue completed and the tuner then advised leaving, it's spared: a verdict that would fall on it is dropped, and nothing is blamed in its place.
+
 A rescue doesn't wait, so **one freak reading can cause one.** Smooth noisy readings before you pass them in.
 
 ## Settings

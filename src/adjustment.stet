@@ -87,7 +87,8 @@ pub fn adjust(edit tunings: Tunings, take blame: Blame, has_wavered: Bool) -> Ad
 pub Adjustment is Shown {
   fn text(self) -> Text {
     route = @blame.route
-    var text = "The switch from {route.from} to {route.to} was {@blame.verdict.name}: "
+    kind = if @blame.was_rescue { "rescue" } else { "switch" }
+    var text = "The {kind} from {route.from} to {route.to} was {@blame.verdict.name}: "
     text += "{describe_evidence(@blame)}. "
     text += "Its margin {describe_change(@before.margin, @after.margin)}, "
     text += "and its wait {describe_change(@before.wait, @after.wait)}."

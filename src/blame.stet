@@ -81,7 +81,19 @@ pub type Evidence =
   | dropped_first
 
 // For a late verdict, the route is the switch that should have been made sooner.
-pub data Blame { route: Route, verdict: Verdict, evidence: Evidence, ended_on: Text }
+pub data Blame {
+  route: Route,
+  verdict: Verdict,
+  evidence: Evidence,
+  ended_on: Text,
+
+  // Whether the switch that's judged early or misdirected was a rescue.
+  was_rescue: Bool = false,
+}
+
+fn Switch.blame(self, verdict: Verdict, evidence: Evidence, ended_on: Str) -> Blame {
+  Blame { route: @route, verdict, evidence, ended_on, was_rescue: @is_rescue }
+}
 
 // Returns the stay that follows an episode which has just ended with the device on `ended_on`.
 pub fn next_stay(episode: Episode, ended_on: Str, now: Duration) -> Stay {
@@ -95,23 +107,30 @@ pub fn next_stay(episode: Episode, ended_on: Str, now: Duration) -> Stay {
   Stay { provider: ended_on, overruled_at: now }
 }
 
-// Judges an episode that has just ended with the device on `ended_on`. Several decisions may have
-// played a part, and the first of the rules below that fits picks one.
+// Judges an episode that has just ended with the device on `ended_on`.
 pub fn judge(episode: Episode, ended_on: Str, now: Duration, settings: Settings) -> Blame? {
+  suspect = try find_suspect(episode, ended_on, now, settings)
+
+  // A rescue did its job if it kept the device connected until the tuner advised moving on.
+  if suspect.was_rescue and episode.has_wavered(suspect.route) { none } else { suspect }
+}
+
+// Several decisions may have played a part, and the first of the rules below that fits picks one.
+fn find_suspect(episode: Episode, ended_on: Str, now: Duration, settings: Settings) -> Blame? {
   if episode.attempt is some(switch) and ended_on != switch.route.to {
     verdict: Verdict = if ended_on == switch.route.from { :early } else { :misdirected }
-    return Blame { route: switch.route, verdict, evidence: :not_completed, ended_on }
+    return switch.blame(verdict, :not_completed, ended_on)
   }
 
   window = settings.judging_window
   recent = recent_switch(episode, now, window)
   if recent is some((switch, evidence)) and ended_on == switch.route.from {
-    return Blame { route: switch.route, verdict: :early, evidence, ended_on }
+    return switch.blame(:early, evidence, ended_on)
   }
 
   // Moving on quickly is no mistake if the next provider couldn't be heard at the time.
   if recent is some((switch, evidence)) and switch.alternatives.has(ended_on) {
-    return Blame { route: switch.route, verdict: :misdirected, evidence, ended_on }
+    return switch.blame(:misdirected, evidence, ended_on)
   }
 
   dropout = try episode.dropout
@@ -119,7 +138,7 @@ pub fn judge(episode: Episode, ended_on: Str, now: Duration, settings: Settings)
     // The new provider wasn't ready. That's only a mistake if the old one was still there.
     (switch, evidence) = try recent
     if not dropout.heard.has(switch.route.from) { return none }
-    return Blame { route: switch.route, verdict: :early, evidence, ended_on }
+    return switch.blame(:early, evidence, ended_on)
   }
 
   // After a long outage, where the device turns up says nothing about where it should have gone.

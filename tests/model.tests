@@ -204,6 +204,8 @@ pub fn Model.connected(edit self, now: Duration, provider: Text) -> Adjustment? 
   @log(now, what)
   @provider = provider
   culprit = try suspects.first()
+  if culprit.blame.was_rescue and culprit.has_wavered { return none }
+
   var made = @adjust(culprit.blame)
   was_refused = made.blame.verdict != :late and not culprit.has_wavered
   if was_refused and made.before.margin == @settings.max_margin and @settings.retry_pause != 0s {
@@ -231,20 +233,21 @@ fn Model.suspects(self, now: Duration, ended_on: Text) -> List<Suspect> {
   dropout = trouble.first_where(event => event.what is :dropped(_))
 
   var returns = List<Blame>(), failures = List<Blame>(), others = List<Blame>()
-  if @brief_stay(now, trouble) is some((Event { what: :advised(route), audible, .. }, evidence)) {
-    early = Blame { route, verdict: :early, evidence, ended_on }
+  if @brief_stay(now, trouble) is some((advice, evidence)) and advice.what is :advised(route) {
+    early = Blame { route, verdict: :early, evidence, ended_on, was_rescue: advice.is_rescue }
     if ended_on == route.from {
       returns.push(early)
     } else if ended_on == route.to {
       if dropout is some(loss) and loss.audible.has(route.from) { others.push(early) }
-    } else if audible.has(ended_on) {
+    } else if advice.audible.has(ended_on) {
       others.push(Blame { ..early, verdict: :misdirected })
     }
   }
 
   if trouble.first()?.what is some(:advised(route)) and route.to != ended_on {
     verdict: Verdict = if ended_on == route.from { :early } else { :misdirected }
-    failures.push(Blame { route, verdict, evidence: :not_completed, ended_on })
+    was_rescue = trouble[0].is_rescue
+    failures.push(Blame { route, verdict, evidence: :not_completed, ended_on, was_rescue })
   }
 
   if dropout is some(Event { what: :dropped(from), at, audible, .. }) and from != ended_on {

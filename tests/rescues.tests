@@ -1,9 +1,10 @@
 // When a rescue is advised, and what becomes of it.
 
-import handover { Settings, Tuner }
+import handover { Route, Settings, Tuner, Tuning }
 
 import ./helpers { levels, next_switch, on_a, scan }
 
+const a_to_b = Route { from: "a", to: "b" }
 const a_is_weak = scan([("a", 35), ("b", 42)])
 
 // Returns a tuner that began a rescue from a to b at 1s, on a lead that's too small for the route.
@@ -93,4 +94,85 @@ test "readings at opposite ends of the range can cause a rescue, and none back" 
   expect next_switch(edit tuner, 1s, readings) == "rescue to b at 1s"
   expect tuner.connected(1s, "b") is none
   expect next_switch(edit tuner, 2s, readings) == "none"
+}
+
+test "a rescue that fails is judged and paused like any switch, and is called a rescue" {
+  var tuner = rescuing_at_max_margin()
+  made = tuner.connected(2s, "a") else panic("a switch that fails is always judged")
+  expect made.blame.was_rescue and made.pause == 60s
+  expect "{made}".starts_with("The rescue from a to b was early: it never completed")
+  expect next_switch(edit tuner, 2s, a_is_weak) == "rescue to b at 62s"
+}
+
+// Returns a tuner that was rescued from a to b at 1s, when it could also hear c.
+fn rescued() -> Tuner {
+  var tuner = on_a(levels)
+  expect next_switch(edit tuner, 1s, a_is_weak + scan([("c", 20)])) == "rescue to b at 1s"
+  expect tuner.connected(1s, "b") is none
+  tuner
+}
+
+// Returns a tuner that was rescued to b, and began an ordinary switch to this rival at 3s.
+fn rescued_and_sent_to(rival: Str) -> Tuner {
+  var tuner = rescued()
+  expect next_switch(edit tuner, 2s, scan([(rival, 45), ("b", 35)])) == "{rival} at 3s"
+  tuner
+}
+
+test "a rescue that completed is blamed if the tuner didn't advise leaving" {
+  (ended_on, verdict) = each(("a", "early"), ("b", "early"), ("c", "misdirected"))
+  var tuner = rescued()
+  tuner.lost(2s)
+  made = tuner.connected(3s, ended_on) else panic("the dropout came soon after the rescue")
+  expect made.blame.was_rescue and "{made}".starts_with("The rescue from a to b was {verdict}:")
+  expect tuner.tuning("a", "b") == Tuning { margin: 4, wait: 1250ms }
+}
+
+test "advice to leave spares a rescue, and not even a dropout is judged in its place" {
+  rival = each("a", "c")
+  var tuner = rescued_and_sent_to(rival)
+  if each(false, true) { tuner.lost(3s) }
+  expect tuner.connected(3s, rival) is none and tuner.learned().is_empty()
+}
+
+test "advice to leave spares a rescue even if it was canceled or failed" {
+  var tuner = rescued_and_sent_to("a")
+  if each(false, true) { tuner.cancel(3s) } else { _ = tuner.connected(3s, "b") }
+  tuner.lost(4s)
+  expect tuner.connected(5s, each("a", "b", "c")) is none
+  expect tuner.tuning("a", "b") == Tuning { margin: 3, wait: 1s }
+}
+
+test "a switch that fails after a rescue is still blamed, and isn't called a rescue" {
+  var tuner = rescued_and_sent_to("c")
+  blame = tuner.connected(4s, "a")?.blame
+  expect blame?.route == Route { from: "b", to: "c" } and blame?.was_rescue == false
+}
+
+test "an ordinary switch is early if the device soon has to be rescued back" {
+  var tuner = on_a(levels)
+  expect next_switch(edit tuner, 1s, scan([("a", 50), ("b", 60)])) == "b at 2s"
+  expect tuner.connected(2s, "b") is none
+  expect next_switch(edit tuner, 3s, scan([("a", 50), ("b", 35)])) == "rescue to a at 3s"
+  blame = tuner.connected(3s, "a")?.blame
+  expect blame?.route == a_to_b and blame?.verdict == :early and blame?.was_rescue == false
+}
+
+test "a dropout during a rescue, which ends on its target, is late" {
+  var tuner = rescuing_at_max_margin()
+  tuner.lost(2s)
+  blame = tuner.connected(3s, "b")?.blame
+  expect blame?.route == a_to_b and blame?.verdict == :late and blame?.was_rescue == false
+}
+
+// This is the open question in NOTES.md.
+test "a provider that refuses every rescue is soon tried only once a minute" {
+  var tuner = on_a(levels), attempts = List<Int>()
+  for second in 1..=3600 {
+    _ = tuner.connected(second * 1s, "a")
+    if tuner.observe(second * 1s, a_is_weak) == :switch_to("b") { attempts.push(second) }
+  }
+
+  // The tenth try is at max_margin. Then there's one every 61s.
+  expect attempts[9] == 36 and attempts.size == 68
 }

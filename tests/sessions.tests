@@ -57,6 +57,7 @@ fn expect_true_story(made: Adjustment, left_for: Str, ended_on: Str, was_lost: B
   explanation = "{made}"
   story = explanation.cut(':').1 else panic("the evidence follows a colon")
   expect was_lost or not story.contains("dropped")
+  expect explanation.contains("rescue") == made.blame.was_rescue
   expect story.contains("paused") == (made.pause is not none)
   if made.pause is some(length) { expect story.contains("paused for {length}") }
 
