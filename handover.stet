@@ -78,6 +78,7 @@ pub fn Tuner.observe(edit self, now: Duration, readings: [Reading]) -> Advice fa
       and route.from != route.to
   } else {
     @switch_in_progress() == (old self).switch_in_progress()
+      and @is_rescuing() == (old self).is_rescuing()
   }
 
   // A caller acts on `:disconnected` too, so that's never said while it's connected or switching.
@@ -92,8 +93,8 @@ pub fn Tuner.observe(edit self, now: Duration, readings: [Reading]) -> Advice fa
     to == @switch_in_progress()?.to and since == @episode?.attempt?.started_at
   }
 
-  // The rival is ahead by the route's own margin.
-  claim if succeeds and result is :switch_to(rival) {
+  // Only a rescue skips the route's own margin and wait.
+  claim if succeeds and result is :switch_to(rival) and not @is_rescuing() {
     @provider() is some(from)
       and @quality(from) is some(ours)
       and @quality(rival) is some(theirs)
@@ -104,6 +105,13 @@ pub fn Tuner.observe(edit self, now: Duration, readings: [Reading]) -> Advice fa
   claim if succeeds and result is :stay {
     @provider() is some(from)
       and every rival, _ in @signals.heard { not @signals.is_due(rival, from, @tunings) }
+  }
+
+  // The interval between rescues starts when one is advised.
+  claim if succeeds and result is :switch_to(_) and @is_rescuing() {
+    not (old self).was_just_rescued(now) and @rescued_at == now
+  } else {
+    @rescued_at == old @rescued_at
   }
 
   // No provider gets onto the trail from outside a ring, or it could reopen that ring.
@@ -248,6 +256,8 @@ pub fn Tuner.switch_in_progress(self) -> Route? {
 
 // Whether a switch is in progress, and is a rescue from a weak provider.
 pub fn Tuner.is_rescuing(self) -> Bool {
+  claim if result { @switch_in_progress() is not none }
+
   @episode is some(episode) and episode.dropout is none and episode.attempt?.is_rescue == true
 }
 
@@ -266,6 +276,7 @@ pub fn Tuner.learned(self) -> Map<Route, Tuning> { @tunings.learned }
 pub fn Tuner.restore(edit self, learned: Map<Route, Tuning>) fails BadTuning {
   claim if succeeds { identical(@learned(), learned) } else { identical(self, old self) }
   claim @switch_in_progress() == (old self).switch_in_progress()
+  claim @is_rescuing() == (old self).is_rescuing()
   claim @settings() == (old self).settings() and @latest == old @latest
 
   @tunings.restore(learned)

@@ -1,9 +1,10 @@
 // What a dropout must and mustn't teach a tuner, whatever came before it. Each law returns whether
 // its rule held.
 
-import /handover { Blame, Route, Tuner }
+import /handover { Blame, Route, Settings, Tuner }
 
 import ./calls { settled_on }
+import ./levels { is_barred }
 
 // If a switch would be blamed after an outage of one length, it's blamed alike after any other.
 pub fn no_outage_spares_a_switch(
@@ -24,7 +25,8 @@ fn blame_on_connecting(take tuner: Tuner, now: Duration, provider: Text) -> Blam
   tuner.connected(now, provider)?.blame
 }
 
-// With no switch in progress, a dropout that ends on a rival that was far behind lowers no margin.
+// With no switch in progress, a dropout that ends on a rival that was barred or far behind lowers
+// no margin.
 pub fn a_power_cut_lowers_no_margin(
   edit tuner: Tuner,
   lost_at: Duration,
@@ -32,7 +34,7 @@ pub fn a_power_cut_lowers_no_margin(
   rival: Text,
   route: Route,
 ) -> Bool {
-  require settled_on(tuner) is not none, is_far_behind(tuner, rival, lost_at)
+  require settled_on(tuner) is not none, is_ruled_out(tuner, rival, lost_at)
 
   claim if succeeds { result }
 
@@ -42,12 +44,17 @@ pub fn a_power_cut_lowers_no_margin(
   tuner.tuning(route.from, route.to).margin >= before
 }
 
-// Whether the readings that are still live now show the rival's lead to be less than `min_margin`.
-pub fn is_far_behind(tuner: Tuner, rival: Text, now: Duration) -> Bool {
+// Whether the readings that are still live now show that no margin would lead to this rival.
+pub fn is_ruled_out(tuner: Tuner, rival: Text, now: Duration) -> Bool {
   tuner.provider() is some(current)
-    and live_quality(tuner, current, now) is some(ours)
     and live_quality(tuner, rival, now) is some(theirs)
-    and i128(theirs) - ours < tuner.settings().min_margin
+    and rules_out(live_quality(tuner, current, now), theirs, tuner.settings())
+}
+
+// Whether the rival is barred, or its lead is less than `min_margin`.
+pub fn rules_out(ours: Int?, theirs: Int, settings: Settings) -> Bool {
+  is_barred(ours, theirs, settings)
+    or (ours is some(current) and i128(theirs) - current < settings.min_margin)
 }
 
 // leads.stet proves that each quality and its time are those that were passed in.

@@ -5,6 +5,7 @@ import /handover { Reading, Route, Settings, Tuner }
 import /src/signals { last_reading }
 
 import ./calls { Call, make_call, settled_on }
+import ./levels { calls_for_rescue, is_barred }
 import ./pauses { Pause, pause_after }
 import ./rings { Trip }
 
@@ -22,10 +23,14 @@ data Watch {
   // What may keep a lead from counting.
   pause: Pause? = none,
   trip: Trip = Trip {},
+
+  // When the last rescue was advised, on any route.
+  rescued_at: Duration? = none,
 }
 
-// A switch is advised only when its rival has led by the margin for the waiting time. And whenever
-// one has, a switch is advised, to it or to a rival that ranks above it. Whether the route is
+// An ordinary switch is advised only when its rival has led by the margin for the waiting time. And
+// whenever one has, an ordinary switch is advised, to it or to a rival that ranks above it. If none
+// has, the same goes for a rescue, and the rivals that one is allowed to. Whether the route is
 // paused, and whether the rule on rings applies, are worked out from the calls and their replies.
 pub fn a_switch_is_advised_just_when_due(settings: Settings, calls: [Call], route: Route) -> Bool {
   require route.from != route.to
@@ -98,6 +103,9 @@ fn watch_scan(
   watch.pause = pause_after(watch.pause, :observe(now, readings), :advice(advice), route)
   watch.expire(now - tuner.settings().reading_lifetime)
   watch.hear(now, readings, route)
+  is_rescue = advice is :switch_to(_) and tuner.is_rescuing()
+  may_rescue = watch.allows_rescue(now, tuner.settings())
+  if is_rescue { watch.rescued_at = now }
   if not was_settled_here { return true }
 
   // The watch and the tuner agree on the readings, so on the lead, and so on whether it's due.
@@ -108,7 +116,7 @@ fn watch_scan(
   prove tuning.wait >= 0s
   is_in_ring = watch.trip.left_downhill.has(route.from)
   prove is_in_ring == tuner.signals.left_downhill.has(route.from)
-  watch.led_since = if watch.leads(tuning.margin, is_in_ring) {
+  watch.led_since = if watch.leads(tuning.margin, is_in_ring, tuner.settings()) {
     watch.led_since else now
   } else {
     none
@@ -119,9 +127,15 @@ fn watch_scan(
   prove is_due
     == (watch.led_since is not none and tuner.signals.led_for(route.to, route.from) >= tuning.wait)
 
-  :switch_to(chosen) = advice else return not is_due
+  prove may_rescue
+    == (tuner.signals.can_rescue(route.to, route.from, tuner.settings())
+      and not is_too_soon((old tuner).rescued_at, now, tuner.settings()))
+
+  :switch_to(chosen) = advice else return not is_due and not may_rescue
   watch.led_since = none
-  if chosen == route.to { is_due } else { not is_due or ranks_above(tuner, chosen, route.to) }
+  if is_rescue and is_due { return false }
+  qualifies = if is_rescue { may_rescue } else { is_due }
+  if chosen == route.to { qualifies } else { not qualifies or ranks_above(tuner, chosen, route.to) }
 }
 
 fn Watch.expire(edit self, cutoff: Duration) {
@@ -148,10 +162,23 @@ fn quality_in(readings: [Reading], provider: Text) -> Int? {
   found
 }
 
-fn Watch.leads(self, margin: Int, is_in_ring: Bool) -> Bool {
+fn Watch.leads(self, margin: Int, is_in_ring: Bool, settings: Settings) -> Bool {
   (some(ours), some(theirs)) = (@ours, @theirs) else return false
+  if is_barred(ours.quality, theirs.quality, settings) { return false }
   lead = i128(theirs.quality) - ours.quality
   lead >= margin and @pause is none and (lead > 0 or not is_in_ring)
+}
+
+fn Watch.allows_rescue(self, now: Duration, settings: Settings) -> Bool {
+  (some(ours), some(theirs)) = (@ours, @theirs) else return false
+  calls_for_rescue(ours.quality, theirs.quality, settings)
+    and not is_barred(ours.quality, theirs.quality, settings)
+    and @pause is none
+    and not is_too_soon(@rescued_at, now, settings)
+}
+
+fn is_too_soon(rescued_at: Duration?, now: Duration, settings: Settings) -> Bool {
+  rescued_at is some(at) and now - at < settings.rescue_interval
 }
 
 // Both providers have to have been read again, once the wait was over.
@@ -171,6 +198,7 @@ spec fn Watch.agrees_with(self, tuner: Tuner, route: Route) -> Bool {
     and is_same(@ours, tuner, route.from)
     and is_same(@theirs, tuner, route.to)
     and @led_since == if settled_on(tuner) == route.from { since } else { none }
+    and @rescued_at == tuner.rescued_at
     and @pause?.since == tuner.signals.paused.get(route)
     and if @pause is some(pause) { pause.length == tuner.settings().retry_pause }
 }
@@ -181,7 +209,8 @@ spec fn is_same(heard: Heard?, tuner: Tuner, provider: Text) -> Bool {
 }
 
 // The harm that a waiting time is there to prevent. If the device was elsewhere at some moment, or
-// the rival wasn't clearly ahead, no switch along the route is advised for a whole wait after it.
+// the rival wasn't clearly ahead, no ordinary switch along the route is advised for a whole wait
+// after it.
 pub fn no_switch_is_hasty(settings: Settings, calls: [Call], route: Route) -> Bool {
   claim if succeeds { result }
 
@@ -213,6 +242,7 @@ fn is_hasty(edit tuner: Tuner, edit doubted_at: Duration?, call: Call, route: Ro
 
   reply is :advice(:switch_to(_))
     and tuner.switch_in_progress() == route
+    and not tuner.is_rescuing()
     and doubted_at is some(at)
     and now - at < tuner.tuning(route.from, route.to).wait
 }

@@ -1,13 +1,13 @@
 // Verdicts fit what the caller reported, in any run of calls.
 
-import /handover { Adjustment, Blame, Evidence, Route, Settings, Tuner }
+import /handover { Adjustment, Blame, Evidence, Route, Settings, Tuner, Verdict }
 import /src/blame { Dropout, Switch }
 
 import ./calls { Call, Reply, make_call }
-import ./dropouts { is_far_behind }
+import ./dropouts { is_ruled_out, rules_out }
 
 // `could_hear` is whether the watched provider had a live reading when the switch was advised.
-data Move { route: Route, at: Duration, could_hear: Bool }
+data Move { route: Route, at: Duration, could_hear: Bool, is_rescue: Bool }
 
 // What a caller could note down, from its own calls and the advice that it got.
 data Diary {
@@ -26,7 +26,7 @@ data Diary {
   // When the connection dropped, and what the live readings then showed of the watched provider.
   lost_at: Duration? = none,
   could_hear_when_lost: Bool = false,
-  was_far_behind_when_lost: Bool = false,
+  was_ruled_out_when_lost: Bool = false,
 
   // When the caller last canceled a switch, or made one that wasn't advised.
   overruled_at: Duration? = none,
@@ -53,7 +53,7 @@ fn check_call(edit tuner: Tuner, edit kept: Diary?, call: Call, watched: Text) -
   claim tuner.settings() == (old tuner).settings() and is_up_to_date(kept, tuner, watched)
 
   window = tuner.settings().judging_window
-  was_far_behind = call is :lost(now) and is_far_behind(tuner, watched, now)
+  was_ruled_out = call is :lost(now) and is_ruled_out(tuner, watched, now)
   reply = make_call(edit tuner, call)
   if reply is :refused { return true }
 
@@ -67,7 +67,7 @@ fn check_call(edit tuner: Tuner, edit kept: Diary?, call: Call, watched: Text) -
   prove if call is :lost(_) and (old tuner).provider() is some(from) and watched != from {
     tuner.episode?.dropout is some(dropout)
       and dropout.heard.has(watched) == (tuner.quality(watched) is not none)
-      and was_far_behind == shows_far_behind(dropout, from, watched, tuner.settings())
+      and was_ruled_out == shows_ruled_out(dropout, from, watched, tuner.settings())
   }
 
   blame: Blame? = if reply is :adjusted(made) { made.blame } else { none }
@@ -85,7 +85,7 @@ fn check_call(edit tuner: Tuner, edit kept: Diary?, call: Call, watched: Text) -
     }
   }
 
-  diary.note(call, reply, tuner.quality(watched) is not none, was_far_behind)
+  diary.note(call, reply, tuner.quality(watched) is not none, was_ruled_out, tuner.is_rescuing())
   is_right
 }
 
@@ -97,16 +97,30 @@ fn Diary.is_fair(self, blame: Blame, ended_on: Text, now: Duration, window: Dura
   if (blame.verdict == :misdirected) != is_elsewhere { return false }
 
   match blame.evidence {
-    :not_completed => @leaving?.route == blame.route and ended_on != blame.route.to
+    :not_completed => is_about(blame, @leaving) and ended_on != blame.route.to
     :left_after(_) | :dropped_after(_) => {
-      @arrived?.route == blame.route and @brief_stay(now, window) == blame.evidence
+      is_about(blame, @arrived) and @brief_stay(now, window) == blame.evidence and not @is_spared()
     }
     :dropped_first => {
       @was_briefly_lost_under_advice(now, window)
+        and not blame.was_rescue
         and blame.route.from == @provider
         and blame.route.to == ended_on
     }
   }
+}
+
+fn is_about(blame: Blame, switch: Move?) -> Bool {
+  switch?.route == blame.route and switch?.is_rescue == blame.was_rescue
+}
+
+// Whether the device came by a rescue, and the tuner then advised leaving.
+fn Diary.is_spared(self) -> Bool { @arrived?.is_rescue == true and @was_told_to_leave }
+
+// Whether the switch that began the stay got this verdict, or was spared and nothing was blamed.
+fn Diary.falls_on_arrival(self, blame: Blame?, verdict: Verdict) -> Bool {
+  if @is_spared() { return blame is none }
+  blame?.route == @arrived?.route and blame?.verdict == verdict
 }
 
 // Whether a switch that failed was blamed, or else a quick return was judged early, or else there
@@ -122,7 +136,7 @@ fn Diary.is_vigilant(
   if @leaving?.route is some(route) and route.to != ended_on { return blame?.route == route }
 
   if @arrived?.route.from == ended_on and @brief_stay(now, window) is not none {
-    return blame?.route == @arrived?.route and blame?.verdict == :early
+    return @falls_on_arrival(blame, :early)
   }
 
   // The rest turns on whether one provider could be heard, so it's checked when that one is
@@ -130,15 +144,15 @@ fn Diary.is_vigilant(
   if ended_on == @provider {
     if @brief_stay(now, window) is none or @lost_at is none { return blame is none }
     if @arrived?.route.from != watched { return true }
-    return if @could_hear_when_lost { blame?.verdict == :early } else { blame is none }
+    return if @could_hear_when_lost { @falls_on_arrival(blame, :early) } else { blame is none }
   }
 
   if ended_on != watched { return true }
   if @brief_stay(now, window) is not none and @arrived?.could_hear == true {
-    return blame?.verdict == :misdirected
+    return @falls_on_arrival(blame, :misdirected)
   }
 
-  was_in_reach = @leaving is not none or (@could_hear_when_lost and not @was_far_behind_when_lost)
+  was_in_reach = @leaving is not none or (@could_hear_when_lost and not @was_ruled_out_when_lost)
   is_late = was_in_reach and @was_briefly_lost_under_advice(now, window)
   if is_late { blame?.verdict == :late } else { blame is none }
 }
@@ -167,17 +181,24 @@ fn Diary.brief_stay(self, now: Duration, window: Duration) -> Evidence? {
   }
 }
 
-fn Diary.note(edit self, call: Call, reply: Reply, could_hear: Bool, was_far_behind: Bool) {
+fn Diary.note(
+  edit self,
+  call: Call,
+  reply: Reply,
+  could_hear: Bool,
+  was_ruled_out: Bool,
+  is_rescue: Bool,
+) {
   match call {
     :observe(now, _) => if reply is :advice(:switch_to(to)) {
-      @leaving = Move { route: Route { from: @provider, to }, at: now, could_hear }
+      @leaving = Move { route: Route { from: @provider, to }, at: now, could_hear, is_rescue }
       @was_told_to_leave = true
     }
     :connected(now, provider) => @note_connection(now, provider)
     :lost(now) => if @lost_at is none {
       @lost_at = now
       @could_hear_when_lost = could_hear
-      @was_far_behind_when_lost = was_far_behind
+      @was_ruled_out_when_lost = was_ruled_out
     }
     :cancel(now) => if @leaving is not none and @lost_at is none {
       @leaving = none
@@ -208,11 +229,13 @@ spec fn is_up_to_date(kept: Diary?, tuner: Tuner, watched: Text) -> Bool {
   kept is some(diary)
     and diary.provider == episode.stay.provider
     and diary.arrived?.route == episode.stay.arrival?.switch.route
+    and diary.arrived?.is_rescue == episode.stay.arrival?.switch.is_rescue
     and diary.arrived?.at == episode.stay.arrival?.at
     and (if episode.stay.arrival is some(came) {
       diary.was_told_to_leave == came.was_told_to_leave
     })
     and diary.leaving?.route == episode.attempt?.route
+    and diary.leaving?.is_rescue == episode.attempt?.is_rescue
     and diary.leaving?.at == episode.attempt?.started_at
     and diary.lost_at == episode.dropout?.at
     and diary.overruled_at == episode.stay.overruled_at
@@ -220,8 +243,8 @@ spec fn is_up_to_date(kept: Diary?, tuner: Tuner, watched: Text) -> Bool {
     and heard_the_same(diary.leaving, episode.attempt, watched)
     and if episode.dropout is some(dropout) and watched != diary.provider {
       diary.could_hear_when_lost == dropout.heard.has(watched)
-        and diary.was_far_behind_when_lost
-          == shows_far_behind(dropout, diary.provider, watched, tuner.settings())
+        and diary.was_ruled_out_when_lost
+          == shows_ruled_out(dropout, diary.provider, watched, tuner.settings())
     }
 }
 
@@ -231,8 +254,6 @@ spec fn heard_the_same(noted: Move?, recorded: Switch?, watched: Text) -> Bool {
   }
 }
 
-spec fn shows_far_behind(dropout: Dropout, from: Text, rival: Text, settings: Settings) -> Bool {
-  dropout.heard.get(from) is some(ours)
-    and dropout.heard.get(rival) is some(theirs)
-    and theirs - ours < settings.min_margin
+spec fn shows_ruled_out(dropout: Dropout, from: Text, rival: Text, settings: Settings) -> Bool {
+  dropout.heard.get(rival) is some(theirs) and rules_out(dropout.heard.get(from), theirs, settings)
 }
