@@ -107,9 +107,12 @@ pub fn Tuner.observe(edit self, now: Duration, readings: [Reading]) -> Advice fa
       and every rival, _ in @signals.heard { not @signals.is_due(rival, from, @tunings) }
   }
 
-  // The interval between rescues starts when one is advised.
-  claim if succeeds and result is :switch_to(_) and @is_rescuing() {
-    not (old self).was_just_rescued(now) and @rescued_at == now
+  // A rescue has to be allowed, and the interval until the next starts when it's advised.
+  claim if succeeds and result is :switch_to(rival) and @is_rescuing() {
+    @provider() is some(from)
+      and @signals.can_rescue(rival, from, @settings())
+      and not (old self).was_just_rescued(now)
+      and @rescued_at == now
   } else {
     @rescued_at == old @rescued_at
   }
@@ -118,6 +121,14 @@ pub fn Tuner.observe(edit self, now: Duration, readings: [Reading]) -> Advice fa
   claim if succeeds {
     advised: Route? = if result is :switch_to(_) { @switch_in_progress() } else { none }
     @signals.has_traced(advised, old @signals)
+  }
+
+  // A new switch holds the other rivals that can be heard, which laws/verdicts.stet relies on.
+  claim if succeeds and result is :switch_to(rival) {
+    @episode?.attempt is some(switch) and every other: Text {
+      switch.alternatives.has(other)
+        == (other != rival and other != @provider() and @quality(other) is not none)
+    }
   }
 
   // These are for laws/steady_readings.stet and laws/leads.stet.

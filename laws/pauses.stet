@@ -19,8 +19,8 @@ pub fn pause_after(pause: Pause?, call: Call, reply: Reply, route: Route) -> Pau
   if now - running.since < running.length { running } else { none }
 }
 
-// The harm that a pause is there to prevent. If a switch at max_margin fails and leaves the device
-// where it was, it isn't advised again within `retry_pause`, unless a restore comes between.
+// The harm that a pause is there to prevent. If a switch at max_margin ends anywhere but on its
+// target, it isn't advised again within `retry_pause`, unless a restore comes between.
 pub fn a_refused_switch_is_not_soon_retried(
   settings: Settings,
   calls: [Call],
@@ -48,12 +48,14 @@ fn retries_too_soon(
   claim is_remembered(refused_at, tuner, route)
 
   Settings { max_margin, retry_pause, .. } = tuner.settings()
-  was_trying_at_limit =
-    tuner.switch_in_progress() == route and tuner.tuning(route.from, route.to).margin == max_margin
+
+  // An attempt outlasts a dropout, and verdicts.stet proves that it's the switch that was advised.
+  was_trying_at_limit = tuner.episode?.attempt?.route == route
+    and tuner.tuning(route.from, route.to).margin == max_margin
   reply = make_call(edit tuner, call)
   if reply is :refused { return false }
   if call is :restore(_) { refused_at = none }
-  if call is :connected(now, provider) and was_trying_at_limit and provider == route.from {
+  if call is :connected(now, provider) and was_trying_at_limit and provider != route.to {
     refused_at = now
   }
 

@@ -57,13 +57,7 @@ fn check_call(edit tuner: Tuner, edit kept: Diary?, call: Call, watched: Text) -
   reply = make_call(edit tuner, call)
   if reply is :refused { return true }
 
-  // Two steps shorten the search. A new switch holds the other rivals that can be heard.
-  prove if reply is :advice(:switch_to(to)) and watched != to and watched != tuner.provider() {
-    tuner.episode?.attempt is some(switch)
-      and switch.alternatives.has(watched) == (tuner.quality(watched) is not none)
-  }
-
-  // A new dropout holds the readings that were live.
+  // This shortens the search. A new dropout holds the readings that were live.
   prove if call is :lost(_) and (old tuner).provider() is some(from) and watched != from {
     tuner.episode?.dropout is some(dropout)
       and dropout.heard.has(watched) == (tuner.quality(watched) is not none)

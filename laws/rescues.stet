@@ -1,0 +1,59 @@
+// The harm that levels and rescues must never do. leads.stet proves exactly when a rescue is
+// advised. Each law returns whether its rule held.
+
+import /handover { Reading, Settings, Tuner }
+
+import ./calls { Call, make_call }
+
+// The device is never sent off a good link, or to a provider that it can't join.
+pub fn advice_respects_the_levels(edit tuner: Tuner, now: Duration, readings: [Reading]) -> Bool {
+  claim if succeeds { result }
+
+  :switch_to(rival) = tuner.observe(now, readings) else return true
+  home = tuner.provider() else return false
+  (some(ours), some(theirs)) = (tuner.quality(home), tuner.quality(rival)) else return false
+  if tuner.settings().good_quality is some(good) and ours >= good { return false }
+  not (tuner.settings().usable_quality is some(usable) and theirs < usable)
+}
+
+// A device that follows advice never has to be rescued back on the same readings.
+pub fn no_advice_needs_a_rescue_back(
+  edit tuner: Tuner,
+  advised_at: Duration,
+  readings: [Reading],
+  arrived_at: Duration,
+  scanned_at: Duration,
+) -> Bool {
+  claim if succeeds { result }
+
+  home = tuner.provider() else return true
+  :switch_to(rival) = tuner.observe(advised_at, readings) else return true
+  spec advised_on = tuner.signals
+  _ = tuner.connected(arrived_at, rival)
+  advice = tuner.observe(scanned_at, [])
+
+  // The first scan's readings allowed no rescue back, and the second scan has no others.
+  prove advised_on.quality(home) is some(ours)
+    and advised_on.quality(rival) is some(theirs)
+    and not tuner.settings().bars(ours, theirs)
+  prove tuner.signals.only_learned([], advised_on)
+  not (advice == :switch_to(home) and tuner.is_rescuing())
+}
+
+// Two rescues are never advised less than `rescue_interval` apart, whatever comes between them.
+pub fn rescues_are_never_close_together(settings: Settings, calls: [Call]) -> Bool {
+  claim if succeeds { result }
+
+  var tuner = Tuner.new(settings), rescued_at: Duration? = none
+  for call in calls {
+    invariant rescued_at == tuner.rescued_at and tuner.settings() == settings
+
+    reply = make_call(edit tuner, call)
+    if call is :observe(now, _) and reply is :advice(:switch_to(_)) and tuner.is_rescuing() {
+      if rescued_at is some(at) and now - at < settings.rescue_interval { return false }
+      rescued_at = now
+    }
+  }
+
+  true
+}
