@@ -43,6 +43,7 @@
 - Nothing is judged late within the judging window after a cancel, or after a switch that the tuner didn't advise, whatever reconnections and switches come between. The window is measured to the dropout, and a cancel with no switch in progress doesn't count.
 - A verdict on a route that's already at its limits is still returned, and says so.
 - Advice to leave spares a switch its pause, or a rescue its verdict, for the rest of that stay, even if the advice was canceled or failed.
+- A rescue is held back by a pause, but not by the margin that its verdicts raise. So one that keeps failing is tried once for each `rescue_interval` until its route is paused.
 - A rescue goes by the live readings, even if the scan that advises it holds neither of them.
 - A late verdict never says that it was a rescue, even if the dropout came during one.
 - A pause goes on even if a late verdict lowers its route's margin.

@@ -51,7 +51,7 @@ A quality is an Int in any unit, and higher is better, so negate a latency or a 
 | misdirected | The same, but it ended up on C. | A to B's margin and wait rise by a step. |
 | late | The device dropped out on A, and soon reconnected to B, which already led by at least `min_margin`, and wasn't barred. | A to B's margin and wait fall by a step. |
 
-A switch is judged early or misdirected however long the outage that follows it. The tuner can't tell what caused an outage, so **a tunnel just after a switch can get that switch blamed.**
+A switch that fails comes first for blame, ahead of the one before it. A switch is judged early or misdirected however long the outage that follows it. The tuner can't tell what caused an outage, so **a tunnel just after a switch can get that switch blamed.**
 
 The lead that a late verdict needs keeps a power cut at a strong provider from lowering a margin. **Only the latest readings count,** if they're still live at the dropout, so it doesn't matter how close B was earlier. If A had no live reading, it's enough that B could be heard, and wasn't below `usable_quality`. If the device was already switching to B, no reading is needed.
 
@@ -110,10 +110,15 @@ These hold for any settings and any run of calls, including calls that are refus
 **Switching**
 - A switch is never advised while another is in progress, and only `connected`, `lost` or `cancel` ends one. Until then, every scan returns `:switching`, with its target and the time that it was advised.
 - A scan returns `:disconnected` just when the device has no provider, and names one with the highest live reading, if there is any.
-- A switch is advised only to a rival that has led by that direction's margin for its whole wait, going by the readings and times that you passed in, with neither reading expiring on the way.
-- If the device is connected and isn't switching, and a scan shows that a rival has done so since the last switch, reconnection, cancel or restore, a switch is advised, to the highest such rival. The exceptions are pauses and the rule on rings.
+- An ordinary switch is advised only to a rival that has led by that direction's margin for its whole wait, going by the readings and times that you passed in, with no bar and neither reading expiring on the way.
+- If the device is connected and isn't switching, and a scan shows that a rival has done so since the last switch, reconnection, cancel or restore, an ordinary switch is advised, to the highest such rival. The exceptions are pauses and the rule on rings.
 - That rule holds back a switch just if the rival reads no higher, and the device has come full circle: it completed such a switch from this provider, and nothing has reopened the ring since that was advised. Just two things do: a move that wasn't advised, and a changed reading at either end of a switch that was advised since the last reopening. So a provider outside a ring can't reopen it. All of that goes by your calls and their replies.
 - While the readings of n providers hold steady, at most n × (n + 1) advised switches complete, whatever has been learned and however long they take. The count can start again once if the readings were different earlier, and each time that the device connects to a different provider in any other way, as after a dropout. Add one if a switch was already in progress. Switches that fail or are canceled aren't counted, and rule 5 in NOTES.md says when they may be advised again without end.
+
+**Levels and rescues**
+- No switch is advised to a barred rival. So the device is never sent off a good link or to an unusable provider, and a scan with no new readings just after an advised switch never rescues it back.
+- If the device is connected and isn't switching, a rescue is advised in just the cases above, to the highest rival that's allowed. `is_rescuing()` is true for just those switches, until they end.
+- Two rescues are never advised less than `rescue_interval` apart.
 
 **Blame**
 - A failure gets at most one verdict, however many calls come between the device's leaving a provider and settling again.
@@ -121,27 +126,28 @@ These hold for any settings and any run of calls, including calls that are refus
 - An advised switch that ends anywhere but on its target is always blamed. Otherwise, a quick return is judged early, timed from the end of the first switch.
 - Otherwise, after a brief stay, the switch that began it is misdirected just if the device ends up on a third provider that could be heard when it was advised. It's early just if the device drops out, comes back on the same provider, and could still hear the old one.
 - Otherwise, a dropout that ends on another provider is late just if that one was in reach, the outage was no longer than the judging window, and you hadn't just overruled the tuner. It's in reach if the device was switching to it, or it could be heard and the live readings didn't show its lead to be less than `min_margin`. Nothing else gets a verdict.
+- The one exception to those three is a rescue that's spared, as above. Then there's no verdict at all.
 - A switch that's judged early or misdirected after an outage would be judged alike after one of any other length.
-- Each verdict's route, evidence and time match what you reported, and it's misdirected just when the device ended up on a third provider.
+- Each verdict's route, evidence and time match what you reported, and it's misdirected just when the device ended up on a third provider. Its `was_rescue` is true just when a rescue is early or misdirected.
 - A late verdict needs a dropout, and never one within the judging window after you canceled a switch or made your own.
 
 **Pauses**
 - An adjustment has a pause in just the cases above, and its length is `retry_pause`.
 - A route is paused from such an adjustment until that time has passed or a restore is accepted, and at no other time. No lead counts on it meanwhile, so it's never advised.
-- If a switch at `max_margin` fails and you report that the device stayed put, it isn't advised again within `retry_pause`, unless a restore comes between.
+- If a switch at `max_margin` ends with the device connected anywhere but its target, it isn't advised again within `retry_pause`, unless a restore comes between.
 
 **Tuning**
 - A pair's two margins always add up to more than zero, and every margin and wait is within your limits.
 - Apart from a restore, only `connected` changes a tuning. It changes at most one pair, by one step or as far as the limits allow, and returns an adjustment with the true numbers before and after.
-- With no switch in progress, a dropout lowers no margin if it ends on a rival whose lead the live readings showed to be less than `min_margin`.
+- With no switch in progress, a dropout lowers no margin if it ends on a rival that the live readings showed to be barred, or to lead by less than `min_margin`.
 - What one tuner has learned is always accepted by another with the same settings, and gives it the same tunings.
 
 No call panics. Settings, restored tunings and the order of times are your input, so they're checked at run time. A time is refused only if an accepted call had a later one.
 
 ## What's only tested
-- How often a switch that keeps failing is tried in all. With a at 50, b at 70 and a scan each second, a b that refuses the device is tried 64 times in an hour.
+- How often a switch that keeps failing is tried in all. With a at 50, b at 70 and a scan each second, a b that refuses the device is tried 64 times in an hour. It's 66 for a provider that's tried by way of another, and 68 for one that refuses every rescue.
 - Which of several equal providers `:disconnected` names.
-- Which settings are refused, and the wording of explanations, including that they mention a pause.
+- Which settings are refused, and the wording of explanations, including that they mention a pause or a rescue.
 - That tuning helps. On the demo's route, 60 laps have at most 12 dropouts, against 120 or more without it.
 
-A slow model in tests/ works out all advice, verdicts and tunings for itself. The tuner is compared with it in long random sessions under varied settings, and in every run of six steps in a small world of three providers.
+A slow model in tests/ works out all advice, verdicts and tunings for itself. The tuner is compared with it in long random sessions under varied settings, with and without levels, and in every run of six steps in a small world of three providers.
