@@ -139,7 +139,6 @@ pub fn Tuner.observe(edit self, now: Duration, readings: [Reading]) -> Advice fa
 
   @advance_to(now)
   @signals.record(now, readings)
-  prove @signals.has_traced(none, old @signals)
 
   is_too_soon_to_rescue = @was_just_rescued(now)
   edit episode = @episode else return :disconnected(@signals.best())
