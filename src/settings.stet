@@ -46,7 +46,7 @@ pub table BadSettings | rule: Str {
   step                | "margin_step and wait_step can't be negative"
   period              | "reading_lifetime and judging_window must be more than zero"
   retry_pause         | "retry_pause can't be negative"
-  levels              | "usable_quality, weak_quality and good_quality must be in order, lowest first"
+  levels              | "usable_quality, weak_quality and good_quality must be in that order"
   rescue_margin       | "rescue_margin must be at least 1"
   rescue_interval     | "rescue_interval can't be negative"
 }
