@@ -1,7 +1,7 @@
 # Notes
 
 ## Open questions about the spec
-- **Should a rescue that keeps failing ever be given up?** Say that a reads 35, which is weak, and b reads 42 and refuses the device. Rule 5 used to end the tries once the margin passed b's lead. But a rescue ignores the margin, and has to be advised whenever it's allowed, even straight after a pause. So b is tried once for each `retry_pause`, without end, and we widened rule 5's first exception to say so. The alternative is to stop after some number of tries, which leaves the device on a dying link.
+- **What should a reset do if the way back is too low for the settings' `margin`?** Say that b to a has fallen to -6, and a to b has risen to 8 to keep up their sum. Resetting a to b to 3 while b to a keeps -6 would break rule 4, and steady readings could bounce the device between them. So we keep the way back, and lower the margin only as far as `min_margin_sum` allows, which is 8 here. The route then stays among the learned tunings, and the rest of the reset happens as usual. The alternatives are to raise the way back, or to refuse the reset.
 
 ## Rules that must always hold
 1. I'm never told to start a switch while another is in progress.
@@ -9,9 +9,9 @@
 3. One failure is blamed on at most one decision, and changes only that decision's pair.
 4. The margins for the two directions of a pair always add up to more than zero.
 5. Steady readings never keep my device switching forever, except in these cases:
-   - A rival leads by `max_margin`, or by enough for a rescue, and the switch to it keeps being judged early or misdirected. It's then tried at most once for each `retry_pause`, unless it completed and the tuner advised leaving.
+   - A rival leads by `max_margin`, or by enough for a rescue, and the switch to it keeps being judged early or misdirected. It's then tried at most once for each `retry_pause`, unless it completed and the tuner advised leaving, or a restore or a reset ends the pause.
    - A switch keeps being canceled, or being undone with no such verdict against it, as when it's undone after the judging window, or it's a rescue that's spared.
-   - Its margin can't keep rising, because `margin_step` is zero, or late verdicts or restores keep lowering it.
+   - Its margin can't keep rising, because `margin_step` is zero, or late verdicts, restores or resets keep lowering it.
 6. No margin or waiting time is adjusted without an explanation that gives the true numbers, or goes beyond the limits that I set.
 7. The length of an outage never spares a switch from being judged early or misdirected.
 8. With no switch in progress, a dropout lowers no margin if the live readings showed the rival's lead to be less than `min_margin`, or the rival to be barred.
@@ -19,11 +19,13 @@
 10. I'm never told to switch to a barred rival.
 11. Only a rescue skips a route's margin or wait, and when one is allowed, I'm told to switch.
 12. Two rescues are never advised less than `rescue_interval` apart.
+13. A reset never changes another pair's tuning, or ends another route's pause.
+14. The numbers that a reset returns are true.
 
 ## Other rules
 - A lead of exactly the margin counts, and so does one that has lasted exactly the waiting time.
 - A lead counts only up to the older of the two latest readings, so one freak reading can't cause an ordinary switch unless the wait is zero. By default, four late verdicts make it zero.
-- A lead starts again when it's interrupted, when either reading expires, and after a switch, a reconnection, a cancel or a restore.
+- A lead starts again when it's interrupted, when either reading expires, and after a switch, a reconnection, a cancel, a restore or a reset of its route.
 - No switch is advised while the provider in use has no live reading. If it's gone, the caller reports a loss.
 - Of the rivals that are due, the highest is chosen, and a tie goes to the name that sorts first.
 - If one call has two readings of a provider, the last counts, and the earlier one isn't a change in its reading.
@@ -43,9 +45,10 @@
 - Nothing is judged late within the judging window after a cancel, or after a switch that the tuner didn't advise, whatever reconnections and switches come between. The window is measured to the dropout, and a cancel with no switch in progress doesn't count.
 - A verdict on a route that's already at its limits is still returned, and says so.
 - Advice to leave spares a switch its pause, or a rescue its verdict, for the rest of that stay, even if the advice was canceled or failed.
-- A rescue is held back by a pause, but not by the margin that its verdicts raise. So one that keeps failing is tried once for each `rescue_interval` until its route is paused.
+- A rescue is held back by a pause, but not by the margin that its verdicts raise. So one that keeps failing is tried once for each `rescue_interval` until its route is paused. It's never given up, since the alternative is a dying link.
 - A rescue goes by the live readings, even if the scan that advises it holds neither of them.
 - A late verdict never says that it was a rescue, even if the dropout came during one.
 - A pause goes on even if a late verdict lowers its route's margin.
-- Margins don't drift back when all goes well. Only a verdict or a restore changes one.
+- Margins don't drift back when all goes well. Only a verdict, a restore or a reset changes one.
 - A margin stops falling where the way back would need more than `max_margin`, even if that's above `min_margin`.
+- A route that was reset is listed among the learned tunings again after a verdict on it, or a late verdict on the way back.
