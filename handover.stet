@@ -40,6 +40,9 @@ pub TimeWentBack is Shown {
   fn text(self) -> Text { "the time went back from {@latest} to {@now}" }
 }
 
+// A route's tuning on either side of a reset.
+pub data Reset { before: Tuning, after: Tuning }
+
 // One device's choice of provider. The episode is none until the device first connects.
 pub type Tuner {
   tunings: Tunings,
@@ -292,6 +295,15 @@ pub fn Tuner.restore(edit self, learned: Map<Route, Tuning>) fails BadTuning {
   @tunings.restore(learned)
   @signals.end_all_pauses()
   @signals.restart_leads()
+}
+
+// Puts one route back to the settings' margin and wait. The way back keeps its tuning, so the
+// margin falls no further than the pair's `min_margin_sum` allows.
+pub fn Tuner.reset(edit self, from: Str, to: Str) -> Reset {
+  route = Route { from, to }
+  before = @tunings.get(route)
+  @tunings.reset(route)
+  Reset { before, after: @tunings.get(route) }
 }
 
 fn Tuner.advance_to(edit self, now: Duration) {

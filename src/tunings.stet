@@ -47,6 +47,17 @@ pub fn Tunings.restore(edit self, learned: Map<Route, Tuning>) fails BadTuning {
   @learned = learned
 }
 
+// Forgets what this route has learned. The way back keeps its own, so if that's too low for the
+// settings' margin, this route keeps as much of its margin as the pair's sum needs.
+pub fn Tunings.reset(edit self, route: Route) {
+  needed = @settings.min_margin_sum - @get(route.reversed()).margin
+  if needed > @settings.margin {
+    @learned[route] = Tuning { margin: needed, wait: @settings.wait }
+  } else {
+    @learned.swap_remove(route)
+  }
+}
+
 // Makes a switch along this route harder, by one step or as far as the limits allow.
 pub fn Tunings.raise(edit self, route: Route) {
   spec before = (old self).get(route)

@@ -1,4 +1,4 @@
-// What the tests of pauses, bars and rescues share.
+// What the tests of pauses, bars, rescues and resets share.
 
 import handover { Reading, Route, Settings, Tuner, Tuning }
 
