@@ -297,12 +297,16 @@ pub fn Tuner.restore(edit self, learned: Map<Route, Tuning>) fails BadTuning {
   @signals.restart_leads()
 }
 
-// Puts one route back to the settings' margin and wait. The way back keeps its tuning, so the
-// margin falls no further than the pair's `min_margin_sum` allows.
+// Puts one route back to the settings' margin and wait, ends its pause, and starts its lead again.
+// The way back keeps its tuning, so the margin falls no further than `min_margin_sum` allows.
 pub fn Tuner.reset(edit self, from: Str, to: Str) -> Reset {
   route = Route { from, to }
   before = @tunings.get(route)
   @tunings.reset(route)
+  @signals.end_pause(route)
+
+  // Leads are timed only against the provider in use.
+  if @provider() == from { @signals.restart_lead(to) }
   Reset { before, after: @tunings.get(route) }
 }
 

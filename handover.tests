@@ -331,6 +331,14 @@ test "a dropout doesn't reopen a ring if the readings are the same afterward" {
   expect tuner.follow(2h, [("a", 50), ("b", 49), ("c", 48)]) == ""
 }
 
+test "a reset doesn't reopen a ring" {
+  var tuner = on_a_ring()
+  expect tuner.follow(1h, [("a", 50), ("b", 49), ("c", 48)]) == "bca"
+  (from, to) = each(("a", "c"), ("b", "a"), ("b", "c"), ("c", "a"))
+  _ = tuner.reset(from, to)
+  expect tuner.follow(2h, [("a", 50), ("b", 49), ("c", 48)]) == ""
+}
+
 test "a ring isn't reopened by a provider outside it, or by a dropout during each switch" {
   var tuner = on_a_ring(), visited = ""
   drops_out = each(false, true)

@@ -90,7 +90,13 @@ pub fn Signals.expire_pauses(edit self, now: Duration, length: Duration) {
   @paused.retain((_, since) => now - since < length)
 }
 
+pub fn Signals.end_pause(edit self, route: Route) { @paused.swap_remove(route) }
+
 pub fn Signals.end_all_pauses(edit self) { @paused.clear() }
+
+pub fn Signals.restart_lead(edit self, rival: Str) {
+  if edit @heard.get(rival) is some(signal) { signal.leading_since = none }
+}
 
 pub fn Signals.restart_leads(edit self) {
   claim @has_same_readings(old self)

@@ -62,6 +62,49 @@ test "the widest margins don't overflow a reset" {
   expect tuner.reset("b", "a").after == untuned
 }
 
+test "a reset ends its route's pause, and no other" {
+  (b, expected) = each((70, "b at 12s"), (50, "c at 69s"))
+  var tuner = on_a(Settings {}, [("a", "b", 12, 4s), ("a", "c", 12, 4s)])
+  readings = scan([("a", 50), ("b", 70), ("c", 80)])
+  expect next_switch(edit tuner, 1s, readings) == "c at 5s"
+  expect tuner.connected(5s, "a")?.pause == 60s
+  expect next_switch(edit tuner, 6s, readings) == "b at 10s"
+  expect tuner.connected(10s, "a")?.pause == 60s
+  _ = tuner.reset("a", "b")
+  expect next_switch(edit tuner, 11s, scan([("a", 50), ("b", b), ("c", 80)])) == expected
+}
+
+test "a reset starts its route's lead again, and no other" {
+  (from, to, expected) =
+    each(("a", "b", "b at 4s"), ("a", "c", "b at 5s"), ("b", "a", "b at 5s"), ("c", "b", "b at 5s"))
+
+  var tuner = on_a(Settings {}, [("a", "b", 3, 4s)])
+  readings = scan([("a", 50), ("b", 60)])
+  for now in [1s, 2s] { expect tuner.observe(now, readings) == :stay }
+  _ = tuner.reset(from, to)
+  expect next_switch(edit tuner, 3s, readings) == expected
+}
+
+test "a pause ends and a lead starts again, even if the tuning doesn't change" {
+  var tuner = on_a(Settings { max_margin: 3, wait_step: 0s })
+  readings = scan([("a", 50), ("b", 60)])
+  expect tuner.observe(1s, readings) == :stay
+  expect tuner.reset("a", "b").before == untuned
+  expect next_switch(edit tuner, 2s, readings) == "b at 3s"
+  expect tuner.connected(3s, "a")?.pause == 60s
+  expect tuner.reset("a", "b").before == untuned
+  expect next_switch(edit tuner, 4s, readings) == "b at 5s"
+}
+
+test "a pause ends even if the way back holds the margin up" {
+  var tuner = on_a(Settings {}, [("a", "b", 12, 4s), ("b", "a", -6, 0s)])
+  readings = scan([("a", 50), ("b", 70)])
+  expect next_switch(edit tuner, 1s, readings) == "b at 5s"
+  expect tuner.connected(5s, "a")?.pause == 60s
+  expect tuner.reset("a", "b").after.margin == 8
+  expect next_switch(edit tuner, 6s, readings) == "b at 7s"
+}
+
 test "a switch goes on after a reset, and its verdict adjusts the new tuning" {
   var tuner = on_a(Settings {}, [("a", "b", 12, 4s)])
   readings = scan([("a", 50), ("b", 70)])
