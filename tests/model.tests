@@ -1,7 +1,9 @@
 // A slow model of the tuner, written from README.md and NOTES.md. It shares no code with the tuner
 // and asks it nothing. Where the tuner keeps a summary, this looks back through a history.
 
-import handover { Adjustment, Advice, Blame, Evidence, Reading, Route, Settings, Tuning, Verdict }
+import handover {
+  Adjustment, Advice, Blame, Evidence, Reading, Reset, Route, Settings, Tuning, Verdict,
+}
 
 data Heard { quality: Int, at: Duration, was_lost: Bool = false }
 
@@ -38,7 +40,7 @@ pub type Model {
   // These go back to the last thing that showed the device not to be in a ring.
   legs: List<Leg> = [],
 
-  // The route and the end of every pause since the last restore.
+  // The route and the end of every pause that no restore or reset has ended.
   pauses: List<(Route, Duration)> = [],
 
   // These go back to when leads last started again.
@@ -183,6 +185,22 @@ pub fn Model.restore(edit self, tunings: Map<Route, Tuning>) -> Bool {
 
   if is_allowed { self = restored }
   is_allowed
+}
+
+pub fn Model.reset(edit self, from: Text, to: Text) -> Reset {
+  route = Route { from, to }
+  before = @tuning(from, to)
+  @tunings[route] = Tuning { margin: @settings.margin, wait: @settings.wait }
+  while @tuning(from, to).margin + @tuning(to, from).margin < @settings.min_margin_sum {
+    @tunings[route].margin += 1
+  }
+
+  @pauses.retain(((paused, _)) => paused != route)
+  for edit frame in @frames {
+    frame.leaders.retain(rival => not (@provider == from and rival == to))
+  }
+
+  Reset { before, after: @tuning(from, to) }
 }
 
 pub fn Model.connected(edit self, now: Duration, provider: Text) -> Adjustment? {

@@ -87,6 +87,12 @@ fn Session.restore(edit self, learned: Map<Route, Tuning>) {
   }
 }
 
+fn Session.reset(edit self, from: Text, to: Text) {
+  expect @tuner.reset(from, to) == @model.reset(from, to)
+  is_held_up = @model.tuning(from, to).margin != @tuner.settings().margin
+  expect @tuner.learned().has(Route { from, to }) == is_held_up
+}
+
 fn Session.expect_same_state(self, now: Duration) {
   expect @tuner.provider() == @model.provider
   expect @tuner.switch_in_progress() == @model.switch_in_progress()
@@ -185,7 +191,7 @@ fn run_unruly_session(settings: Settings, edit rng: random.Rng) {
   for _ in 0..300 {
     now += rng.below(2) * 1s
     name = names[rng.below(4)]
-    match rng.below(20) {
+    match rng.below(22) {
       0 => session.connected(now, name)
       1..=5 => {
         expected = session.model.switch_in_progress()?.to else session.model.provider
@@ -199,6 +205,12 @@ fn run_unruly_session(settings: Settings, edit rng: random.Rng) {
         route = Route { from: name, to: names[rng.below(4)] }
         learned[route] = Tuning { margin: rng.below(9) - 3, wait: rng.below(3) * 1s }
         session.restore(learned)
+        session.expect_same_tunings()
+        continue
+      }
+      10 | 11 => {
+        from = if rng.chance(0.5) { session.model.provider else name } else { name }
+        session.reset(from, names[rng.below(4)])
         session.expect_same_tunings()
         continue
       }
@@ -216,7 +228,7 @@ fn run_unruly_session(settings: Settings, edit rng: random.Rng) {
   session.expect_same_tunings()
 }
 
-test "they match under any settings, with restores, repeats and refused calls" (seed: Int) {
+test "they match under any settings, with restores, resets, repeats and refused calls" (seed: Int) {
   var rng = random.new(seed)
   for _ in 0..5 { run_unruly_session(random_settings(edit rng), edit rng) }
 }
@@ -229,7 +241,7 @@ test "they match under any levels too" (seed: Int) {
   }
 }
 
-type Step = favor(Text) | connect(Text) | lose | cancel | pause
+type Step = favor(Text) | connect(Text) | lose | cancel | pause | reset(from: Text, to: Text)
 
 const steps: List<Step> = [
   :favor("a"),
@@ -243,9 +255,9 @@ const steps: List<Step> = [
   :pause,
 ]
 
-fn try_every_run(start: Session, started_at: Duration, length: Int) {
+fn try_every_run(start: Session, started_at: Duration, length: Int, choices: [Step] = steps) {
   if length == 0 { return }
-  for step in steps {
+  for step in choices {
     var session = copy start, now = started_at
     match step {
       :favor(best) => {
@@ -257,9 +269,10 @@ fn try_every_run(start: Session, started_at: Duration, length: Int) {
       :lose => session.lost(now)
       :cancel => session.cancel(now)
       :pause => now += 6s
+      :reset(from, to) => session.reset(from, to)
     }
 
-    try_every_run(session, now, length - 1)
+    try_every_run(session, now, length - 1, choices)
   }
 }
 
@@ -280,4 +293,15 @@ test "they match in every run of five steps when a provider that isn't favored i
     Session.new(Settings { weak_quality: 1, rescue_interval: each(0s, 6s), max_margin: 3 })
   session.connected(0s, "a")
   try_every_run(session, 0s, 5)
+}
+
+test "they match in every run of five steps with resets, when a to b starts at max_margin" {
+  var session = Session.new(Settings { wait: 0s, wait_step: 0s, max_margin: 8 })
+  session.connected(0s, "a")
+  session.restore(Map.of([("a", "b", 8), ("b", "a", -6)], ((from, to, margin)) => {
+    (Route { from, to }, Tuning { margin, wait: 0s })
+  }))
+
+  resets: List<Step> = [:reset("a", "b"), :reset("b", "a"), :reset("c", "b")]
+  try_every_run(session, 0s, 5, steps + resets)
 }
