@@ -300,6 +300,32 @@ pub fn Tuner.restore(edit self, learned: Map<Route, Tuning>) fails BadTuning {
 // Puts one route back to the settings' margin and wait, ends its pause, and starts its lead again.
 // The way back keeps its tuning, so the margin falls no further than `min_margin_sum` allows.
 pub fn Tuner.reset(edit self, from: Str, to: Str) -> Reset {
+  spec back = (old self).tuning(to, from)
+  spec limits = (old self).settings()
+  spec is_held_up = limits.margin + back.margin < limits.min_margin_sum
+
+  claim result.before == (old self).tuning(from, to) and result.after == @tuning(from, to)
+  claim result.after.wait == limits.wait
+  claim if is_held_up {
+    result.after.margin + back.margin == limits.min_margin_sum
+  } else {
+    result.after.margin == limits.margin
+  }
+
+  claim @learned().has(Route { from, to }) == is_held_up
+  claim not @signals.paused.has(Route { from, to })
+
+  // Every other route keeps its tuning and its pause, even the way back.
+  claim every other: Route {
+    if other != (Route { from, to }) {
+      @learned().get(other) == (old self).learned().get(other)
+        and @signals.paused.get(other) == (old @signals).paused.get(other)
+    }
+  }
+
+  claim identical(@episode, old @episode) and @rescued_at == old @rescued_at
+  claim @settings() == (old self).settings() and @latest == old @latest
+
   route = Route { from, to }
   before = @tunings.get(route)
   @tunings.reset(route)

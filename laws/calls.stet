@@ -8,11 +8,21 @@ pub type Call =
   | lost(now: Duration)
   | cancel(now: Duration)
   | restore(Map<Route, Tuning>)
+  | reset(Route)
 
 pub fn Call.time(self) -> Duration? {
   match self {
     :observe(now, _) | :connected(now, _) | :lost(now) | :cancel(now) => now
-    :restore(_) => none
+    :restore(_) | :reset(_) => none
+  }
+}
+
+// Whether the call, if it's accepted, ends this route's pause and starts its lead again.
+pub fn Call.clears(self, route: Route) -> Bool {
+  match self {
+    :restore(_) => true
+    :reset(which) => which == route
+    else => false
   }
 }
 
@@ -32,6 +42,7 @@ pub fn make_call(edit tuner: Tuner, call: Call) -> Reply {
     :lost(now) => tuner.lost(now) catch _ { return :refused }
     :cancel(now) => tuner.cancel(now) catch _ { return :refused }
     :restore(learned) => tuner.restore(learned) catch _ { return :refused }
+    :reset(route) => _ = tuner.reset(route.from, route.to)
   }
 
   :accepted

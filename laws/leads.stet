@@ -82,7 +82,7 @@ fn watch_call(edit tuner: Tuner, edit watch: Watch, call: Call, route: Route) ->
   if call.time() is some(now) { watch.expire(now - tuner.settings().reading_lifetime) }
   if call is :lost(_) and was_on == route.from { watch.ours = none }
   if call is :lost(_) and was_on == route.to { watch.theirs = none }
-  if call is :restore(_) or settled_on(tuner) != route.from { watch.led_since = none }
+  if call.clears(route) or settled_on(tuner) != route.from { watch.led_since = none }
   true
 }
 

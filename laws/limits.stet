@@ -1,6 +1,6 @@
 // Every tuning keeps to the settings.
 
-import /handover { Tuner }
+import /handover { Route, Tuner }
 
 pub proof fn margins_add_up_to_more_than_zero(tuner: Tuner, a: Text, b: Text) {
   claim tuner.tuning(a, b).margin + tuner.tuning(b, a).margin >= tuner.settings().min_margin_sum
@@ -19,4 +19,14 @@ pub fn learning_survives_a_restart(tuner: Tuner, a: Text, b: Text) -> Bool {
   var restarted = Tuner.new(tuner.settings())
   restarted.restore(tuner.learned())
   restarted.tuning(a, b) == tuner.tuning(a, b)
+}
+
+// The pair's sum can hold a margin up, but never keeps a caller from clearing the whole pair.
+pub fn three_resets_clear_a_pair(edit tuner: Tuner, route: Route) -> Bool {
+  claim result
+
+  _ = tuner.reset(route.from, route.to)
+  _ = tuner.reset(route.to, route.from)
+  _ = tuner.reset(route.from, route.to)
+  not tuner.learned().has(route) and not tuner.learned().has(route.reversed())
 }

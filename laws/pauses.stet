@@ -10,7 +10,8 @@ pub data Pause { since: Duration, length: Duration }
 // Returns the route's pause after a call, going only by what the caller said and was told.
 pub fn pause_after(pause: Pause?, call: Call, reply: Reply, route: Route) -> Pause? {
   if reply is :refused { return pause }
-  now = try call.time()  // Only a restore has no time, and it ends every pause.
+  if call.clears(route) { return none }
+  now = call.time() else return pause
   if reply is :adjusted(made) and made.blame.route == route and made.pause is some(length) {
     return Pause { since: now, length }
   }
@@ -20,7 +21,8 @@ pub fn pause_after(pause: Pause?, call: Call, reply: Reply, route: Route) -> Pau
 }
 
 // The harm that a pause is there to prevent. If a switch at max_margin ends anywhere but on its
-// target, it isn't advised again within `retry_pause`, unless a restore comes between.
+// target, it isn't advised again within `retry_pause`, unless a restore or a reset of that route
+// comes between.
 pub fn a_refused_switch_is_not_soon_retried(
   settings: Settings,
   calls: [Call],
@@ -54,7 +56,7 @@ fn retries_too_soon(
     and tuner.tuning(route.from, route.to).margin == max_margin
   reply = make_call(edit tuner, call)
   if reply is :refused { return false }
-  if call is :restore(_) { refused_at = none }
+  if call.clears(route) { refused_at = none }
   if call is :connected(now, provider) and was_trying_at_limit and provider != route.to {
     refused_at = now
   }

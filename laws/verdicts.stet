@@ -198,7 +198,7 @@ fn Diary.note(
       @leaving = none
       @overruled_at = now
     }
-    :restore(_) => {}
+    :restore(_) | :reset(_) => {}
   }
 }
 
