@@ -41,6 +41,7 @@ A quality is an Int in any unit, and higher is better, so negate a latency or a 
 | `provider()`, `switch_in_progress()`, `tuning(from, to)`, `quality(provider)`, `settings()` | Read the tuner's state. |
 | `is_rescuing()` | Says whether the switch in progress is a rescue. It's false if there's none. |
 | `learned()`, `restore(learned)` | Carry the tunings across a restart. A restore fails with `BadTuning` if the settings don't allow one. |
+| `reset(from, to)` | Forgets what one route has learned. It returns a `Reset`, with the route's tuning `before` and `after`. |
 
 **End every `:switch_to` with `connected`, `lost` or `cancel`.** The switch is in progress until you do, and no other is advised. For a timeout, use the start time in `:switching`.
 
@@ -60,7 +61,7 @@ A margin can fall below zero, so that the device leaves a provider that's about 
 ## Pauses
 A provider may read well and still refuse the device. So an early or misdirected verdict on a route whose margin was already at `max_margin` pauses that route for `retry_pause`, from the verdict. The adjustment's `pause` holds that length, and its explanation gives it too. There's no pause if the switch completed and the tuner then advised leaving, since a wavering signal isn't a refusal.
 
-No lead counts on a paused route, and a new one can start at a scan at or after the pause's end. Other routes aren't paused, even the way back or those to the same provider. A pause changes neither the rules for verdicts nor what `:disconnected` names. An accepted restore ends every pause, and nothing else ends one sooner. Pauses aren't part of `learned()`.
+No lead counts on a paused route, and a new one can start at a scan at or after the pause's end. Other routes aren't paused, even the way back or those to the same provider. A pause changes neither the rules for verdicts nor what `:disconnected` names. An accepted restore ends every pause, a reset ends its own route's, and nothing else ends one sooner. Pauses aren't part of `learned()`.
 
 ## Levels
 By default the tuner knows only which provider reads higher. Three optional levels tell it what the readings mean. For Wi-Fi in dBm, start with these, and adjust them to your radio:
@@ -83,11 +84,25 @@ When the provider in use is weak, a scan advises a switch at once to a rival tha
 
 A rescue comes as `:switch_to`, and you end it like any switch. If you turn down switches when you're busy, ask `is_rescuing()` first.
 
-No rescue is advised until `rescue_interval` has passed since the last was advised, on any route and however it ended. A restore doesn't shorten that. Ordinary switches and their leads go on meanwhile.
+No rescue is advised until `rescue_interval` has passed since the last was advised, on any route and however it ended. Neither a restore nor a reset shortens that. Ordinary switches and their leads go on meanwhile.
 
 A rescue is judged, adjusted and paused like any switch. If it's early or misdirected, the adjustment's `blame.was_rescue` is true, and its explanation begins "The rescue from". There's one exception. If a rescue completed and the tuner then advised leaving, it's spared: a verdict that would fall on it is dropped, and nothing is blamed in its place.
 
 A rescue doesn't wait, so **one freak reading can cause one.** Smooth noisy readings before you pass them in.
+
+## Resetting a route
+Margins don't drift back, so reset a route when you've repaired or moved its access point:
+
+```stet
+reset = tuner.reset("hall", "lab")
+Console.print("The margin went from {reset.before.margin} to {reset.after.margin}")
+```
+
+The route goes back to the settings' `margin` and `wait`, and is no longer in `learned()`. Its pause ends, and any lead on it starts again at the next scan. Every other route keeps its tuning, pause and lead, even the way back. It's no error if the route has learned nothing, or its providers were never heard.
+
+A switch in progress goes on, even along that route. No switch is spared its verdict, which adjusts the tuning as it then stands. A reset doesn't reopen a ring.
+
+**A low margin on the way back can hold the route's margin up.** The two still have to add up to `min_margin_sum`, or steady readings could bounce the device between them. So by default, if the way back is at -6, a reset leaves a margin of 8. `after` says so, the route stays in `learned()`, and the rest of the reset happens as usual. To clear such a pair, reset the way back too, and then this route again.
 
 ## Settings
 The defaults suit signal strength in dB. Change any of them, as in `Tuner.new(Settings { wait: 2s })`.
@@ -111,7 +126,7 @@ These hold for any settings and any run of calls, including calls that are refus
 - A switch is never advised while another is in progress, and only `connected`, `lost` or `cancel` ends one. Until then, every scan returns `:switching`, with its target and the time that it was advised.
 - A scan returns `:disconnected` just when the device has no provider, and names one with the highest live reading, if there is any.
 - An ordinary switch is advised only to a rival that has led by that direction's margin for its whole wait, going by the readings and times that you passed in, with no bar and neither reading expiring on the way.
-- If the device is connected and isn't switching, and a scan shows that a rival has done so since the last switch, reconnection, cancel or restore, an ordinary switch is advised, to the highest such rival. The exceptions are pauses and the rule on rings.
+- If the device is connected and isn't switching, and a scan shows that a rival has done so since the last switch, reconnection, cancel, restore or reset of that route, an ordinary switch is advised, to the highest such rival. The exceptions are pauses and the rule on rings.
 - That rule holds back a switch just if the rival reads no higher, and the device has come full circle: it completed such a switch from this provider, and nothing has reopened the ring since that was advised. Just two things do: a move that wasn't advised, and a changed reading at either end of a switch that was advised since the last reopening. So a provider outside a ring can't reopen it. All of that goes by your calls and their replies.
 - While the readings of n providers hold steady, at most n × (n + 1) advised switches complete, whatever has been learned and however long they take. The count can start again once if the readings were different earlier, and each time that the device connects to a different provider in any other way, as after a dropout. Add one if a switch was already in progress. Switches that fail or are canceled aren't counted, and rule 5 in NOTES.md says when they may be advised again without end.
 
@@ -133,14 +148,20 @@ These hold for any settings and any run of calls, including calls that are refus
 
 **Pauses**
 - An adjustment has a pause in just the cases above, and its length is `retry_pause`.
-- A route is paused from such an adjustment until that time has passed or a restore is accepted, and at no other time. No lead counts on it meanwhile, so it's never advised.
-- If a switch at `max_margin` ends with the device connected anywhere but its target, it isn't advised again within `retry_pause`, unless a restore comes between.
+- A route is paused from such an adjustment until that time has passed, a restore is accepted or that route is reset, and at no other time. No lead counts on it meanwhile, so it's never advised.
+- If a switch at `max_margin` ends with the device connected anywhere but its target, it isn't advised again within `retry_pause`, unless a restore or a reset of that route comes between.
 
 **Tuning**
 - A pair's two margins always add up to more than zero, and every margin and wait is within your limits.
-- Apart from a restore, only `connected` changes a tuning. It changes at most one pair, by one step or as far as the limits allow, and returns an adjustment with the true numbers before and after.
+- Apart from a restore or a reset, only `connected` changes a tuning. It changes at most one pair, by one step or as far as the limits allow, and returns an adjustment with the true numbers before and after.
 - With no switch in progress, a dropout lowers no margin if it ends on a rival that the live readings showed to be barred, or to lead by less than `min_margin`.
 - What one tuner has learned is always accepted by another with the same settings, and gives it the same tunings.
+
+**Resets**
+- A reset returns the route's true tuning before and after. It leaves the settings' wait and margin, and the route unlisted, unless the pair's sum would be too small. Then it leaves the least margin that keeps the sum, and the route listed.
+- It ends that route's pause, and changes no other route's tuning, listing or pause, even the way back's.
+- Resetting a route, the way back and the route again always leaves both unlisted.
+- The rules above hold in runs with resets too. So a reset starts just its own route's lead again, ends no switch, spares no verdict, reopens no ring and doesn't shorten `rescue_interval`.
 
 No call panics. Settings, restored tunings and the order of times are your input, so they're checked at run time. A time is refused only if an accepted call had a later one.
 
@@ -150,4 +171,4 @@ No call panics. Settings, restored tunings and the order of times are your input
 - Which settings are refused, and the wording of explanations, including that they mention a pause or a rescue.
 - That tuning helps. On the demo's route, 60 laps have at most 12 dropouts, against 120 or more without it.
 
-A slow model in tests/ works out all advice, verdicts and tunings for itself. The tuner is compared with it in long random sessions under varied settings, with and without levels, and in every run of six steps in a small world of three providers.
+A slow model in tests/ works out all advice, verdicts and tunings for itself. The tuner is compared with it in long random sessions under varied settings, with and without levels, and in every run of six steps in a small world of three providers, or five steps with resets.
