@@ -122,33 +122,36 @@ The defaults suit signal strength in dB. Change any of them, as in `Tuner.new(Se
 ## What's proved
 These hold for any settings and any run of calls, including calls that are refused. The claims about one call are in handover.stet and src/, and those about a run are in laws/.
 
+Here, "advised" means by `:switch_to`. The provider that `:disconnected` names may be unusable, or may just have refused the device.
+
 **Switching**
 - A switch is never advised while another is in progress, and only `connected`, `lost` or `cancel` ends one. Until then, every scan returns `:switching`, with its target and the time that it was advised.
 - A scan returns `:disconnected` just when the device has no provider, and names one with the highest live reading, if there is any.
-- An ordinary switch is advised only to a rival that has led by that direction's margin for its whole wait, going by the readings and times that you passed in, with no bar and neither reading expiring on the way.
-- If the device is connected and isn't switching, and a scan shows that a rival has done so since the last switch, reconnection, cancel, restore or reset of that route, an ordinary switch is advised, to the highest such rival. The exceptions are pauses and the rule on rings.
-- That rule holds back a switch just if the rival reads no higher, and the device has come full circle: it completed such a switch from this provider, and nothing has reopened the ring since that was advised. Just two things do: a move that wasn't advised, and a changed reading at either end of a switch that was advised since the last reopening. So a provider outside a ring can't reopen it. All of that goes by your calls and their replies.
-- While the readings of n providers hold steady, at most n × (n + 1) advised switches complete, whatever has been learned and however long they take. The count can start again once if the readings were different earlier, and each time that the device connects to a different provider in any other way, as after a dropout. Add one if a switch was already in progress. Switches that fail or are canceled aren't counted, and rule 5 in NOTES.md says when they may be advised again without end.
+- An ordinary switch is advised only to a rival that has led by that route's margin for its whole wait, with no bar or pause, and neither reading expiring. A lead is timed from the first scan that shows it to the older of the two latest readings. So unless the wait is zero, both providers have to be read again once it's over.
+- When a scan finds such rivals, and the device is connected and isn't switching, it advises the highest one that the rule on rings doesn't hold back. A lead starts again after a switch, a reconnection, a cancel, a restore or a reset of its route.
+- The rule on rings holds back just one thing: leaving a provider for one that reads no higher, when the device has already completed such a switch from it. That lasts until the ring is reopened, by a move that wasn't advised, or by a changed reading at either end of a switch advised since the last reopening. Nothing else reopens it.
+- While n providers are heard and their readings hold steady, at most n × (n + 1) advised switches complete, besides one that was already in progress. The count starts again once if earlier readings differed, and whenever the device changes provider in any other way, as after a dropout. Switches that fail or are canceled aren't counted, so they may be advised without end. Rule 5 in NOTES.md says when, but that list isn't proved.
 
 **Levels and rescues**
-- No switch is advised to a barred rival. So the device is never sent off a good link or to an unusable provider, and a scan with no new readings just after an advised switch never rescues it back.
-- If the device is connected and isn't switching, a rescue is advised in just the cases above, to the highest rival that's allowed. `is_rescuing()` is true for just those switches, until they end.
+- No switch is advised to a barred rival. So none leaves a good link or goes to an unusable provider, and the same readings never rescue the device straight back.
+- If the device is connected and isn't switching, a rescue is advised in just the cases under [Rescues](#rescues), to the highest rival that's allowed. `is_rescuing()` is true for just those switches, until they end.
 - Two rescues are never advised less than `rescue_interval` apart.
 
 **Blame**
 - A failure gets at most one verdict, however many calls come between the device's leaving a provider and settling again.
 - Only a switch that was advised is judged early or misdirected, and never twice or after it was canceled.
-- An advised switch that ends anywhere but on its target is always blamed. Otherwise, a quick return is judged early, timed from the end of the first switch.
-- Otherwise, after a brief stay, the switch that began it is misdirected just if the device ends up on a third provider that could be heard when it was advised. It's early just if the device drops out, comes back on the same provider, and could still hear the old one.
-- Otherwise, a dropout that ends on another provider is late just if that one was in reach, the outage was no longer than the judging window, and you hadn't just overruled the tuner. It's in reach if the device was switching to it, or it could be heard and the live readings didn't show its lead to be less than `min_margin`. Nothing else gets a verdict.
-- The one exception to those three is a rescue that's spared, as above. Then there's no verdict at all.
-- A switch that's judged early or misdirected after an outage would be judged alike after one of any other length.
-- Each verdict's route, evidence and time match what you reported, and it's misdirected just when the device ended up on a third provider. Its `was_rescue` is true just when a rescue is early or misdirected.
-- A late verdict needs a dropout, and never one within the judging window after you canceled a switch or made your own.
+- When the device connects, the first of these that fits gives the verdict. If none fits, or it falls on a rescue that's spared, there's no verdict. "Soon" is within `judging_window`, and for a completed switch it's timed from that switch's end.
+  1. An advised switch wasn't canceled, and the device ended up anywhere but on its target. It's early if the device is back where it began, and otherwise misdirected.
+  2. An advised switch completed, but the device soon left or dropped out, and ended up back on the old provider. That switch is early.
+  3. The same, but it ended up on a third provider that could be heard when the switch was advised. That switch is misdirected.
+  4. An advised switch completed, but the device soon dropped out while the old provider could still be heard, and came back on the new one. That switch is early.
+  5. The device dropped out, and soon reconnected to another provider that was in reach. That route is late. A provider is in reach if the device was switching to it, or if at the dropout it could be heard, wasn't barred, and wasn't shown to lead by less than `min_margin`. But it isn't late if the dropout came soon after a canceled switch, or soon after the device moved, with no dropout, to a provider that wasn't advised.
+- The length of an outage never changes whether a switch is judged early or misdirected.
+- Each verdict's route and evidence match what you reported. Its `was_rescue` is true just when a rescue is early or misdirected.
 
 **Pauses**
-- An adjustment has a pause in just the cases above, and its length is `retry_pause`.
-- A route is paused from such an adjustment until that time has passed, a restore is accepted or that route is reset, and at no other time. No lead counts on it meanwhile, so it's never advised.
+- An adjustment has a pause in just the cases under [Pauses](#pauses), and its length is `retry_pause`.
+- A route is paused from such an adjustment until that time has passed, a restore is accepted or that route is reset, and at no other time. Meanwhile no lead counts on it, and it's never advised, even for a rescue.
 - If a switch at `max_margin` ends with the device connected anywhere but its target, it isn't advised again within `retry_pause`, unless a restore or a reset of that route comes between.
 
 **Tuning**
@@ -158,9 +161,9 @@ These hold for any settings and any run of calls, including calls that are refus
 - What one tuner has learned is always accepted by another with the same settings, and gives it the same tunings.
 
 **Resets**
-- A reset returns the route's true tuning before and after. It leaves the settings' wait and margin, and the route unlisted, unless the pair's sum would be too small. Then it leaves the least margin that keeps the sum, and the route listed.
+- A reset returns the route's true tuning before and after. The route gets the settings' wait and margin, and is taken out of `learned()`. But if the pair's sum would then be too small, it gets the least margin that keeps the sum, and stays in `learned()`.
 - It ends that route's pause, and changes no other route's tuning, listing or pause, even the way back's.
-- Resetting a route, the way back and the route again always leaves both unlisted.
+- Resetting a route, the way back and the route again always takes both out of `learned()`.
 - The rules above hold in runs with resets too. So a reset starts just its own route's lead again, ends no switch, spares no verdict, reopens no ring and doesn't shorten `rescue_interval`.
 
 No call panics. Settings, restored tunings and the order of times are your input, so they're checked at run time. A time is refused only if an accepted call had a later one.
