@@ -1,4 +1,4 @@
-// What the tests of pauses, bars, rescues and resets share.
+// What the tests in this folder share.
 
 import handover { Reading, Route, Settings, Tuner, Tuning }
 
@@ -28,4 +28,10 @@ pub fn next_switch(edit tuner: Tuner, start: Duration, readings: [Reading]) -> T
   }
 
   "none"
+}
+
+// Reports a connection, and says which route was blamed and how.
+pub fn ruling(edit tuner: Tuner, now: Duration, provider: Str) -> Text {
+  blame = tuner.connected(now, provider)?.blame else return "nobody"
+  "{blame.route.from}>{blame.route.to} {blame.verdict.name}"
 }
