@@ -58,7 +58,7 @@ pub fn rules_out(ours: Int?, theirs: Int, settings: Settings) -> Bool {
 }
 
 // leads.stet proves that each quality and its time are those that were passed in.
-fn live_quality(tuner: Tuner, provider: Text, now: Duration) -> Int? {
+pub fn live_quality(tuner: Tuner, provider: Text, now: Duration) -> Int? {
   signal = try tuner.signals.heard.get(provider)
   if signal.heard_at >= now - tuner.settings().reading_lifetime { signal.quality } else { none }
 }

@@ -5,6 +5,7 @@ import /src/blame { Dropout, Switch }
 
 import ./calls { Call, Reply, make_call }
 import ./dropouts { is_ruled_out, rules_out }
+import ./passing { is_passing, shows_passing }
 
 // `could_hear` is whether the watched provider had a live reading when the switch was advised.
 data Move { route: Route, at: Duration, could_hear: Bool, is_rescue: Bool }
@@ -27,6 +28,10 @@ data Diary {
   lost_at: Duration? = none,
   could_hear_when_lost: Bool = false,
   was_ruled_out_when_lost: Bool = false,
+
+  // Whether the live readings showed the device to be passing through to the watched provider, at
+  // the dropout if there was one, and otherwise at the latest call.
+  was_passing: Bool = false,
 
   // When the caller last canceled a switch, or made one that wasn't advised.
   overruled_at: Duration? = none,
@@ -54,6 +59,9 @@ fn check_call(edit tuner: Tuner, edit kept: Diary?, call: Call, watched: Text) -
 
   window = tuner.settings().judging_window
   was_ruled_out = call is :lost(now) and is_ruled_out(tuner, watched, now)
+  was_passing = call.time() is some(now)
+    and kept?.arrived?.route is some(route)
+    and is_passing(tuner, route, watched, now)
   reply = make_call(edit tuner, call)
   if reply is :refused { return true }
 
@@ -69,6 +77,8 @@ fn check_call(edit tuner: Tuner, edit kept: Diary?, call: Call, watched: Text) -
     if call is :connected(_, provider) { kept = Diary { provider } }
     return blame is none
   }
+
+  if diary.lost_at is none { diary.was_passing = was_passing }
 
   var is_right = true
   if call is :connected(now, ended_on) {
@@ -142,7 +152,7 @@ fn Diary.is_vigilant(
   }
 
   if ended_on != watched { return true }
-  if @brief_stay(now, window) is not none and @arrived?.could_hear == true {
+  if @brief_stay(now, window) is not none and @arrived?.could_hear == true and not @was_passing {
     return @falls_on_arrival(blame, :misdirected)
   }
 
@@ -235,6 +245,10 @@ spec fn is_up_to_date(kept: Diary?, tuner: Tuner, watched: Text) -> Bool {
     and diary.overruled_at == episode.stay.overruled_at
     and heard_the_same(diary.arrived, episode.stay.arrival?.switch, watched)
     and heard_the_same(diary.leaving, episode.attempt, watched)
+    and (if episode.dropout is some(Dropout { heard, .. }) and diary.arrived?.route is some(route) {
+      diary.was_passing
+        == shows_passing(heard.get(route.from), heard.get(route.to), heard.get(watched))
+    })
     and if episode.dropout is some(dropout) and watched != diary.provider {
       diary.could_hear_when_lost == dropout.heard.has(watched)
         and diary.was_ruled_out_when_lost

@@ -69,9 +69,12 @@ fn Model.audible(self, now: Duration) -> List<Text> {
   @heard.keys().filter(name => @quality(now, name) is not none)
 }
 
+fn Model.live_readings(self, now: Duration) -> Map<Text, Int> {
+  Map.of(@audible(now), name => (name, @heard[name].quality))
+}
+
 fn Model.log(edit self, now: Duration, take what: Happening, is_rescue: Bool = false) {
-  audible = Map.of(@audible(now), name => (name, @heard[name].quality))
-  @events.push(Event { what, at: now, audible, is_rescue })
+  @events.push(Event { what, at: now, audible: @live_readings(now), is_rescue })
   @frames.clear()
 }
 
@@ -249,6 +252,7 @@ fn Model.suspects(self, now: Duration, ended_on: Text) -> List<Suspect> {
     @events.find_last_where(event => event.what is not (:advised(_) | :dropped(_))) else return []
   trouble = @events[settled + 1..]
   dropout = trouble.first_where(event => event.what is :dropped(_))
+  at_the_end = dropout?.audible else @live_readings(now)
 
   var returns = List<Blame>(), failures = List<Blame>(), others = List<Blame>()
   if @brief_stay(now, trouble) is some((advice, evidence)) and advice.what is :advised(route) {
@@ -257,7 +261,7 @@ fn Model.suspects(self, now: Duration, ended_on: Text) -> List<Suspect> {
       returns.push(early)
     } else if ended_on == route.to {
       if dropout is some(loss) and loss.audible.has(route.from) { others.push(early) }
-    } else if advice.audible.has(ended_on) {
+    } else if advice.audible.has(ended_on) and not was_passing(route, ended_on, at_the_end) {
       others.push(Blame { ..early, verdict: :misdirected })
     }
   }
@@ -286,6 +290,12 @@ fn Model.suspects(self, now: Duration, ended_on: Text) -> List<Suspect> {
   (failures + returns + others).map(blame => {
     has_completed = blame.evidence is :left_after(_) | :dropped_after(_)
     Suspect { blame, has_wavered: has_completed and was_told_to_leave }
+  })
+}
+
+fn was_passing(route: Route, ended_on: Text, audible: Map<Text, Int>) -> Bool {
+  [route.to, ended_on].all(ahead => {
+    audible.has(ahead) and (not audible.has(route.from) or audible[route.from] < audible[ahead])
   })
 }
 

@@ -97,3 +97,10 @@ test "tuning doesn't make a device drop out as it passes a provider every 4s" {
   expect dropouts_on_a_circle(Settings { margin_step: 0, wait_step: 0s }, 4, laps: 100) == 0
   expect dropouts_on_a_circle(Settings {}, 4, laps: 100) == 0
 }
+
+test "tuning adds no dropouts, however far apart the providers are" {
+  seconds_apart = each(1..=12)
+  untuned =
+    dropouts_on_a_circle(Settings { margin_step: 0, wait_step: 0s }, seconds_apart, laps: 30)
+  expect dropouts_on_a_circle(Settings {}, seconds_apart, laps: 30) <= untuned
+}
