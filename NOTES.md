@@ -10,7 +10,7 @@
 4. The margins for the two directions of a pair always add up to more than zero.
 5. Steady readings never keep my device switching forever, except in these cases:
    - A rival leads by `max_margin`, or by enough for a rescue, and the switch to it keeps being judged early or misdirected. It's then tried at most once for each `retry_pause`, unless it completed and the tuner advised leaving, or a restore or a reset ends the pause.
-   - A switch keeps being canceled, or being undone with no such verdict against it, as when it's undone after the judging window, or it's a rescue that's spared.
+   - A switch keeps being canceled, or being undone with no such verdict against it, as when it's undone after the judging window, the device seems to be passing through, or it's a rescue that's spared.
    - Its margin can't keep rising, because `margin_step` is zero, or late verdicts, restores or resets keep lowering it.
 6. No margin or waiting time is adjusted without an explanation that gives the true numbers, or goes beyond the limits that I set.
 7. The length of an outage never spares a switch from being judged early or misdirected.

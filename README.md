@@ -49,10 +49,12 @@ A quality is an Int in any unit, and higher is better, so negate a latency or a 
 | Verdict | What happened | What changes |
 |-|-|-|
 | early | The switch from A to B failed, or the device soon left B or dropped out, and it ended up back on A. | A to B's margin and wait rise by a step. |
-| misdirected | The same, but it ended up on C. | A to B's margin and wait rise by a step. |
+| misdirected | The same, but it ended up on C, and wasn't just passing through B. | A to B's margin and wait rise by a step. |
 | late | The device dropped out on A, and soon reconnected to B, which already led by at least `min_margin`, and wasn't barred. | A to B's margin and wait fall by a step. |
 
 A switch that fails comes first for blame, ahead of the one before it. A switch is judged early or misdirected however long the outage that follows it. The tuner can't tell what caused an outage, so **a tunnel just after a switch can get that switch blamed.**
+
+A device that completed the switch was passing through if B and C both have live readings, and A has none or reads lower than both. That goes by the readings at the dropout, or if there was none, when it connects to C. The dropout can then be judged late as usual.
 
 The lead that a late verdict needs keeps a power cut at a strong provider from lowering a margin. **Only the latest readings count,** if they're still live at the dropout, so it doesn't matter how close B was earlier. If A had no live reading, it's enough that B could be heard, and wasn't below `usable_quality`. If the device was already switching to B, no reading is needed.
 
@@ -143,7 +145,7 @@ Here, "advised" means by `:switch_to`. The provider that `:disconnected` names m
 - When the device connects, the first of these that fits gives the verdict. If none fits, or it falls on a rescue that's spared, there's no verdict. "Soon" is within `judging_window`, and for a completed switch it's timed from that switch's end.
   1. An advised switch wasn't canceled, and the device ended up anywhere but on its target. It's early if the device is back where it began, and otherwise misdirected.
   2. An advised switch completed, but the device soon left or dropped out, and ended up back on the old provider. That switch is early.
-  3. The same, but it ended up on a third provider that could be heard when the switch was advised. That switch is misdirected.
+  3. The same, but it ended up on a third provider that could be heard when the switch was advised, and it wasn't passing through. That switch is misdirected.
   4. An advised switch completed, but the device soon dropped out while the old provider could still be heard, and came back on the new one. That switch is early.
   5. The device dropped out, and soon reconnected to another provider that was in reach. That route is late. A provider is in reach if the device was switching to it, or if at the dropout it could be heard, wasn't barred, and wasn't shown to lead by less than `min_margin`. But it isn't late if the dropout came soon after a canceled switch, or soon after the device moved, with no dropout, to a provider that wasn't advised.
 - The length of an outage never changes whether a switch is judged early or misdirected.
@@ -157,6 +159,7 @@ Here, "advised" means by `:switch_to`. The provider that `:disconnected` names m
 **Tuning**
 - A pair's two margins always add up to more than zero, and every margin and wait is within your limits.
 - Apart from a restore or a reset, only `connected` changes a tuning. It changes at most one pair, by one step or as far as the limits allow, and returns an adjustment with the true numbers before and after.
+- If the device passes through B on its way from A, the tuning from A to B stays as it was, with or without a dropout.
 - With no switch in progress, a dropout lowers no margin if it ends on a rival that the live readings showed to be barred, or to lead by less than `min_margin`.
 - What one tuner has learned is always accepted by another with the same settings, and gives it the same tunings.
 
@@ -172,6 +175,6 @@ No call panics. Settings, restored tunings and the order of times are your input
 - How often a switch that keeps failing is tried in all. With a at 50, b at 70 and a scan each second, a b that refuses the device is tried 64 times in an hour. It's 66 for a provider that's tried by way of another, and 68 for one that refuses every rescue.
 - Which of several equal providers `:disconnected` names.
 - Which settings are refused, and the wording of explanations, including that they mention a pause or a rescue.
-- That tuning helps. On the demo's route, 60 laps have at most 12 dropouts, against 120 or more without it.
+- That tuning helps. On the demo's route, 60 laps have at most 12 dropouts, against 120 or more without it. On a circle of ten providers, from 1s to 12s apart, it adds no dropouts.
 
 A slow model in tests/ works out all advice, verdicts and tunings for itself. The tuner is compared with it in long random sessions under varied settings, with and without levels, and in every run of six steps in a small world of three providers, or five steps with resets.

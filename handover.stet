@@ -214,7 +214,7 @@ pub fn Tuner.connected(edit self, now: Duration, provider: Str) -> Adjustment? f
   }
 
   @episode = Episode { stay: blame.next_stay(ended, provider, now) }
-  culprit = try blame.judge(ended, provider, now, @tunings.settings)
+  culprit = try blame.judge(ended, provider, now, @signals, @tunings.settings)
   made = adjustment.adjust(edit @tunings, culprit, ended.has_wavered(culprit.route))
   if made.pause is not none { @signals.pause(made.blame.route, now) }
   made

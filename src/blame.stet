@@ -1,6 +1,7 @@
 // Decides which decision, if any, is to blame for how the device came to be where it is.
 
 import ./settings { Settings }
+import ./signals { Signals }
 import ./tunings { Route }
 
 // A switch that the tuner advised. The alternatives are the other rivals that it could hear then.
@@ -68,6 +69,20 @@ pub fn Episode.has_wavered(self, route: Route) -> Bool {
   @stay.arrival is some(arrival) and arrival.switch.route == route and arrival.was_told_to_leave
 }
 
+// Whether the device was just passing through: the route's target and the next provider were both
+// heard, and its start was unheard or read lower than both. After a dropout, that goes by the
+// readings at the time, so that the outage makes no difference.
+fn Episode.was_passing(self, route: Route, next: Str, live: Signals) -> Bool {
+  here = @final_quality(route.to, live) else return false
+  ahead = @final_quality(next, live) else return false
+  behind = @final_quality(route.from, live) else return true
+  behind < min(here, ahead)
+}
+
+fn Episode.final_quality(self, provider: Str, live: Signals) -> Int? {
+  if @dropout is some(dropout) { dropout.heard.get(provider) } else { live.quality(provider) }
+}
+
 pub type Verdict = early | late | misdirected
 
 pub type Evidence =
@@ -108,15 +123,27 @@ pub fn next_stay(episode: Episode, ended_on: Str, now: Duration) -> Stay {
 }
 
 // Judges an episode that has just ended with the device on `ended_on`.
-pub fn judge(episode: Episode, ended_on: Str, now: Duration, settings: Settings) -> Blame? {
-  suspect = try find_suspect(episode, ended_on, now, settings)
+pub fn judge(
+  episode: Episode,
+  ended_on: Str,
+  now: Duration,
+  live: Signals,
+  settings: Settings,
+) -> Blame? {
+  suspect = try find_suspect(episode, ended_on, now, live, settings)
 
   // A rescue did its job if it kept the device connected until the tuner advised moving on.
   if suspect.was_rescue and episode.has_wavered(suspect.route) { none } else { suspect }
 }
 
 // Several decisions may have played a part, and the first of the rules below that fits picks one.
-fn find_suspect(episode: Episode, ended_on: Str, now: Duration, settings: Settings) -> Blame? {
+fn find_suspect(
+  episode: Episode,
+  ended_on: Str,
+  now: Duration,
+  live: Signals,
+  settings: Settings,
+) -> Blame? {
   if episode.attempt is some(switch) and ended_on != switch.route.to {
     verdict: Verdict = if ended_on == switch.route.from { :early } else { :misdirected }
     return switch.blame(verdict, :not_completed, ended_on)
@@ -128,8 +155,11 @@ fn find_suspect(episode: Episode, ended_on: Str, now: Duration, settings: Settin
     return switch.blame(:early, evidence, ended_on)
   }
 
-  // Moving on quickly is no mistake if the next provider couldn't be heard at the time.
-  if recent is some((switch, evidence)) and switch.alternatives.has(ended_on) {
+  // Moving on quickly is no mistake if the next provider couldn't be heard at the time, or the
+  // device was passing through.
+  if recent is some((switch, evidence))
+      and switch.alternatives.has(ended_on)
+      and not episode.was_passing(switch.route, ended_on, live) {
     return switch.blame(:misdirected, evidence, ended_on)
   }
 

@@ -23,7 +23,7 @@ fn leaving_and_dropped(to: Str, at: Duration) -> Episode {
 }
 
 fn ruling(episode: Episode, ended_on: Str, now: Duration) -> Text {
-  blame = judge(episode, ended_on, now, Settings {}) else return "nobody"
+  blame = judge(episode, ended_on, now, Signals.new(), Settings {}) else return "nobody"
   "{blame.route.from}>{blame.route.to} {blame.verdict.name}"
 }
 
@@ -82,6 +82,6 @@ test "the tuner isn't late when it has just been overruled" {
 }
 
 test "the evidence says how the stay ended" {
-  expect judge(dropped(12s), "a", 13s, Settings {})?.evidence == :dropped_after(2s)
-  expect judge(leaving("a", 11s), "a", 13s, Settings {})?.evidence == :left_after(1s)
+  expect judge(dropped(12s), "a", 13s, Signals.new(), Settings {})?.evidence == :dropped_after(2s)
+  expect judge(leaving("a", 11s), "a", 13s, Signals.new(), Settings {})?.evidence == :left_after(1s)
 }
