@@ -15,7 +15,7 @@ pub fn passing_through_raises_no_margin(
   left_at: Duration,
   back_at: Duration?,
 ) -> Bool {
-  require tuner.provider() == route.to, is_passing(tuner, route, next, left_at)
+  require tuner.provider() == route.to, next != route.to, is_passing(tuner, route, next, left_at)
 
   claim if succeeds { result }
 
