@@ -106,3 +106,18 @@ test "a failed join gets no verdict, and doesn't restart the outage" {
   expect ruling(edit tuner, back_at, "c") == expected
   expect tuner.tuning("a", "b").margin == 3
 }
+
+test "each round of failed joins tries every provider, whatever they read" (qualities: List<Int>) {
+  readings =
+    List.filled_by(qualities.size, at => Reading { provider: "p{at}", quality: qualities[at] })
+  var tuner = lost_at_1s()
+  for _ in 0..2 {
+    var tried = Set<Text>()
+    for _ in readings {
+      if tuner.observe(1s, readings) is :disconnected(some(name)) { tried.add(name) }
+      tuner.lost(1s)
+    }
+
+    expect tried.size == readings.size
+  }
+}

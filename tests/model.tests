@@ -26,6 +26,9 @@ data Event { what: Happening, at: Duration, audible: Map<Text, Int>, is_rescue: 
 // An advised switch, with the readings that it was advised on.
 data Leg { from: Reading, to: Reading, was_made: Bool = false }
 
+// A scan that found the device disconnected, and whether a loss was reported before the next.
+data Offer { named: Reading?, has_failed: Bool = false }
+
 // A decision that could be blamed. A switch wavered if it completed, and the tuner then advised
 // leaving.
 data Suspect { blame: Blame, has_wavered: Bool = false }
@@ -45,6 +48,9 @@ pub type Model {
 
   // These go back to when leads last started again.
   frames: List<Frame> = [],
+
+  // These go back to when failed joins were last forgotten.
+  offers: List<Offer> = [],
 }
 
 pub fn Model.new(settings: Settings) -> Model { Model { settings } }
@@ -86,7 +92,7 @@ pub fn Model.observe(edit self, now: Duration, readings: [Reading]) -> Advice {
   if @legs.any(leg => @has_changed(leg.from) or @has_changed(leg.to)) { @legs.clear() }
 
   best_first = @audible(now).sorted_by(name => (-@heard[name].quality, name[..]))
-  current = @provider else return :disconnected(best_first.first())
+  current = @provider else return :disconnected(@offer(best_first))
   if @events.last() is some(Event { what: :advised(route), at, .. }) {
     return :switching(route.to, at)
   }
@@ -111,6 +117,22 @@ pub fn Model.observe(edit self, now: Duration, readings: [Reading]) -> Advice {
 
   rescuer = best_first.first_where(rival => @may_rescue(now, current, rival)) else return :stay
   @advise(now, current, rescuer, is_rescue: true)
+}
+
+fn Model.offer(edit self, best_first: [Text]) -> Text? {
+  left = best_first.filter(name => {
+    not @offers.any(offer => {
+      offer.has_failed
+        and offer.named is some(tried)
+        and tried.provider == name
+        and @heard[name].quality <= tried.quality
+    })
+  })
+
+  if left.is_empty() { @offers.clear() }
+  named = (left + best_first).first().map(name => @latest(name))
+  @offers.push(Offer { named })
+  named?.provider
 }
 
 fn Model.advise(edit self, now: Duration, from: Str, to: Str, is_rescue: Bool) -> Advice {
@@ -168,6 +190,7 @@ fn Model.lead_start(self, rival: Str, current: Str) -> Duration {
 }
 
 pub fn Model.lost(edit self, now: Duration) {
+  if edit @offers.last() is some(offer) { offer.has_failed = true }
   from = @provider.take() else return
   @log(now, :dropped(from))
   if edit @heard.get(from) is some(heard) { heard.was_lost = true }
@@ -210,6 +233,7 @@ pub fn Model.connected(edit self, now: Duration, provider: Text) -> Adjustment? 
   target = @switch_in_progress()?.to
   if @provider == provider and target is none { return none }
 
+  @offers.clear()
   @end_leg(provider)
   suspects = @suspects(now, provider)
   what: Happening = if @provider is none {
