@@ -21,6 +21,7 @@
 12. Two rescues are never advised less than `rescue_interval` apart.
 13. A reset never changes another pair's tuning, or ends another route's pause.
 14. The numbers that a reset returns are true.
+15. While readings hold steady and my joins keep failing, every provider that can be heard gets its turn.
 
 ## Other rules
 - A lead of exactly the margin counts, and so does one that has lasted exactly the waiting time.
@@ -35,6 +36,8 @@
 - Every provider gets that move back when either end of an advised switch changes its reading, or the device connects to a different provider that wasn't advised. An expired reading doesn't give it back, and nor does a dropout that ends on the same provider.
 - A switch never times out. It stays in progress until the caller ends it.
 - A provider that was lost has no live reading until it's heard again. So it isn't named as the best, and a second dropout from it can be late however far behind a usable rival reads.
+- Only `:disconnected` names a provider for a failed join. A loss that's reported twice during a switch doesn't count against that switch's target.
+- A scan that finds no live reading forgets the failed joins too, since none is left to name.
 - A failure is judged when the device next connects. A switch that goes well isn't reported.
 - If several decisions could be blamed, a switch that failed comes first, then a quick return, then a misdirected one, and last a late one.
 - A quick return is timed from the end of one switch to the start of the next.

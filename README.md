@@ -36,7 +36,7 @@ A quality is an Int in any unit, and higher is better, so negate a latency or a 
 | `Tuner.new(settings)` | Makes a tuner for one device. It fails with `BadSettings` if they contradict each other. |
 | `observe(now, readings)` | Takes readings of any of the providers, including the one in use. It returns `:stay`, `:switch_to(provider)`, `:switching(to, since)` or `:disconnected(best)`. |
 | `connected(now, provider)` | Reports where the device has settled: at the start, after a loss, or after a switch. If a switch failed and the device stayed put, name that provider. It returns an `Adjustment` if a decision was blamed. |
-| `lost(now)` | Reports that the device has no connection. Don't report one that you closed as part of a switch. |
+| `lost(now)` | Reports that the device has no connection. Don't report one that you closed as part of a switch. If it's already disconnected, this reports a [failed join](#failed-joins). |
 | `cancel(now)` | Turns down the advised switch, with no blame. |
 | `provider()`, `switch_in_progress()`, `tuning(from, to)`, `quality(provider)`, `settings()` | Read the tuner's state. |
 | `is_rescuing()` | Says whether the switch in progress is a rescue. It's false if there's none. |
@@ -64,6 +64,13 @@ A margin can fall below zero, so that the device leaves a provider that's about 
 A provider may read well and still refuse the device. So an early or misdirected verdict on a route whose margin was already at `max_margin` pauses that route for `retry_pause`, from the verdict. The adjustment's `pause` holds that length, and its explanation gives it too. There's no pause if the switch completed and the tuner then advised leaving, since a wavering signal isn't a refusal.
 
 No lead counts on a paused route, and a new one can start at a scan at or after the pause's end. Other routes aren't paused, even the way back or those to the same provider. A pause changes neither the rules for verdicts nor what `:disconnected` names. An accepted restore ends every pause, a reset ends its own route's, and nothing else ends one sooner. Pauses aren't part of `learned()`.
+
+## Failed joins
+While the device is disconnected, each scan names a provider to try. If you can't join it, call `lost` again. That works before the first connection too. It means nothing if the latest scan named none, or you've connected since.
+
+`:disconnected` then passes over that provider while it reads no higher than when it was named for that try, and names the highest of the rest. If a scan finds none left, all failed joins are forgotten, and it names the highest that's live. Connecting also forgets them, and nothing else does. A failed join gets no verdict, and doesn't restart the outage.
+
+**The tuner can't tell a failed join from a repeated report of one outage.** So if you call `lost` after every scan, or scan again before you report a failure, it may pass over a provider that you never tried.
 
 ## Levels
 By default the tuner knows only which provider reads higher. Three optional levels tell it what the readings mean. For Wi-Fi in dBm, start with these, and adjust them to your radio:
@@ -124,15 +131,18 @@ The defaults suit signal strength in dB. Change any of them, as in `Tuner.new(Se
 ## What's proved
 These hold for any settings and any run of calls, including calls that are refused. The claims about one call are in handover.stet and src/, and those about a run are in laws/.
 
-Here, "advised" means by `:switch_to`. The provider that `:disconnected` names may be unusable, or may just have refused the device.
+Here, "advised" means by `:switch_to`. The provider that `:disconnected` names may be unusable, or at the end of a paused route.
 
 **Switching**
 - A switch is never advised while another is in progress, and only `connected`, `lost` or `cancel` ends one. Until then, every scan returns `:switching`, with its target and the time that it was advised.
-- A scan returns `:disconnected` just when the device has no provider, and names one with the highest live reading, if there is any.
 - An ordinary switch is advised only to a rival that has led by that route's margin for its whole wait, with no bar or pause, and neither reading expiring. A lead is timed from the first scan that shows it to the older of the two latest readings. So unless the wait is zero, both providers have to be read again once it's over.
 - When a scan finds such rivals, and the device is connected and isn't switching, it advises the highest one that the rule on rings doesn't hold back. A lead starts again after a switch, a reconnection, a cancel, a restore or a reset of its route.
 - The rule on rings holds back just one thing: leaving a provider for one that reads no higher, when the device has already completed such a switch from it. That lasts until the ring is reopened, by a move that wasn't advised, or by a changed reading at either end of a switch advised since the last reopening. Nothing else reopens it.
 - While n providers are heard and their readings hold steady, at most n × (n + 1) advised switches complete, besides one that was already in progress. The count starts again once if earlier readings differed, and whenever the device changes provider in any other way, as after a dropout. Switches that fail or are canceled aren't counted, so they may be advised without end. Rule 5 in NOTES.md says when, but that list isn't proved.
+
+**Joining**
+- A scan returns `:disconnected` just when the device has no provider. If any has a live reading, it names the highest that isn't passed over. Failed joins are noted and forgotten in just the cases under [Failed joins](#failed-joins).
+- If every scan of an outage finds two providers at the same readings, neither is ever more than one failed join ahead of the other. So on steady readings, every provider gets its turn.
 
 **Levels and rescues**
 - No switch is advised to a barred rival. So none leaves a good link or goes to an unusable provider, and the same readings never rescue the device straight back.

@@ -9,6 +9,7 @@ must not panic
 
 import ./src/adjustment
 import ./src/blame { Dropout, Episode, Stay, Switch }
+import ./src/joins { Joins }
 import ./src/settings
 import ./src/signals { Signals }
 import ./src/tunings { Tunings }
@@ -30,7 +31,8 @@ pub type Advice =
   | switch_to(Text)
   // A switch is in progress, and will be until `connected`, `lost` or `cancel` is called.
   | switching(to: Text, since: Duration)
-  // The device has no provider. This holds the one that reads highest, if any can be heard.
+  // The device has no provider. This holds the one to try, if any can be heard. That's the highest,
+  // passing over those that it has failed to join.
   | disconnected(best: Text?)
 
 // A call was refused, and changed nothing, because its time was before that of an earlier call.
@@ -48,6 +50,7 @@ pub type Tuner {
   tunings: Tunings,
   internal readonly signals: Signals,
   internal readonly episode: Episode?,
+  internal readonly joins: Joins,
   internal readonly latest: Duration?,
 
   // When the last rescue was advised, however it ended.
@@ -62,7 +65,13 @@ pub fn Tuner.new(settings: Settings = Settings {}) -> Tuner fails BadSettings {
     result.settings() == settings and result.learned().is_empty() and result.latest is none
   }
 
-  Tuner { tunings: Tunings.new(settings), signals: Signals.new(), episode: none, latest: none }
+  Tuner {
+    tunings: Tunings.new(settings),
+    signals: Signals.new(),
+    episode: none,
+    joins: Joins.new(),
+    latest: none,
+  }
 }
 
 // Takes in new readings of any of the providers, and says what to do. Pass readings that were taken
@@ -86,7 +95,11 @@ pub fn Tuner.observe(edit self, now: Duration, readings: [Reading]) -> Advice fa
 
   // A caller acts on `:disconnected` too, so that's never said while it's connected or switching.
   claim if succeeds { (result is :disconnected(_)) == (@provider() is none) }
-  claim if succeeds and result is :disconnected(best) { @is_best(best) }
+  claim if succeeds and result is :disconnected(best) {
+    @joins.has_named(best, @signals, old @joins)
+  } else {
+    identical(@joins, old @joins)
+  }
 
   claim if succeeds {
     (result is :switching(_, _)) == ((old self).switch_in_progress() is not none)
@@ -144,8 +157,8 @@ pub fn Tuner.observe(edit self, now: Duration, readings: [Reading]) -> Advice fa
   @signals.record(now, readings)
 
   is_too_soon_to_rescue = @was_just_rescued(now)
-  edit episode = @episode else return :disconnected(@signals.best())
-  if episode.dropout is not none { return :disconnected(@signals.best()) }
+  edit episode = @episode else return :disconnected(@joins.name_next(@signals))
+  if episode.dropout is not none { return :disconnected(@joins.name_next(@signals)) }
   if episode.attempt is some(switch) { return :switching(switch.route.to, switch.started_at) }
 
   current = episode.stay.provider
@@ -179,6 +192,7 @@ pub fn Tuner.connected(edit self, now: Duration, provider: Str) -> Adjustment? f
   claim fails == (old self).is_past(now)
   claim if fails { identical(self, old self) } else { @latest == now }
   claim if succeeds { @provider() == provider and @switch_in_progress() is none }
+  claim if succeeds { @joins.trying is none and @joins.failed.is_empty() }
 
   // Nothing is blamed when nothing has happened, so a repeated report isn't blamed again.
   claim if succeeds
@@ -198,6 +212,7 @@ pub fn Tuner.connected(edit self, now: Duration, provider: Str) -> Adjustment? f
   claim @signals.only_learned([], old @signals)
 
   @advance_to(now)
+  @joins = Joins.new()
   if @provider() == provider and @switch_in_progress() is none { return none }
 
   @signals.restart_leads()
@@ -221,16 +236,28 @@ pub fn Tuner.connected(edit self, now: Duration, provider: Str) -> Adjustment? f
 }
 
 // Reports that the device has no connection, which also ends any switch in progress. Don't report a
-// connection that was closed on purpose as part of a switch.
+// connection that was closed on purpose as part of a switch. If the device was already
+// disconnected, this says that it failed to join the provider that the latest scan named.
 pub fn Tuner.lost(edit self, now: Duration) fails TimeWentBack {
   claim fails == (old self).is_past(now)
   claim if fails { identical(self, old self) } else { @latest == now }
   claim if succeeds { @provider() is none and @switch_in_progress() is none }
   claim identical(@tunings, old @tunings)
 
+  // A failed join leaves the outage as it was, so it changes no verdict.
+  claim if succeeds and (old self).provider() is none {
+    @joins.has_noted_failure(old @joins) and identical(@episode, old @episode)
+  } else {
+    identical(@joins, old @joins)
+  }
+
   @advance_to(now)
+  if @provider() is none {
+    @joins.note_failure()
+    return
+  }
+
   edit episode = @episode else return
-  if episode.dropout is not none { return }
   episode.dropout = Dropout { at: now, heard: @signals.qualities() }
 
   // However good its last reading was, it shouldn't be recommended until it's heard again.
@@ -246,7 +273,7 @@ pub fn Tuner.cancel(edit self, now: Duration) fails TimeWentBack {
     @provider() == (old self).provider() and @switch_in_progress() is none
   }
 
-  claim identical(@tunings, old @tunings)
+  claim identical(@tunings, old @tunings) and identical(@joins, old @joins)
 
   @advance_to(now)
   edit episode = @episode else return
@@ -289,7 +316,7 @@ pub fn Tuner.learned(self) -> Map<Route, Tuning> { @tunings.learned }
 pub fn Tuner.restore(edit self, learned: Map<Route, Tuning>) fails BadTuning {
   claim if succeeds { identical(@learned(), learned) } else { identical(self, old self) }
   claim @switch_in_progress() == (old self).switch_in_progress()
-  claim @is_rescuing() == (old self).is_rescuing()
+  claim @is_rescuing() == (old self).is_rescuing() and identical(@joins, old @joins)
   claim @settings() == (old self).settings() and @latest == old @latest
 
   @tunings.restore(learned)
@@ -324,6 +351,7 @@ pub fn Tuner.reset(edit self, from: Str, to: Str) -> Reset {
   }
 
   claim identical(@episode, old @episode) and @rescued_at == old @rescued_at
+  claim identical(@joins, old @joins)
   claim @settings() == (old self).settings() and @latest == old @latest
 
   route = Route { from, to }
@@ -361,9 +389,3 @@ fn Tuner.was_just_rescued(self, now: Duration) -> Bool {
 }
 
 spec fn Tuner.is_past(self, now: Duration) -> Bool { @latest is some(latest) and now < latest }
-
-// Whether this provider can be heard and none reads higher, or else nothing can be heard.
-spec fn Tuner.is_best(self, best: Text?) -> Bool {
-  name = best else return every other: Text { @quality(other) is none }
-  @quality(name) is some(top) and every other: Text { (@quality(other) else top) <= top }
-}

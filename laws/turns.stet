@@ -41,6 +41,11 @@ fn is_in_turn(
   one: Reading,
   other: Reading,
 ) -> Bool {
+  proved require turns.agrees_with(tuner, one, other)
+
+  claim result
+  claim turns.agrees_with(tuner, one, other)
+
   reply = make_call(edit tuner, call)
   if reply is :refused { return true }
   if call is :connected(_, _) { turns = Turns {} }
@@ -58,4 +63,26 @@ fn is_in_turn(
 
 fn reads(tuner: Tuner, reading: Reading) -> Bool {
   tuner.quality(reading.provider) == reading.quality
+}
+
+// Whether the surplus is all in the current round, which the tuner remembers.
+spec fn Turns.agrees_with(self, tuner: Tuner, one: Reading, other: Reading) -> Bool {
+  failed = tuner.joins.failed
+  @trying == tuner.joins.trying?.provider
+    and (if tuner.provider() is not none { @trying is none })
+    and if @is_steady {
+      @surplus == Int(failed.has(one.provider)) - Int(failed.has(other.provider))
+        and is_tried_once(tuner, one)
+        and is_tried_once(tuner, other)
+    }
+}
+
+// Whether the provider's try in this round, if it has had one, was at this reading.
+spec fn is_tried_once(tuner: Tuner, reading: Reading) -> Bool {
+  failed_at = tuner.joins.failed.get(reading.provider)
+  if tuner.joins.trying is some(named) and named.provider == reading.provider {
+    named.quality == reading.quality and failed_at is none
+  } else {
+    failed_at is none or failed_at == reading.quality
+  }
 }

@@ -203,7 +203,7 @@ pub fn Signals.can_rescue(self, rival: Str, current: Str, settings: Settings) ->
     and not @paused.has(Route { from: current, to: rival })
 }
 
-fn Signals.best_where(self, is_allowed: fn(Str) -> Bool) -> Text? {
+pub fn Signals.best_where(self, is_allowed: fn(Str) -> Bool) -> Text? {
   var best: Reading? = none
   for provider, signal in @heard {
     invariant if best is some(top) {
