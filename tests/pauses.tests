@@ -2,7 +2,7 @@
 
 import handover { BadTuning, Route, Settings, Tuner, Tuning }
 
-import ./helpers { next_switch, scan }
+import ./helpers { next_switch, on_a, scan }
 
 const a_to_b = Route { from: "a", to: "b" }
 
@@ -113,16 +113,57 @@ test "a quick return that the tuner advised begins no pause" {
   expect next_switch(edit tuner, 5s, b_leads) == "b at 7s"
 }
 
-test "advice to leave still counts if it was canceled, failed or ended in a dropout" {
+test "advice to leave still counts if it was canceled or failed, but not after a dropout" {
   var tuner = told_to_leave_b()
   match each(0..3) {
     0 => tuner.cancel(4s)
     1 => _ = tuner.connected(4s, "b")
-    else => tuner.lost(4s)
+    else => {}
   }
 
+  drops_out = each(false, true)
+  if drops_out { tuner.lost(4s) }
   made = tuner.connected(5s, "a")
-  expect made?.blame.route == a_to_b and made?.pause is none
+  expect made?.blame.route == a_to_b and made?.pause == if drops_out { 60s } else { none }
+}
+
+test "a provider that fades is paused if it drops the device during the switch back" {
+  drops_out = each(false, true)
+  var tuner = trying_b()
+  expect tuner.connected(2s, "b") is none
+  expect next_switch(edit tuner, 3s, scan([("a", 50), ("b", 20)])) == "a at 4s"
+  if drops_out { tuner.lost(5s) }
+  made = tuner.connected(5s, "a") else panic("a quick return is judged")
+  expect made.blame.route == a_to_b and made.blame.verdict == :early
+  expect made.pause == if drops_out { 60s } else { none }
+  expect next_switch(edit tuner, 6s, b_leads) == if drops_out { "b at 67s" } else { "b at 8s" }
+}
+
+// b reads 70 until it's joined, and drops the device after 3s, before it can switch back to a.
+fn dropouts_in_an_hour(settings: Settings, a: Int, b_once_joined: Int) -> Int {
+  var tuner = on_a(settings), joined_at = 0s, dropouts = 0
+  for second in 1..=3600 {
+    now = second * 1s
+    if tuner.provider() == "b" and now - joined_at == 3s {
+      tuner.lost(now)
+      _ = tuner.connected(now, "a")
+      dropouts += 1
+    }
+
+    b = if tuner.provider() == "b" { b_once_joined } else { 70 }
+    if tuner.observe(now, scan([("a", a), ("b", b)])) == :switch_to("b") {
+      _ = tuner.connected(now, "b")
+      joined_at = now
+    }
+  }
+
+  dropouts
+}
+
+test "a provider that drops the device after each join costs no more dropouts if it fades first" {
+  (a, settings) = each((50, Settings {}), (35, Settings { weak_quality: 40 }))
+  expect dropouts_in_an_hour(settings, a, b_once_joined: 20)
+    == dropouts_in_an_hour(settings, a, b_once_joined: 70)
 }
 
 test "a quick return by the caller's own choice, or by a dropout, begins a pause" {

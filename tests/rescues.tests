@@ -2,7 +2,7 @@
 
 import handover { Route, Settings, Tuner, Tuning }
 
-import ./helpers { levels, next_switch, on_a, scan }
+import ./helpers { levels, next_switch, on_a, ruling, scan }
 
 const a_to_b = Route { from: "a", to: "b" }
 const a_is_weak = scan([("a", 35), ("b", 42)])
@@ -128,19 +128,43 @@ test "a rescue that completed is blamed if the tuner didn't advise leaving" {
   expect tuner.tuning("a", "b") == Tuning { margin: 4, wait: 1250ms }
 }
 
-test "advice to leave spares a rescue, and not even a dropout is judged in its place" {
-  rival = each("a", "c")
+test "advice to leave spares a rescue, unless the stay ends in a dropout" {
+  (rival, verdict) = each(("a", "early"), ("c", "misdirected"))
   var tuner = rescued_and_sent_to(rival)
-  if each(false, true) { tuner.lost(3s) }
-  expect tuner.connected(3s, rival) is none and tuner.learned().is_empty()
+  if each(false, true) {
+    tuner.lost(3s)
+    expect ruling(edit tuner, 3s, rival) == "a>b {verdict}"
+  } else {
+    expect tuner.connected(3s, rival) is none and tuner.learned().is_empty()
+  }
 }
 
-test "advice to leave spares a rescue even if it was canceled or failed" {
+test "a rescue to a provider that fades is early if it drops the device during the switch back" {
+  var tuner = on_a(Settings { weak_quality: 40 })
+  expect next_switch(edit tuner, 1s, scan([("a", 35), ("b", 70)])) == "rescue to b at 1s"
+  expect tuner.connected(1s, "b") is none
+  expect next_switch(edit tuner, 2s, scan([("a", 35), ("b", 20)])) == "a at 3s"
+  if each(false, true) {
+    tuner.lost(4s)
+    blame = tuner.connected(4s, "a")?.blame
+    expect blame?.route == a_to_b and blame?.verdict == :early and blame?.was_rescue == true
+    expect tuner.tuning("a", "b") == Tuning { margin: 4, wait: 1250ms }
+  } else {
+    expect tuner.connected(4s, "a") is none
+  }
+}
+
+test "advice to leave spares a rescue even if it was canceled or failed, but not after a dropout" {
   var tuner = rescued_and_sent_to("a")
   if each(false, true) { tuner.cancel(3s) } else { _ = tuner.connected(3s, "b") }
-  tuner.lost(4s)
-  expect tuner.connected(5s, each("a", "b", "c")) is none
-  expect tuner.tuning("a", "b") == Tuning { margin: 3, wait: 1s }
+  (ended_on, verdict) = each(("a", "early"), ("b", "early"), ("c", "misdirected"))
+  if each(false, true) {
+    tuner.lost(4s)
+    expect ruling(edit tuner, 5s, ended_on) == "a>b {verdict}"
+  } else {
+    expect tuner.connected(5s, ended_on) is none
+    expect tuner.tuning("a", "b") == Tuning { margin: 3, wait: 1s }
+  }
 }
 
 test "a switch that fails after a rescue is still blamed, and isn't called a rescue" {
