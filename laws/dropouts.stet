@@ -3,7 +3,7 @@
 
 import /handover { Blame, Route, Settings, Tuner }
 
-import ./calls { settled_on }
+import ./calls { Call, make_call, settled_on }
 import ./levels { is_barred }
 
 // If a switch would be blamed after an outage of one length, it's blamed alike after any other.
@@ -23,6 +23,51 @@ pub fn no_outage_spares_a_switch(
 
 fn blame_on_connecting(take tuner: Tuner, now: Duration, provider: Text) -> Blame? {
   tuner.connected(now, provider)?.blame
+}
+
+// Say that a switch or a rescue completes, but the device soon drops out and ends up back where it
+// began. Whatever scans and cancels come between, that switch is blamed, unless a later one has
+// failed. And the route that's blamed is paused if its margin can't rise.
+pub fn no_advice_excuses_a_dropout(
+  edit tuner: Tuner,
+  arrived_at: Duration,
+  calls: [Call],
+  lost_at: Duration,
+  back_at: Duration,
+) -> Bool {
+  require lost_at - arrived_at <= tuner.settings().judging_window
+
+  claim if succeeds { result }
+
+  route = tuner.switch_in_progress() else return true
+  _ = tuner.connected(arrived_at, route.to)
+  for call in calls {
+    invariant has_stayed(tuner, route, arrived_at)
+
+    if call is :observe(_, _) | :cancel(_) { _ = make_call(edit tuner, call) }
+  }
+
+  culprit = if tuner.switch_in_progress() is some(next) and next.to != route.from {
+    next
+  } else {
+    route
+  }
+
+  tuner.lost(lost_at)
+  made = tuner.connected(back_at, route.from) else return false
+  Settings { max_margin, retry_pause, .. } = tuner.settings()
+  made.blame.route == culprit
+    and made.blame.verdict != :late
+    and (made.before.margin < max_margin or (made.pause else 0s) == retry_pause)
+}
+
+// Whether the device is still where this route brought it, and no switch began in the future.
+spec fn has_stayed(tuner: Tuner, route: Route, arrived_at: Duration) -> Bool {
+  tuner.episode is some(episode)
+    and episode.dropout is none
+    and episode.stay.arrival?.switch.route == route
+    and episode.stay.arrival?.at == arrived_at
+    and if episode.attempt is some(next) { tuner.latest is some(now) and next.started_at <= now }
 }
 
 // With no switch in progress, a dropout that ends on a rival that was barred or far behind lowers

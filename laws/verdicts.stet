@@ -118,8 +118,10 @@ fn is_about(blame: Blame, switch: Move?) -> Bool {
   switch?.route == blame.route and switch?.is_rescue == blame.was_rescue
 }
 
-// Whether the device came by a rescue, and the tuner then advised leaving.
-fn Diary.is_spared(self) -> Bool { @arrived?.is_rescue == true and @was_told_to_leave }
+// Whether the tuner advised leaving, and the stay didn't end in a dropout.
+fn Diary.is_excused(self) -> Bool { @was_told_to_leave and @lost_at is none }
+
+fn Diary.is_spared(self) -> Bool { @arrived?.is_rescue == true and @is_excused() }
 
 // Whether the switch that began the stay got this verdict, or was spared and nothing was blamed.
 fn Diary.falls_on_arrival(self, blame: Blame?, verdict: Verdict) -> Bool {
@@ -164,7 +166,7 @@ fn Diary.is_vigilant(
 // Returns the pause that should begin with this adjustment.
 fn Diary.pause_for(self, made: Adjustment, settings: Settings) -> Duration? {
   if made.blame.verdict == :late or made.before.margin < settings.max_margin { return none }
-  if @arrived?.route == made.blame.route and @was_told_to_leave { return none }
+  if @arrived?.route == made.blame.route and @is_excused() { return none }
   if settings.retry_pause == 0s { none } else { settings.retry_pause }
 }
 

@@ -29,8 +29,8 @@ data Leg { from: Reading, to: Reading, was_made: Bool = false }
 // A scan that found the device disconnected, and whether a loss was reported before the next.
 data Offer { named: Reading?, has_failed: Bool = false }
 
-// A decision that could be blamed. A switch wavered if it completed, and the tuner then advised
-// leaving.
+// A decision that could be blamed. A switch wavered if it completed, the tuner then advised
+// leaving, and no dropout followed.
 data Suspect { blame: Blame, has_wavered: Bool = false }
 
 pub type Model {
@@ -313,7 +313,7 @@ fn Model.suspects(self, now: Duration, ended_on: Text) -> List<Suspect> {
   was_told_to_leave = @events[came..].any(event => event.what is :advised(_))
   (failures + returns + others).map(blame => {
     has_completed = blame.evidence is :left_after(_) | :dropped_after(_)
-    Suspect { blame, has_wavered: has_completed and was_told_to_leave }
+    Suspect { blame, has_wavered: has_completed and was_told_to_leave and dropout is none }
   })
 }
 
