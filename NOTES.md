@@ -9,7 +9,7 @@
 3. One failure is blamed on at most one decision, and changes only that decision's pair.
 4. The margins for the two directions of a pair always add up to more than zero.
 5. Steady readings never keep my device switching forever, except in these cases:
-   - A rival leads by `max_margin`, or by enough for a rescue, and the switch to it keeps being judged early or misdirected. It's then tried at most once for each `retry_pause`, unless it completed and the tuner advised leaving, or a restore or a reset ends the pause.
+   - A rival leads by `max_margin`, or by enough for a rescue, and the switch to it keeps being judged early or misdirected. It's then tried at most once for each `retry_pause`, unless it completed and the tuner advised leaving with no dropout to follow, or a restore or a reset ends the pause.
    - A switch keeps being canceled, or being undone with no such verdict against it, as when it's undone after the judging window, the device seems to be passing through, or it's a rescue that's spared.
    - Its margin can't keep rising, because `margin_step` is zero, or late verdicts, restores or resets keep lowering it.
 6. No margin or waiting time is adjusted without an explanation that gives the true numbers, or goes beyond the limits that I set.
@@ -22,6 +22,7 @@
 13. A reset never changes another pair's tuning, or ends another route's pause.
 14. The numbers that a reset returns are true.
 15. While readings hold steady and my joins keep failing, every provider that can be heard gets its turn.
+16. Advice to leave never spares a switch whose stay ended in a dropout.
 
 ## Other rules
 - A lead of exactly the margin counts, and so does one that has lasted exactly the waiting time.
@@ -47,7 +48,8 @@
 - A switch that the tuner didn't advise is never blamed, but can show that the one before it was wrong.
 - Nothing is judged late within the judging window after a cancel, or after a switch that the tuner didn't advise, whatever reconnections and switches come between. The window is measured to the dropout, and a cancel with no switch in progress doesn't count.
 - A verdict on a route that's already at its limits is still returned, and says so.
-- Advice to leave spares a switch its pause, or a rescue its verdict, for the rest of that stay, even if the advice was canceled or failed.
+- Advice to leave spares a switch its pause, or a rescue its verdict, for the rest of that stay, even if the advice was canceled or failed, unless the stay ends in a dropout.
+- If the device drops out during a switch and doesn't end up on its target, that switch has failed. So it's blamed ahead of the one that began the stay, as without a dropout.
 - A rescue is held back by a pause, but not by the margin that its verdicts raise. So one that keeps failing is tried once for each `rescue_interval` until its route is paused. It's never given up, since the alternative is a dying link.
 - A rescue goes by the live readings, even if the scan that advises it holds neither of them.
 - A late verdict never says that it was a rescue, even if the dropout came during one.

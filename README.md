@@ -61,7 +61,7 @@ The lead that a late verdict needs keeps a power cut at a strong provider from l
 A margin can fall below zero, so that the device leaves a provider that's about to vanish. The margin for the way back then rises if it has to, to keep up the pair's sum. To keep the device out of rings of three or more, it leaves a provider for one that reads no higher only once, until a reading changes on its way or the device moves without advice. NOTES.md has the finer rules.
 
 ## Pauses
-A provider may read well and still refuse the device. So an early or misdirected verdict on a route whose margin was already at `max_margin` pauses that route for `retry_pause`, from the verdict. The adjustment's `pause` holds that length, and its explanation gives it too. There's no pause if the switch completed and the tuner then advised leaving, since a wavering signal isn't a refusal.
+A provider may read well and still refuse the device. So an early or misdirected verdict on a route whose margin was already at `max_margin` pauses that route for `retry_pause`, from the verdict. The adjustment's `pause` holds that length, and its explanation gives it too. There's no pause if the switch completed and the tuner then advised leaving, since a wavering signal isn't a refusal. But that advice counts for nothing if the stay ends in a dropout.
 
 No lead counts on a paused route, and a new one can start at a scan at or after the pause's end. Other routes aren't paused, even the way back or those to the same provider. A pause changes neither the rules for verdicts nor what `:disconnected` names. An accepted restore ends every pause, a reset ends its own route's, and nothing else ends one sooner. Pauses aren't part of `learned()`.
 
@@ -95,7 +95,7 @@ A rescue comes as `:switch_to`, and you end it like any switch. If you turn down
 
 No rescue is advised until `rescue_interval` has passed since the last was advised, on any route and however it ended. Neither a restore nor a reset shortens that. Ordinary switches and their leads go on meanwhile.
 
-A rescue is judged, adjusted and paused like any switch. If it's early or misdirected, the adjustment's `blame.was_rescue` is true, and its explanation begins "The rescue from". There's one exception. If a rescue completed and the tuner then advised leaving, it's spared: a verdict that would fall on it is dropped, and nothing is blamed in its place.
+A rescue is judged, adjusted and paused like any switch. If it's early or misdirected, the adjustment's `blame.was_rescue` is true, and its explanation begins "The rescue from". There's one exception. If a rescue completed, the tuner then advised leaving, and the stay didn't end in a dropout, it's spared: a verdict that would fall on it is dropped, and nothing is blamed in its place.
 
 A rescue doesn't wait, so **one freak reading can cause one.** Smooth noisy readings before you pass them in.
 
@@ -158,6 +158,7 @@ Here, "advised" means by `:switch_to`. The provider that `:disconnected` names m
   3. The same, but it ended up on a third provider that could be heard when the switch was advised, and it wasn't passing through. That switch is misdirected.
   4. An advised switch completed, but the device soon dropped out while the old provider could still be heard, and came back on the new one. That switch is early.
   5. The device dropped out, and soon reconnected to another provider that was in reach. That route is late. A provider is in reach if the device was switching to it, or if at the dropout it could be heard, wasn't barred, and wasn't shown to lead by less than `min_margin`. But it isn't late if the dropout came soon after a canceled switch, or soon after the device moved, with no dropout, to a provider that wasn't advised.
+- If a switch or a rescue completes, but the device soon drops out and ends up back on the old provider, no advice or cancel in between spares it its verdict or its pause. Only a later switch that failed is blamed in its place.
 - The length of an outage never changes whether a switch is judged early or misdirected.
 - Each verdict's route and evidence match what you reported. Its `was_rescue` is true just when a rescue is early or misdirected.
 
@@ -182,7 +183,7 @@ Here, "advised" means by `:switch_to`. The provider that `:disconnected` names m
 No call panics. Settings, restored tunings and the order of times are your input, so they're checked at run time. A time is refused only if an accepted call had a later one.
 
 ## What's only tested
-- How often a switch that keeps failing is tried in all. With a at 50, b at 70 and a scan each second, a b that refuses the device is tried 64 times in an hour. It's 66 for a provider that's tried by way of another, and 68 for one that refuses every rescue.
+- How often a switch that keeps failing is tried in all. With a at 50, b at 70 and a scan each second, a b that refuses the device is tried 64 times in an hour. It's 66 for a provider that's tried by way of another, and 68 for one that refuses every rescue. One that drops the device 3s after each join costs as many dropouts whether or not it fades first.
 - Which of several equal providers `:disconnected` names.
 - Which settings are refused, and the wording of explanations, including that they mention a pause or a rescue.
 - That tuning helps. On the demo's route, 60 laps have at most 12 dropouts, against 120 or more without it. On a circle of ten providers, from 1s to 12s apart, it adds no dropouts.

@@ -64,8 +64,10 @@ pub spec fn Episode.involves(self, route: Route) -> Bool {
   @stay.arrival?.switch.route == route or @attempt?.route == route
 }
 
-// Whether the device came by this route, and the tuner then advised it to leave.
+// Whether the device came by this route, and the tuner then advised it to leave. A provider that
+// dropped the device did more than waver.
 pub fn Episode.has_wavered(self, route: Route) -> Bool {
+  if @dropout is not none { return false }
   @stay.arrival is some(arrival) and arrival.switch.route == route and arrival.was_told_to_leave
 }
 
