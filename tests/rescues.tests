@@ -35,10 +35,24 @@ test "a rescue needs both readings to be live, but not to be from the same scan"
   expect next_switch(edit tuner, now, [a_is_weak[1 - first]]) == expected
 }
 
-test "an ordinary switch that's due comes before a rescue to a higher rival" {
+test "a rescue to a higher rival comes before an ordinary switch that's due" {
   var tuner = on_a(levels)
   expect tuner.observe(1s, scan([("a", 45), ("b", 48)])) == :stay
-  expect next_switch(edit tuner, 2s, scan([("a", 35), ("b", 48), ("c", 60)])) == "b at 2s"
+  expect next_switch(edit tuner, 2s, scan([("a", 35), ("b", 48), ("c", 60)])) == "rescue to c at 2s"
+}
+
+test "a rescue comes before an ordinary switch to a provider that's weaker still" {
+  var tuner = on_a(Settings { weak_quality: 40 }, [("a", "c", -4, 0s), ("c", "a", 6, 1s)])
+  expect next_switch(edit tuner, 1s, scan([("a", 35), ("b", 80), ("c", 31)])) == "rescue to b at 1s"
+}
+
+test "a route with no wait gets a rescue once in each interval, and ordinary switches between" {
+  var tuner = on_a(Settings { weak_quality: 40 }, [("a", "b", -1, 0s)])
+  for second in 1..=600 {
+    expect tuner.observe(second * 1s, scan([("a", 20), ("b", 80)])) == :switch_to("b")
+    expect tuner.is_rescuing() == (second % 5 == 1)
+    tuner.cancel(second * 1s)
+  }
 }
 
 test "a rescue is in progress until it's ended like any switch" {
