@@ -28,10 +28,11 @@ data Watch {
   rescued_at: Duration? = none,
 }
 
-// An ordinary switch is advised only when its rival has led by the margin for the waiting time. And
-// whenever one has, an ordinary switch is advised, to it or to a rival that ranks above it. If none
-// has, the same goes for a rescue, and the rivals that one is allowed to. Whether the route is
-// paused, and whether the rule on rings applies, are worked out from the calls and their replies.
+// A rescue is advised only to a rival that one is allowed to. And whenever one is allowed, a rescue
+// is advised, to that rival or to one that ranks above it. If none is, the same goes for an
+// ordinary switch, and the rivals that have led by the margin for the waiting time. Whether the
+// route is paused, and whether the rule on rings applies, are worked out from the calls and their
+// replies.
 pub fn a_switch_is_advised_just_when_due(settings: Settings, calls: [Call], route: Route) -> Bool {
   require route.from != route.to
 
@@ -133,7 +134,7 @@ fn watch_scan(
 
   :switch_to(chosen) = advice else return not is_due and not may_rescue
   watch.led_since = none
-  if is_rescue and is_due { return false }
+  if may_rescue and not is_rescue { return false }
   qualifies = if is_rescue { may_rescue } else { is_due }
   if chosen == route.to { qualifies } else { not qualifies or ranks_above(tuner, chosen, route.to) }
 }

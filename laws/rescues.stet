@@ -1,7 +1,7 @@
 // The harm that levels and rescues must never do. leads.stet proves exactly when a rescue is
 // advised. Each law returns whether its rule held.
 
-import /handover { Reading, Settings, Tuner }
+import /handover { Reading, Route, Settings, Tuner, Tuning }
 
 import ./calls { Call, make_call }
 
@@ -38,6 +38,31 @@ pub fn no_advice_needs_a_rescue_back(
     and not tuner.settings().bars(ours, theirs)
   prove tuner.signals.only_learned([], advised_on)
   not (advice == :switch_to(home) and tuner.is_rescuing())
+}
+
+// Nothing that a tuner has learned costs the device a rescue. If a scan would rescue it under one
+// set of tunings, it's rescued to the same provider under any other.
+pub fn no_tuning_costs_a_rescue(
+  tuner: Tuner,
+  one: Map<Route, Tuning>,
+  another: Map<Route, Tuning>,
+  now: Duration,
+  readings: [Reading],
+) -> Bool {
+  claim if succeeds { result }
+
+  rescue_under(tuner, one, now, readings) == rescue_under(tuner, another, now, readings)
+}
+
+fn rescue_under(
+  take tuner: Tuner,
+  learned: Map<Route, Tuning>,
+  now: Duration,
+  readings: [Reading],
+) -> Text? {
+  tuner.restore(learned)
+  :switch_to(rival) = tuner.observe(now, readings) else return none
+  if tuner.is_rescuing() { rival } else { none }
 }
 
 // Two rescues are never advised less than `rescue_interval` apart, whatever comes between them.

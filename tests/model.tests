@@ -108,6 +108,10 @@ pub fn Model.observe(edit self, now: Duration, readings: [Reading]) -> Advice {
   })
 
   @frames.push(Frame { now, heard: @heard, leaders })
+  if best_first.first_where(rival => @may_rescue(now, current, rival)) is some(rescuer) {
+    return @advise(now, current, rescuer, is_rescue: true)
+  }
+
   for rival in leaders {
     shown_until = min(@heard[rival].at, @heard[current].at)
     wait = @tuning(current, rival).wait
@@ -115,8 +119,7 @@ pub fn Model.observe(edit self, now: Duration, readings: [Reading]) -> Advice {
     return @advise(now, current, rival, is_rescue: false)
   }
 
-  rescuer = best_first.first_where(rival => @may_rescue(now, current, rival)) else return :stay
-  @advise(now, current, rescuer, is_rescue: true)
+  :stay
 }
 
 fn Model.offer(edit self, best_first: [Text]) -> Text? {
