@@ -17,7 +17,7 @@
 8. With no switch in progress, a dropout lowers no margin if the live readings showed the rival's lead to be less than `min_margin`, or the rival to be barred.
 9. I'm never told to take a paused route, and every pause is explained and ends on time.
 10. I'm never told to switch to a barred rival.
-11. Only a rescue skips a route's margin or wait, and when one is allowed, I'm told to switch.
+11. Only a rescue skips a route's margin or wait, and whenever one is allowed, that's what I'm advised.
 12. Two rescues are never advised less than `rescue_interval` apart.
 13. A reset never changes another pair's tuning, or ends another route's pause.
 14. The numbers that a reset returns are true.

@@ -89,7 +89,7 @@ No lead counts for a barred rival, so a bar interrupts one. Levels don't end a s
 **No tuning gets you off a provider that reads as good until it vanishes.** If yours do that, leave `good_quality` unset.
 
 ## Rescues
-When the provider in use is weak, a scan advises a switch at once to a rival that leads by at least `rescue_margin`, whatever that route's margin and wait. Both readings must be live, the rival not barred, and the route not paused. The highest such rival is chosen. If an ordinary switch is due at that scan, it's advised instead.
+When the provider in use is weak, a scan advises a switch at once to a rival that leads by at least `rescue_margin`, whatever that route's margin and wait. Both readings must be live, the rival not barred, and the route not paused. The highest such rival is chosen. A rescue comes ahead of any ordinary switch that's due, even to the same rival.
 
 A rescue comes as `:switch_to`, and you end it like any switch. If you turn down switches when you're busy, ask `is_rescuing()` first.
 
@@ -136,7 +136,7 @@ Here, "advised" means by `:switch_to`. The provider that `:disconnected` names m
 **Switching**
 - A switch is never advised while another is in progress, and only `connected`, `lost` or `cancel` ends one. Until then, every scan returns `:switching`, with its target and the time that it was advised.
 - An ordinary switch is advised only to a rival that has led by that route's margin for its whole wait, with no bar or pause, and neither reading expiring. A lead is timed from the first scan that shows it to the older of the two latest readings. So unless the wait is zero, both providers have to be read again once it's over.
-- When a scan finds such rivals, and the device is connected and isn't switching, it advises the highest one that the rule on rings doesn't hold back. A lead starts again after a switch, a reconnection, a cancel, a restore or a reset of its route.
+- When a scan finds such rivals, and the device is connected, isn't switching and can't be rescued, it advises the highest one that the rule on rings doesn't hold back. A lead starts again after a switch, a reconnection, a cancel, a restore or a reset of its route.
 - The rule on rings holds back just one thing: leaving a provider for one that reads no higher, when the device has already completed such a switch from it. That lasts until the ring is reopened, by a move that wasn't advised, or by a changed reading at either end of a switch advised since the last reopening. Nothing else reopens it.
 - While n providers are heard and their readings hold steady, at most n × (n + 1) advised switches complete, besides one that was already in progress. The count starts again once if earlier readings differed, and whenever the device changes provider in any other way, as after a dropout. Switches that fail or are canceled aren't counted, so they may be advised without end. Rule 5 in NOTES.md says when, but that list isn't proved.
 
@@ -147,6 +147,7 @@ Here, "advised" means by `:switch_to`. The provider that `:disconnected` names m
 **Levels and rescues**
 - No switch is advised to a barred rival. So none leaves a good link or goes to an unusable provider, and the same readings never rescue the device straight back.
 - If the device is connected and isn't switching, a rescue is advised in just the cases under [Rescues](#rescues), to the highest rival that's allowed. `is_rescuing()` is true for just those switches, until they end.
+- No tuning changes whether a scan advises a rescue, or to which provider.
 - Two rescues are never advised less than `rescue_interval` apart.
 
 **Blame**

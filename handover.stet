@@ -165,10 +165,9 @@ pub fn Tuner.observe(edit self, now: Duration, readings: [Reading]) -> Advice fa
   spec recorded = @signals
   @signals.track_leads(now, current, @tunings)
   proof signals.same_readings_contradict_alike(@signals, recorded, (old @signals).trail)
-  due = @signals.due_rival(current, @tunings)
-  is_rescue = due is none
-  if is_rescue and is_too_soon_to_rescue { return :stay }
-  rival = due else @signals.rescuer(current, @tunings.settings) else return :stay
+  rescuer = if is_too_soon_to_rescue { none } else { @signals.rescuer(current, @tunings.settings) }
+  rival = rescuer else @signals.due_rival(current, @tunings) else return :stay
+  is_rescue = rescuer is not none
   if is_rescue { @rescued_at = now }
 
   route = Route { from: current, to: rival }
