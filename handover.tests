@@ -546,13 +546,13 @@ test "only the latest readings before a dropout say how far behind the rival was
   expect tuner.ruling(3s, "b") == ruling
 }
 
-test "a rival's lead doesn't matter if the lost provider had no live reading" {
-  (lost_at, ruling) = each((6s, "nobody"), (7s, "a>b late"))
+test "a rival's lead matters even if the lost provider's reading has expired" {
+  lost_at = each(6s, 7s)
   var tuner = on_a()
   expect tuner.hear(1s, [("a", 50), ("b", 10)]) == :stay
   expect tuner.hear(6s, [("b", 10)]) == :stay
   tuner.lost(lost_at)
-  expect tuner.ruling(8s, "b") == ruling
+  expect tuner.ruling(8s, "b") == "nobody"
 }
 
 test "a reading that ended with one dropout isn't live at the next" {

@@ -61,7 +61,7 @@ test "a dropout is late if the rival was just clear of each bar" {
   expect is_late_after([("a", ours), ("b", theirs)])
 }
 
-test "only usable_quality bars a rival if the lost provider had no live reading" {
+test "only usable_quality bars a rival if the lost provider was never read" {
   expect not is_late_after([("b", 29)])
   expect is_late_after([("b", 30)])
 }
