@@ -89,8 +89,36 @@ pub fn a_power_cut_lowers_no_margin(
   tuner.tuning(route.from, route.to).margin >= before
 }
 
+// The same goes by the last reading of the provider in use, however many scans have missed it
+// since, and however slowly the loss is reported.
+pub fn a_slow_report_lowers_no_margin(
+  edit tuner: Tuner,
+  calls: [Call],
+  lost_at: Duration,
+  back_at: Duration,
+  rival: Text,
+  route: Route,
+) -> Bool {
+  claim if succeeds { result }
+
+  current = tuner.provider() else return true
+  var ours = tuner.quality(current) else return true
+  for call in calls {
+    if call is not (:connected(_, _) | :lost(_)) { _ = make_call(edit tuner, call) }
+    ours = tuner.quality(current) else ours
+  }
+
+  theirs = live_quality(tuner, rival, lost_at) else return true
+  if settled_on(tuner) is none or not rules_out(ours, theirs, tuner.settings()) { return true }
+
+  before = tuner.tuning(route.from, route.to).margin
+  tuner.lost(lost_at)
+  _ = tuner.connected(back_at, rival)
+  tuner.tuning(route.from, route.to).margin >= before
+}
+
 // Whether the readings that are still live now show that no margin would lead to this rival.
-pub fn is_ruled_out(tuner: Tuner, rival: Text, now: Duration) -> Bool {
+fn is_ruled_out(tuner: Tuner, rival: Text, now: Duration) -> Bool {
   tuner.provider() is some(current)
     and live_quality(tuner, rival, now) is some(theirs)
     and rules_out(live_quality(tuner, current, now), theirs, tuner.settings())

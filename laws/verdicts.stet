@@ -4,7 +4,7 @@ import /handover { Adjustment, Blame, Evidence, Route, Settings, Tuner, Verdict 
 import /src/blame { Dropout, Switch }
 
 import ./calls { Call, Reply, make_call }
-import ./dropouts { is_ruled_out, rules_out }
+import ./dropouts { live_quality, rules_out }
 import ./passing { is_passing, shows_passing }
 
 // `could_hear` is whether the watched provider had a live reading when the switch was advised.
@@ -24,7 +24,10 @@ data Diary {
   // Whether any switch has been advised since it arrived, even one that failed or was canceled.
   was_told_to_leave: Bool = false,
 
-  // When the connection dropped, and what the live readings then showed of the watched provider.
+  // The last reading of that provider to have been live during this stay.
+  last_quality: Int? = none,
+
+  // When the connection dropped, and what the readings then showed of the watched provider.
   lost_at: Duration? = none,
   could_hear_when_lost: Bool = false,
   was_ruled_out_when_lost: Bool = false,
@@ -58,7 +61,9 @@ fn check_call(edit tuner: Tuner, edit kept: Diary?, call: Call, watched: Text) -
   claim tuner.settings() == (old tuner).settings() and is_up_to_date(kept, tuner, watched)
 
   window = tuner.settings().judging_window
-  was_ruled_out = call is :lost(now) and is_ruled_out(tuner, watched, now)
+  was_ruled_out = call is :lost(now)
+    and live_quality(tuner, watched, now) is some(theirs)
+    and rules_out(kept?.last_quality, theirs, tuner.settings())
   was_passing = call.time() is some(now)
     and kept?.arrived?.route is some(route)
     and is_passing(tuner, route, watched, now)
@@ -74,7 +79,10 @@ fn check_call(edit tuner: Tuner, edit kept: Diary?, call: Call, watched: Text) -
 
   blame: Blame? = if reply is :adjusted(made) { made.blame } else { none }
   edit diary = kept else {
-    if call is :connected(_, provider) { kept = Diary { provider } }
+    if call is :connected(_, provider) {
+      kept = Diary { provider, last_quality: tuner.quality(provider) }
+    }
+
     return blame is none
   }
 
@@ -90,6 +98,10 @@ fn check_call(edit tuner: Tuner, edit kept: Diary?, call: Call, watched: Text) -
   }
 
   diary.note(call, reply, tuner.quality(watched) is not none, was_ruled_out, tuner.is_rescuing())
+  if tuner.provider() is some(current) {
+    diary.last_quality = tuner.quality(current) else diary.last_quality
+  }
+
   is_right
 }
 
@@ -215,6 +227,7 @@ fn Diary.note(
 }
 
 fn Diary.note_connection(edit self, now: Duration, provider: Text) {
+  if @lost_at is not none or provider != @provider { @last_quality = none }
   if @lost_at is not none {
     @arrived = none
   } else if @leaving is some(switch) and switch.route.to == provider {

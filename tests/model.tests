@@ -17,7 +17,7 @@ type Happening =
   | failed
   | canceled
   | moved_unadvised
-  | dropped(from: Text)
+  | dropped(from: Text, last_reading: Int?)
   // The device connected for the first time, or after a dropout.
   | joined
 
@@ -195,8 +195,14 @@ fn Model.lead_start(self, rival: Str, current: Str) -> Duration {
 pub fn Model.lost(edit self, now: Duration) {
   if edit @offers.last() is some(offer) { offer.has_failed = true }
   from = @provider.take() else return
-  @log(now, :dropped(from))
+  @log(now, :dropped(from, @last_reading_of_stay(from)))
   if edit @heard.get(from) is some(heard) { heard.was_lost = true }
+}
+
+// The provider's latest reading, unless that was no longer live when the device got there.
+fn Model.last_reading_of_stay(self, provider: Str) -> Int? {
+  arrival = try @events.last_where(event => event.what is :completed | :moved_unadvised | :joined)
+  @quality(arrival.at, provider)
 }
 
 pub fn Model.cancel(edit self, now: Duration) {
@@ -265,20 +271,21 @@ pub fn Model.connected(edit self, now: Duration, provider: Text) -> Adjustment? 
 }
 
 fn Model.end_leg(edit self, ended_on: Text) {
-  last_step = @events.last_where(event => event.what is not :dropped(_))?.what
+  last_step = @events.last_where(event => event.what is not :dropped(_, _))?.what
+  is_back = @events.last()?.what is some(:dropped(from, _)) and from == ended_on
   if last_step is some(:advised(route)) and route.to == ended_on {
     if edit @legs.last() is some(leg) { leg.was_made = true }
-  } else if @provider != ended_on and @events.last()?.what != :dropped(ended_on) {
+  } else if @provider != ended_on and not is_back {
     @legs.clear()
   }
 }
 
 // Lists every decision that could be blamed, in the order that NOTES.md ranks them.
 fn Model.suspects(self, now: Duration, ended_on: Text) -> List<Suspect> {
-  settled =
-    @events.find_last_where(event => event.what is not (:advised(_) | :dropped(_))) else return []
+  settled = @events.find_last_where(event => event.what is not (:advised(_) | :dropped(_, _)))
+    else return []
   trouble = @events[settled + 1..]
-  dropout = trouble.first_where(event => event.what is :dropped(_))
+  dropout = trouble.first_where(event => event.what is :dropped(_, _))
   at_the_end = dropout?.audible else @live_readings(now)
 
   var returns = List<Blame>(), failures = List<Blame>(), others = List<Blame>()
@@ -299,11 +306,11 @@ fn Model.suspects(self, now: Duration, ended_on: Text) -> List<Suspect> {
     failures.push(Blame { route, verdict, evidence: :not_completed, ended_on, was_rescue })
   }
 
-  if dropout is some(Event { what: :dropped(from), at, audible, .. }) and from != ended_on {
+  if dropout is some(Event { what: :dropped(from, ours), at, audible, .. }) and from != ended_on {
     route = Route { from, to: ended_on }
     was_close = audible.has(ended_on)
-      and not @is_barred(audible.get(from), audible[ended_on])
-      and (not audible.has(from) or audible[ended_on] >= audible[from] + @settings.min_margin)
+      and not @is_barred(ours, audible[ended_on])
+      and not (ours is some(quality) and audible[ended_on] < quality + @settings.min_margin)
     was_in_reach = was_close or trouble[0].what == :advised(route)
     was_overruled =
       @events.any(event => event.what is :canceled | :moved_unadvised and @is_soon(event.at, at))
@@ -334,7 +341,7 @@ fn Model.brief_stay(self, now: Duration, trouble: [Event]) -> (Event, Evidence)?
   if arrival.what != :completed or not @is_soon(arrival.at, until) { return none }
 
   stayed = until - arrival.at
-  was_cut_off = trouble.first()?.what is some(:dropped(_))
+  was_cut_off = trouble.first()?.what is some(:dropped(_, _))
   (@events[came - 1], if was_cut_off { :dropped_after(stayed) } else { :left_after(stayed) })
 }
 
