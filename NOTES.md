@@ -14,7 +14,7 @@
    - Its margin can't keep rising, because `margin_step` is zero, or late verdicts, restores or resets keep lowering it.
 6. No margin or waiting time is adjusted without an explanation that gives the true numbers, or goes beyond the limits that I set.
 7. The length of an outage never spares a switch from being judged early or misdirected.
-8. With no switch in progress, a dropout lowers no margin if the live readings showed the rival's lead to be less than `min_margin`, or the rival to be barred.
+8. With no switch in progress, a dropout lowers no margin if the readings showed the rival's lead to be less than `min_margin`, or the rival to be barred. That goes by the rival's live reading, and my provider's last from that stay, even if it has expired.
 9. I'm never told to take a paused route, and every pause is explained and ends on time.
 10. I'm never told to switch to a barred rival.
 11. Only a rescue skips a route's margin or wait, and whenever one is allowed, that's what I'm advised.
@@ -37,6 +37,7 @@
 - Every provider gets that move back when either end of an advised switch changes its reading, or the device connects to a different provider that wasn't advised. An expired reading doesn't give it back, and nor does a dropout that ends on the same provider.
 - A switch never times out. It stays in progress until the caller ends it.
 - A provider that was lost has no live reading until it's heard again. So it isn't named as the best, and a second dropout from it can be late however far behind a usable rival reads.
+- A reading from before a move or a rejoin counts for the new stay if it's still live when the device connects. A switch that fails or is canceled, and leaves the device where it was, begins no new stay.
 - Only `:disconnected` names a provider for a failed join. A loss that's reported twice during a switch doesn't count against that switch's target.
 - A scan that finds no live reading forgets the failed joins too, since none is left to name.
 - A failure is judged when the device next connects. A switch that goes well isn't reported.

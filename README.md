@@ -56,7 +56,7 @@ A switch that fails comes first for blame, ahead of the one before it. A switch 
 
 A device that completed the switch was passing through if B and C both have live readings, and A has none or reads lower than both. That goes by the readings at the dropout, or if there was none, when it connects to C. The dropout can then be judged late as usual.
 
-The lead that a late verdict needs keeps a power cut at a strong provider from lowering a margin. **Only the latest readings count,** if they're still live at the dropout, so it doesn't matter how close B was earlier. If A had no live reading, it's enough that B could be heard, and wasn't below `usable_quality`. If the device was already switching to B, no reading is needed.
+The lead that a late verdict needs keeps a power cut at a strong provider from lowering a margin. **Only the latest readings count,** so it doesn't matter how close B was earlier. B's has to be live at the dropout, but A's counts for the lead and the bars even if it has expired. If A has had no live reading since the device moved to it or rejoined it, it's enough that B could be heard, and wasn't below `usable_quality`. If the device was already switching to B, no reading is needed.
 
 A margin can fall below zero, so that the device leaves a provider that's about to vanish. The margin for the way back then rises if it has to, to keep up the pair's sum. To keep the device out of rings of three or more, it leaves a provider for one that reads no higher only once, until a reading changes on its way or the device moves without advice. NOTES.md has the finer rules.
 
@@ -158,7 +158,7 @@ Here, "advised" means by `:switch_to`. The provider that `:disconnected` names m
   2. An advised switch completed, but the device soon left or dropped out, and ended up back on the old provider. That switch is early.
   3. The same, but it ended up on a third provider that could be heard when the switch was advised, and it wasn't passing through. That switch is misdirected.
   4. An advised switch completed, but the device soon dropped out while the old provider could still be heard, and came back on the new one. That switch is early.
-  5. The device dropped out, and soon reconnected to another provider that was in reach. That route is late. A provider is in reach if the device was switching to it, or if at the dropout it could be heard, wasn't barred, and wasn't shown to lead by less than `min_margin`. But it isn't late if the dropout came soon after a canceled switch, or soon after the device moved, with no dropout, to a provider that wasn't advised.
+  5. The device dropped out, and soon reconnected to another provider that was in reach. That route is late. A provider is in reach if the device was switching to it, or if at the dropout it could be heard, wasn't barred, and wasn't shown to lead by less than `min_margin`, going by the lost provider's last reading from that stay. But it isn't late if the dropout came soon after a canceled switch, or soon after the device moved, with no dropout, to a provider that wasn't advised.
 - If a switch or a rescue completes, but the device soon drops out and ends up back on the old provider, no advice or cancel in between spares it its verdict or its pause. Only a later switch that failed is blamed in its place.
 - The length of an outage never changes whether a switch is judged early or misdirected.
 - Each verdict's route and evidence match what you reported. Its `was_rescue` is true just when a rescue is early or misdirected.
@@ -172,7 +172,7 @@ Here, "advised" means by `:switch_to`. The provider that `:disconnected` names m
 - A pair's two margins always add up to more than zero, and every margin and wait is within your limits.
 - Apart from a restore or a reset, only `connected` changes a tuning. It changes at most one pair, by one step or as far as the limits allow, and returns an adjustment with the true numbers before and after.
 - If the device passes through B on its way from A, the tuning from A to B stays as it was, with or without a dropout.
-- With no switch in progress, a dropout lowers no margin if it ends on a rival that the live readings showed to be barred, or to lead by less than `min_margin`.
+- With no switch in progress, a dropout lowers no margin if it ends on a rival that the live readings showed to be barred, or to lead by less than `min_margin`. That still holds once the reading of the provider in use has expired, however slowly the loss is reported.
 - What one tuner has learned is always accepted by another with the same settings, and gives it the same tunings.
 
 **Resets**

@@ -376,6 +376,11 @@ fn Tuner.advance_to(edit self, now: Duration) {
 
   if @latest is some(latest) and now < latest { fail TimeWentBack { now, latest } }
   @latest = now
+  if edit @episode is some(episode) and episode.dropout is none {
+    episode.stay.last_quality =
+      @signals.quality(episode.stay.provider) else episode.stay.last_quality
+  }
+
   @signals.forget_before(now - @tunings.settings.reading_lifetime)
   @signals.expire_pauses(now, @tunings.settings.retry_pause)
 

@@ -104,6 +104,8 @@ pub fn a_slow_report_lowers_no_margin(
   current = tuner.provider() else return true
   var ours = tuner.quality(current) else return true
   for call in calls {
+    invariant tuner.provider() == current and last_known_quality(tuner) == ours
+
     if call is not (:connected(_, _) | :lost(_)) { _ = make_call(edit tuner, call) }
     ours = tuner.quality(current) else ours
   }
@@ -115,6 +117,11 @@ pub fn a_slow_report_lowers_no_margin(
   tuner.lost(lost_at)
   _ = tuner.connected(back_at, rival)
   tuner.tuning(route.from, route.to).margin >= before
+}
+
+// The reading that the tuner would go by, if the connection dropped now.
+pub spec fn last_known_quality(tuner: Tuner) -> Int? {
+  tuner.quality(try tuner.provider()) else tuner.episode?.stay.last_quality
 }
 
 // Whether the readings that are still live now show that no margin would lead to this rival.

@@ -3,7 +3,7 @@
 
 import /handover { Settings }
 
-// `ours` is the live reading of the provider in use, if it has one.
+// `ours` is the reading of the provider in use, if that's known.
 pub fn is_barred(ours: Int?, theirs: Int, settings: Settings) -> Bool {
   is_unusable = is_below(theirs, settings.usable_quality)
   current = ours else return is_unusable

@@ -1,10 +1,10 @@
 // Verdicts fit what the caller reported, in any run of calls.
 
 import /handover { Adjustment, Blame, Evidence, Route, Settings, Tuner, Verdict }
-import /src/blame { Dropout, Switch }
+import /src/blame { Dropout, Episode, Switch }
 
 import ./calls { Call, Reply, make_call }
-import ./dropouts { live_quality, rules_out }
+import ./dropouts { last_known_quality, live_quality, rules_out }
 import ./passing { is_passing, shows_passing }
 
 // `could_hear` is whether the watched provider had a live reading when the switch was advised.
@@ -72,9 +72,10 @@ fn check_call(edit tuner: Tuner, edit kept: Diary?, call: Call, watched: Text) -
 
   // This shortens the search. A new dropout holds the readings that were live.
   prove if call is :lost(_) and (old tuner).provider() is some(from) and watched != from {
-    tuner.episode?.dropout is some(dropout)
+    tuner.episode is some(episode)
+      and episode.dropout is some(dropout)
       and dropout.heard.has(watched) == (tuner.quality(watched) is not none)
-      and was_ruled_out == shows_ruled_out(dropout, from, watched, tuner.settings())
+      and was_ruled_out == shows_ruled_out(episode, watched, tuner.settings())
   }
 
   blame: Blame? = if reply is :adjusted(made) { made.blame } else { none }
@@ -258,6 +259,7 @@ spec fn is_up_to_date(kept: Diary?, tuner: Tuner, watched: Text) -> Bool {
     and diary.leaving?.at == episode.attempt?.started_at
     and diary.lost_at == episode.dropout?.at
     and diary.overruled_at == episode.stay.overruled_at
+    and (if episode.dropout is none { diary.last_quality == last_known_quality(tuner) })
     and heard_the_same(diary.arrived, episode.stay.arrival?.switch, watched)
     and heard_the_same(diary.leaving, episode.attempt, watched)
     and (if episode.dropout is some(Dropout { heard, .. }) and diary.arrived?.route is some(route) {
@@ -266,8 +268,7 @@ spec fn is_up_to_date(kept: Diary?, tuner: Tuner, watched: Text) -> Bool {
     })
     and if episode.dropout is some(dropout) and watched != diary.provider {
       diary.could_hear_when_lost == dropout.heard.has(watched)
-        and diary.was_ruled_out_when_lost
-          == shows_ruled_out(dropout, diary.provider, watched, tuner.settings())
+        and diary.was_ruled_out_when_lost == shows_ruled_out(episode, watched, tuner.settings())
     }
 }
 
@@ -277,6 +278,8 @@ spec fn heard_the_same(noted: Move?, recorded: Switch?, watched: Text) -> Bool {
   }
 }
 
-spec fn shows_ruled_out(dropout: Dropout, from: Text, rival: Text, settings: Settings) -> Bool {
-  dropout.heard.get(rival) is some(theirs) and rules_out(dropout.heard.get(from), theirs, settings)
+spec fn shows_ruled_out(episode: Episode, rival: Text, settings: Settings) -> Bool {
+  episode.dropout is some(dropout)
+    and dropout.heard.get(rival) is some(theirs)
+    and rules_out(episode.stay.last_quality, theirs, settings)
 }

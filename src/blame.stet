@@ -30,17 +30,21 @@ pub data Stay {
   // When the caller last canceled a switch or made one that wasn't advised, even if that was during
   // an earlier stay.
   overruled_at: Duration? = none,
+
+  // The provider's last reading from this stay, even if it has expired. Each call notes it before
+  // dropping old readings, so it lags a scan behind, but is up to date at a dropout.
+  last_quality: Int? = none,
 }
 
 // A lost connection, with the readings that were live when it happened.
 pub data Dropout { at: Duration, heard: Map<Text, Int> }
 
-// Whether the route's rival was heard, and no reading showed it to be barred, or its lead to be
-// less than `min_margin`.
-fn Dropout.may_have_led(self, route: Route, settings: Settings) -> Bool {
-  theirs = @heard.get(route.to) else return false
-  if settings.bars(@heard.get(route.from), theirs) { return false }
-  ours = @heard.get(route.from) else return true
+// Whether the rival was heard, and no reading showed it to be barred, or its lead to be less than
+// `min_margin`.
+fn Dropout.may_have_led(self, rival: Str, stay: Stay, settings: Settings) -> Bool {
+  theirs = @heard.get(rival) else return false
+  if settings.bars(stay.last_quality, theirs) { return false }
+  ours = stay.last_quality else return true
   i128(theirs) - ours >= settings.min_margin
 }
 
@@ -178,10 +182,12 @@ fn find_suspect(
 
   // No margin would have helped if the rival was unheard, barred or far behind, or the caller took
   // over.
-  route = Route { from: episode.stay.provider, to: ended_on }
-  if episode.attempt is none and not dropout.may_have_led(route, settings) { return none }
+  if episode.attempt is none and not dropout.may_have_led(ended_on, episode.stay, settings) {
+    return none
+  }
 
   if episode.stay.overruled_at is some(at) and dropout.at - at <= window { return none }
+  route = Route { from: episode.stay.provider, to: ended_on }
   Blame { route, verdict: :late, evidence: :dropped_first, ended_on }
 }
 

@@ -83,8 +83,8 @@ pub fn Settings.is_weak(self, quality: Int) -> Bool {
   @weak_quality is some(weak) and quality < weak
 }
 
-// Whether the levels rule out a rival that reads `theirs`. The provider in use reads `ours`, if it
-// has a live reading.
+// Whether the levels rule out a rival that reads `theirs`. The provider in use reads `ours`, if
+// that's known.
 pub fn Settings.bars(self, ours: Int?, theirs: Int) -> Bool {
   if @usable_quality is some(usable) and theirs < usable { return true }
   current = ours else return false
