@@ -188,7 +188,7 @@ fn Watch.has_led_for(self, wait: Duration) -> Bool {
   wait == 0s or (ours.at - since >= wait and theirs.at - since >= wait)
 }
 
-fn ranks_above(tuner: Tuner, winner: Text, loser: Text) -> Bool {
+pub fn ranks_above(tuner: Tuner, winner: Text, loser: Text) -> Bool {
   (some(high), some(low)) = (tuner.quality(winner), tuner.quality(loser)) else return false
   high > low or (high == low and winner < loser)
 }

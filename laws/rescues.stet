@@ -2,8 +2,12 @@
 // advised. Each law returns whether its rule held.
 
 import /handover { Reading, Route, Settings, Tuner, Tuning }
+import /src/signals { last_reading }
 
-import ./calls { Call, make_call }
+import ./calls { Call, make_call, settled_on }
+import ./dropouts { live_quality }
+import ./leads { ranks_above }
+import ./levels { calls_for_rescue, is_barred }
 
 // The device is never sent off a good link, or to a provider that it can't join.
 pub fn advice_respects_the_levels(edit tuner: Tuner, now: Duration, readings: [Reading]) -> Bool {
@@ -51,18 +55,54 @@ pub fn no_tuning_costs_a_rescue(
 ) -> Bool {
   claim if succeeds { result }
 
-  rescue_under(tuner, one, now, readings) == rescue_under(tuner, another, now, readings)
+  var first = copy tuner, second = copy tuner
+  first_rescue = rescue_under(edit first, one, now, readings)
+  second_rescue = rescue_under(edit second, another, now, readings)
+  prove every name: Text { first.quality(name) == second.quality(name) }
+  first_rescue == second_rescue
 }
 
 fn rescue_under(
-  take tuner: Tuner,
+  edit tuner: Tuner,
   learned: Map<Route, Tuning>,
   now: Duration,
   readings: [Reading],
 ) -> Text? {
+  spec before = old tuner
+
+  // None of this depends on the tunings.
+  claim if succeeds {
+    every name: Text {
+      tuner.quality(name) == (last_reading(readings, name) else live_quality(before, name, now))
+    }
+  }
+
+  claim if succeeds {
+    is_waiting = before.rescued_at is some(at) and now - at < before.settings().rescue_interval
+    if settled_on(before) is some(home) and not is_waiting {
+      is_best_rescue(result, home, tuner, before.settings())
+    } else {
+      result is none
+    }
+  }
+
   tuner.restore(learned)
   :switch_to(rival) = tuner.observe(now, readings) else return none
   if tuner.is_rescuing() { rival } else { none }
+}
+
+spec fn is_best_rescue(chosen: Text?, home: Text, tuner: Tuner, settings: Settings) -> Bool {
+  best = chosen else return every rival: Text { not is_refuge(rival, home, tuner, settings) }
+  is_refuge(best, home, tuner, settings) and every rival: Text {
+    if rival != best and is_refuge(rival, home, tuner, settings) { ranks_above(tuner, best, rival) }
+  }
+}
+
+spec fn is_refuge(rival: Text, home: Text, tuner: Tuner, settings: Settings) -> Bool {
+  tuner.quality(home) is some(ours)
+    and tuner.quality(rival) is some(theirs)
+    and calls_for_rescue(ours, theirs, settings)
+    and not is_barred(ours, theirs, settings)
 }
 
 // Two rescues are never advised less than `rescue_interval` apart, whatever comes between them.
