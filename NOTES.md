@@ -1,7 +1,8 @@
 # Notes
 
 ## Open questions about the spec
-- **What should a reset do if the way back is too low for the settings' `margin`?** Say that b to a has fallen to -6, and a to b has risen to 8 to keep up their sum. Resetting a to b to 3 while b to a keeps -6 would break rule 4, and steady readings could bounce the device between them. So we keep the way back, and lower the margin only as far as `min_margin_sum` allows, which is 8 here. The route then stays among the learned tunings, and the rest of the reset happens as usual. The alternatives are to raise the way back, or to refuse the reset.
+- **Should a scan that misses some providers forget the failed joins?** Say that b reads 70 and c 60, a join takes longer than `reading_lifetime` to fail, and the caller passes each reading in a call of its own, b's first. That call finds none left to name, so b's failure is forgotten, and c never gets its turn. We follow the ticket's rule, and take rule 15 to be about providers that are live at every scan. README.md says to pass a scan's readings together. The alternative is to forget a failure only after some time.
+- **Should `:disconnected` pass over a provider that accepts the device and then drops it?** Connecting forgets the failed joins, and a rejoin is never blamed or paused. So if b reads highest whenever the device is off it, a caller that follows `:disconnected` goes back to b after every dropout. We've left that as it is.
 
 ## Rules that must always hold
 1. I'm never told to start a switch while another is in progress.
@@ -58,3 +59,4 @@
 - Margins don't drift back when all goes well. Only a verdict, a restore or a reset changes one.
 - A margin stops falling where the way back would need more than `max_margin`, even if that's above `min_margin`.
 - A route that was reset is listed among the learned tunings again after a verdict on it, or a late verdict on the way back.
+- A reset leaves the way back untouched, so the route's margin falls only as far as `min_margin_sum` allows.

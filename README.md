@@ -72,6 +72,8 @@ While the device is disconnected, each scan names a provider to try. If you can'
 
 **The tuner can't tell a failed join from a repeated report of one outage.** So if you call `lost` after every scan, or scan again before you report a failure, it may pass over a provider that you never tried.
 
+Pass all of a scan's readings in one call. If the rest have expired, a call with just the provider that refused you finds none left, and so names it again.
+
 ## Levels
 By default the tuner knows only which provider reads higher. Three optional levels tell it what the readings mean. For Wi-Fi in dBm, start with these, and adjust them to your radio:
 

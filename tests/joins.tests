@@ -86,6 +86,14 @@ test "a scan that hears nothing forgets failed joins, and a loss after it means 
   expect tuner.observe(1m, three) == :disconnected("b")
 }
 
+// This shows where rule 15 in NOTES.md stops.
+test "slow joins take turns if a scan's readings are passed together, and not if they're split" {
+  is_split = each(false, true)
+  var tuner = refused_by_b()
+  if is_split { expect tuner.observe(10s, three[..1]) == :disconnected("b") }
+  expect tuner.observe(10s, three) == :disconnected(if is_split { "b" } else { "c" })
+}
+
 test "a repeated loss means nothing if the device has connected since the last name" {
   var tuner = lost_at_1s()
   expect tuner.observe(2s, three) == :disconnected("b")

@@ -203,7 +203,6 @@ test "a dropout during a rescue, which ends on its target, is late" {
   expect blame?.route == a_to_b and blame?.verdict == :late and blame?.was_rescue == false
 }
 
-// This is the open question in NOTES.md.
 test "a provider that refuses every rescue is soon tried only once a minute" {
   var tuner = on_a(levels), attempts = List<Int>()
   for second in 1..=3600 {
