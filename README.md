@@ -144,7 +144,7 @@ Here, "advised" means by `:switch_to`. The provider that `:disconnected` names m
 
 **Joining**
 - A scan returns `:disconnected` just when the device has no provider. If any has a live reading, it names the highest that isn't passed over. Failed joins are noted and forgotten in just the cases under [Failed joins](#failed-joins).
-- If every scan of an outage finds two providers at the same readings, neither is ever more than one failed join ahead of the other. So on steady readings, every provider gets its turn.
+- If two providers are live at every scan of an outage, and their readings don't change, neither is ever more than one failed join ahead of the other. So on steady readings, every provider gets its turn.
 
 **Levels and rescues**
 - No switch is advised to a barred rival. So none leaves a good link or goes to an unusable provider, and the same readings never rescue the device straight back.

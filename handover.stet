@@ -65,6 +65,10 @@ pub fn Tuner.new(settings: Settings = Settings {}) -> Tuner fails BadSettings {
     result.settings() == settings and result.learned().is_empty() and result.latest is none
   }
 
+  claim if succeeds {
+    result.joins.trying is none and result.joins.failed.is_empty()
+  }
+
   Tuner {
     tunings: Tunings.new(settings),
     signals: Signals.new(),
