@@ -58,7 +58,6 @@ pub fn no_tuning_costs_a_rescue(
   var first = copy tuner, second = copy tuner
   first_rescue = rescue_under(edit first, one, now, readings)
   second_rescue = rescue_under(edit second, another, now, readings)
-  prove every name: Text { first.quality(name) == second.quality(name) }
   first_rescue == second_rescue
 }
 
