@@ -1,9 +1,5 @@
 # Notes
 
-## Open questions about the spec
-- **Should a scan that misses some providers forget the failed joins?** Say that b reads 70 and c 60, a join takes longer than `reading_lifetime` to fail, and the caller passes each reading in a call of its own, b's first. That call finds none left to name, so b's failure is forgotten, and c never gets its turn. We follow the ticket's rule, and take rule 15 to be about providers that are live at every scan. README.md says to pass a scan's readings together. The alternative is to forget a failure only after some time.
-- **Should `:disconnected` pass over a provider that accepts the device and then drops it?** Connecting forgets the failed joins, and a rejoin is never blamed or paused. So if b reads highest whenever the device is off it, a caller that follows `:disconnected` goes back to b after every dropout. We've left that as it is.
-
 ## Rules that must always hold
 1. I'm never told to start a switch while another is in progress.
 2. Apart from a rescue, I'm told to switch only when a rival has led by that pair's margin for that pair's waiting time, and then I am told, apart from a barred rival, a paused route and the exception for rings below.
@@ -22,7 +18,7 @@
 12. Two rescues are never advised less than `rescue_interval` apart.
 13. A reset never changes another pair's tuning, or ends another route's pause.
 14. The numbers that a reset returns are true.
-15. While readings hold steady and my joins keep failing, every provider that can be heard gets its turn.
+15. While readings hold steady and my joins keep failing, every provider that's live at every scan gets its turn.
 16. Advice to leave never spares a switch whose stay ended in a dropout.
 
 ## Other rules
@@ -40,7 +36,7 @@
 - A provider that was lost has no live reading until it's heard again. So it isn't named as the best, and a second dropout from it can be late however far behind a usable rival reads.
 - A reading from before a move or a rejoin counts for the new stay if it's still live when the device connects. A switch that fails or is canceled, and leaves the device where it was, begins no new stay.
 - Only `:disconnected` names a provider for a failed join. A loss that's reported twice during a switch doesn't count against that switch's target.
-- A scan that finds no live reading forgets the failed joins too, since none is left to name.
+- A scan that finds none left to name forgets the failed joins, even if that's because readings have expired. Connecting forgets them too, however soon the device then drops out.
 - A failure is judged when the device next connects. A switch that goes well isn't reported.
 - If several decisions could be blamed, a switch that failed comes first, then a quick return, then a misdirected one, and last a late one.
 - A quick return is timed from the end of one switch to the start of the next.
