@@ -1,18 +1,10 @@
-fn Tuner.hear(edit self, now: Duration, readings: [(Str, Int)]) -> Advice {
-  @observe(now, readings.map(((provider, quality)) => Reading { provider, quality }))
-}
-
-fn on_a(settings: Settings = Settings {}) -> Tuner {
-  var tuner = Tuner.new(settings)
-  expect tuner.connected(0s, "a") is none
-  tuner
-}
+import ./tests/helpers { on_a, ruling, scan }
 
 // Returns a tuner that began a switch from a to b at 11s, when it could also hear c.
 fn leaving_a() -> Tuner {
   var tuner = on_a()
-  expect tuner.hear(10s, [("a", 50), ("b", 55), ("c", 40)]) == :stay
-  expect tuner.hear(11s, [("a", 50), ("b", 55), ("c", 40)]) == :switch_to("b")
+  expect tuner.observe(10s, scan([("a", 50), ("b", 55), ("c", 40)])) == :stay
+  expect tuner.observe(11s, scan([("a", 50), ("b", 55), ("c", 40)])) == :switch_to("b")
   tuner
 }
 
@@ -20,16 +12,16 @@ expect Tuner.new(Settings { wait: 1m }) fails :wait
 
 test "a device with no provider is told the best one" {
   var tuner = Tuner.new()
-  expect tuner.hear(0s, []) == :disconnected(none)
-  expect tuner.hear(1s, [("a", -70), ("b", -60)]) == :disconnected("b")
-  expect tuner.hear(7s, [("a", -70)]) == :disconnected("a")
+  expect tuner.observe(0s, scan([])) == :disconnected(none)
+  expect tuner.observe(1s, scan([("a", -70), ("b", -60)])) == :disconnected("b")
+  expect tuner.observe(7s, scan([("a", -70)])) == :disconnected("a")
   expect tuner.provider() is none
 }
 
 test "no second switch starts, however long the first takes" {
   var tuner = leaving_a()
   for now in [12s, 14s, 24h] {
-    expect tuner.hear(now, [("a", 0), ("b", 0), ("c", 99)]) == :switching("b", 11s)
+    expect tuner.observe(now, scan([("a", 0), ("b", 0), ("c", 99)])) == :switching("b", 11s)
   }
 
   expect tuner.provider() == "a" and tuner.switch_in_progress() == Route { from: "a", to: "b" }
@@ -39,8 +31,8 @@ test "a completed switch makes every rival start its lead again" {
   var tuner = leaving_a()
   expect tuner.connected(12s, "b") is none
   expect tuner.provider() == "b" and tuner.switch_in_progress() is none
-  expect tuner.hear(12s, [("b", 55), ("c", 70)]) == :stay
-  expect tuner.hear(13s, [("b", 55), ("c", 70)]) == :switch_to("c")
+  expect tuner.observe(12s, scan([("b", 55), ("c", 70)])) == :stay
+  expect tuner.observe(13s, scan([("b", 55), ("c", 70)])) == :switch_to("c")
 }
 
 test "a loss ends the switch in progress" {
@@ -52,31 +44,31 @@ test "a loss ends the switch in progress" {
 test "a canceled switch is advised again after another wait" {
   var tuner = leaving_a()
   tuner.cancel(11s)
-  expect tuner.hear(12s, [("a", 50), ("b", 55)]) == :stay
-  expect tuner.hear(13s, [("a", 50), ("b", 55)]) == :switch_to("b")
+  expect tuner.observe(12s, scan([("a", 50), ("b", 55)])) == :stay
+  expect tuner.observe(13s, scan([("a", 50), ("b", 55)])) == :switch_to("b")
 }
 
 test "a repeated report or a needless cancel doesn't hold up a switch" {
   var tuner = on_a()
-  expect tuner.hear(0s, [("a", 50), ("b", 55)]) == :stay
+  expect tuner.observe(0s, scan([("a", 50), ("b", 55)])) == :stay
   expect tuner.connected(500ms, "a") is none
   tuner.cancel(500ms)
-  expect tuner.hear(1s, [("a", 50), ("b", 55)]) == :switch_to("b")
+  expect tuner.observe(1s, scan([("a", 50), ("b", 55)])) == :switch_to("b")
 }
 
 test "a lead doesn't last through a time when either provider went unheard" {
   var tuner = on_a()
-  expect tuner.hear(0s, [("a", 50), ("b", 55)]) == :stay
-  expect tuner.hear(4s, [each(("a"[..], 50), ("b"[..], 55))]) == :stay
-  expect tuner.hear(6s, [("a", 50), ("b", 55)]) == :stay
-  expect tuner.hear(7s, [("a", 50), ("b", 55)]) == :switch_to("b")
+  expect tuner.observe(0s, scan([("a", 50), ("b", 55)])) == :stay
+  expect tuner.observe(4s, scan([each(("a"[..], 50), ("b"[..], 55))])) == :stay
+  expect tuner.observe(6s, scan([("a", 50), ("b", 55)])) == :stay
+  expect tuner.observe(7s, scan([("a", 50), ("b", 55)])) == :switch_to("b")
 }
 
 test "a reading counts for exactly its lifetime" {
   var tuner = Tuner.new()
-  expect tuner.hear(1s, [("a", 50)]) == :disconnected("a")
-  expect tuner.hear(6s, []) == :disconnected("a")
-  expect tuner.hear(6s + 1us, []) == :disconnected(none)
+  expect tuner.observe(1s, scan([("a", 50)])) == :disconnected("a")
+  expect tuner.observe(6s, scan([])) == :disconnected("a")
+  expect tuner.observe(6s + 1us, scan([])) == :disconnected(none)
 }
 
 expect "{TimeWentBack { now: 1s, latest: 2s }}" == "the time went back from 2s to 1s"
@@ -86,45 +78,42 @@ expect "{BadTuning { route: Route { from: "a", to: "b" } }}"
 
 test "a time that goes back is refused" {
   var tuner = leaving_a()
-  expect tuner.hear(10s, []) fails TimeWentBack { now: 10s, latest: 11s }
+  expect tuner.observe(10s, scan([])) fails TimeWentBack { now: 10s, latest: 11s }
   expect tuner.connected(10s, "b") fails TimeWentBack { .. }
   expect tuner.lost(10s) fails TimeWentBack { .. }
   expect tuner.cancel(10s) fails TimeWentBack { .. }
-  expect tuner.hear(11s, []) == :switching("b", 11s)
-}
-
-fn Tuner.ruling(edit self, now: Duration, provider: Str) -> Text {
-  blame = @connected(now, provider)?.blame else return "nobody"
-  "{blame.route.from}>{blame.route.to} {blame.verdict.name}"
+  expect tuner.observe(11s, scan([])) == :switching("b", 11s)
 }
 
 test "after a quick return, the same lead is no longer enough" {
   var tuner = leaving_a()
-  expect tuner.ruling(12s, "b") == "nobody"
-  expect tuner.hear(13s, [("a", 55), ("b", 50)]) == :stay
-  expect tuner.hear(14s, [("a", 55), ("b", 50)]) == :switch_to("a")
-  expect tuner.ruling(15s, "a") == "a>b early"
+  expect ruling(edit tuner, 12s, "b") == "nobody"
+  expect tuner.observe(13s, scan([("a", 55), ("b", 50)])) == :stay
+  expect tuner.observe(14s, scan([("a", 55), ("b", 50)])) == :switch_to("a")
+  expect ruling(edit tuner, 15s, "a") == "a>b early"
   expect tuner.tuning("a", "b") == Tuning { margin: 4, wait: 1250ms }
   expect tuner.tuning("b", "a") == Tuning { margin: 3, wait: 1s }
-  for now in [16s, 18s, 20s] { expect tuner.hear(now, [("a", 50), ("b", 53)]) == :stay }
+  for now in [16s, 18s, 20s] {
+    expect tuner.observe(now, scan([("a", 50), ("b", 53)])) == :stay
+  }
 }
 
 test "a quick return is timed from the end of a slow switch, and not from its start" {
   (stayed, is_quick) = each((1s, true), (5s, true), (5001ms, false))
   var tuner = leaving_a()
-  expect tuner.ruling(30s, "b") == "nobody"
-  expect tuner.hear(29s + stayed, [("a", 55), ("b", 50)]) == :stay
-  expect tuner.hear(30s + stayed, [("a", 55), ("b", 50)]) == :switch_to("a")
+  expect ruling(edit tuner, 30s, "b") == "nobody"
+  expect tuner.observe(29s + stayed, scan([("a", 55), ("b", 50)])) == :stay
+  expect tuner.observe(30s + stayed, scan([("a", 55), ("b", 50)])) == :switch_to("a")
   expected: Evidence? = if is_quick { :left_after(stayed) } else { none }
   expect tuner.connected(1m, "a")?.blame.evidence == expected
 }
 
 test "a failed switch doesn't hide a quick return that follows it" {
   var tuner = leaving_a()
-  expect tuner.ruling(12s, "b") == "nobody"
-  expect tuner.hear(12s, [("b", 55), ("c", 70)]) == :stay
-  expect tuner.hear(13s, [("b", 55), ("c", 70)]) == :switch_to("c")
-  expect tuner.ruling(14s, "b") == "b>c early"
+  expect ruling(edit tuner, 12s, "b") == "nobody"
+  expect tuner.observe(12s, scan([("b", 55), ("c", 70)])) == :stay
+  expect tuner.observe(13s, scan([("b", 55), ("c", 70)])) == :switch_to("c")
+  expect ruling(edit tuner, 14s, "b") == "b>c early"
   route = Route { from: "a", to: "b" }
   expect tuner.connected(15s, "a")?.blame
     == Blame { route, verdict: :early, evidence: :left_after(3s), ended_on: "a" }
@@ -132,9 +121,9 @@ test "a failed switch doesn't hide a quick return that follows it" {
 
 test "an explanation doesn't take where the device ended up for where it was going" {
   var tuner = leaving_a()
-  expect tuner.ruling(12s, "b") == "nobody"
-  expect tuner.hear(12s, [("b", 55), ("c", 70)]) == :stay
-  expect tuner.hear(13s, [("b", 55), ("c", 70)]) == :switch_to("c")
+  expect ruling(edit tuner, 12s, "b") == "nobody"
+  expect tuner.observe(12s, scan([("b", 55), ("c", 70)])) == :stay
+  expect tuner.observe(13s, scan([("b", 55), ("c", 70)])) == :switch_to("c")
   tuner.lost(30s)
   adjustment = tuner.connected(31s, "a") else panic("a switch that fails is always judged")
   expect "{adjustment}".cut('.').0
@@ -143,41 +132,41 @@ test "an explanation doesn't take where the device ended up for where it was goi
 
 test "a switch that fails takes the blame, and not the sound switch before it" {
   var tuner = on_a()
-  expect tuner.hear(1s, [("a", 50), ("b", 70)]) == :stay
-  expect tuner.hear(2s, [("a", 50), ("b", 70)]) == :switch_to("b")
-  expect tuner.ruling(2s, "b") == "nobody"
-  expect tuner.hear(3s, [("a", 50), ("b", 70), ("c", 90)]) == :stay
-  expect tuner.hear(4s, [("a", 50), ("b", 70), ("c", 90)]) == :switch_to("c")
+  expect tuner.observe(1s, scan([("a", 50), ("b", 70)])) == :stay
+  expect tuner.observe(2s, scan([("a", 50), ("b", 70)])) == :switch_to("b")
+  expect ruling(edit tuner, 2s, "b") == "nobody"
+  expect tuner.observe(3s, scan([("a", 50), ("b", 70), ("c", 90)])) == :stay
+  expect tuner.observe(4s, scan([("a", 50), ("b", 70), ("c", 90)])) == :switch_to("c")
   if each(false, true) { tuner.lost(4s) }
-  expect tuner.ruling(5s, "a") == "b>c misdirected"
+  expect ruling(edit tuner, 5s, "a") == "b>c misdirected"
   expect tuner.tuning("b", "c") == Tuning { margin: 4, wait: 1250ms }
   expect tuner.tuning("a", "b") == Tuning { margin: 3, wait: 1s }
 }
 
 test "after a late switch, a smaller lead is enough" {
   var tuner = on_a()
-  expect tuner.hear(10s, [("a", 50), ("b", 52)]) == :stay
+  expect tuner.observe(10s, scan([("a", 50), ("b", 52)])) == :stay
   tuner.lost(11s)
-  expect tuner.ruling(12s, "b") == "a>b late"
-  expect tuner.ruling(1m, "a") == "nobody"
-  expect tuner.hear(61s, [("a", 50), ("b", 52)]) == :stay
-  expect tuner.hear(61750ms, [("a", 50), ("b", 52)]) == :switch_to("b")
+  expect ruling(edit tuner, 12s, "b") == "a>b late"
+  expect ruling(edit tuner, 1m, "a") == "nobody"
+  expect tuner.observe(61s, scan([("a", 50), ("b", 52)])) == :stay
+  expect tuner.observe(61750ms, scan([("a", 50), ("b", 52)])) == :switch_to("b")
 }
 
 test "a dropout is late only if the rival's reading was still live" {
-  (lost_at, ruling) = each((15s, "a>b late"), (15001ms, "nobody"))
+  (lost_at, expected) = each((15s, "a>b late"), (15001ms, "nobody"))
   var tuner = on_a()
-  expect tuner.hear(10s, [("a", 50), ("b", 52)]) == :stay
+  expect tuner.observe(10s, scan([("a", 50), ("b", 52)])) == :stay
   tuner.lost(lost_at)
-  expect tuner.hear(16s, [("b", 52)]) == :disconnected("b")
-  expect tuner.ruling(16s, "b") == ruling
+  expect tuner.observe(16s, scan([("b", 52)])) == :disconnected("b")
+  expect ruling(edit tuner, 16s, "b") == expected
 }
 
 test "a misdirected switch changes only its own route" {
   var tuner = leaving_a()
-  expect tuner.ruling(12s, "b") == "nobody"
+  expect ruling(edit tuner, 12s, "b") == "nobody"
   tuner.lost(13s)
-  expect tuner.ruling(14s, "c") == "a>b misdirected"
+  expect ruling(edit tuner, 14s, "c") == "a>b misdirected"
   expect tuner.tuning("a", "b").margin == 4
   expect tuner.tuning("b", "c").margin == 3 and tuner.tuning("a", "c").margin == 3
 }
@@ -187,103 +176,103 @@ test "a failure that's reported twice is blamed once" {
   tuner.lost(12s)
   tuner.lost(13s)
   tuner.cancel(13s)
-  expect tuner.ruling(14s, "a") == "a>b early"
-  expect tuner.ruling(14s, "a") == "nobody"
+  expect ruling(edit tuner, 14s, "a") == "a>b early"
+  expect ruling(edit tuner, 14s, "a") == "nobody"
   expect tuner.tuning("a", "b").margin == 4
 }
 
 test "a second dropout isn't blamed on the same switch" {
   var tuner = leaving_a()
-  expect tuner.ruling(11s, "b") == "nobody"
+  expect ruling(edit tuner, 11s, "b") == "nobody"
   tuner.lost(12s)
-  expect tuner.ruling(12s, "b") == "a>b early"
+  expect ruling(edit tuner, 12s, "b") == "a>b early"
   tuner.lost(13s)
-  expect tuner.ruling(13s, "b") == "nobody"
+  expect ruling(edit tuner, 13s, "b") == "nobody"
 }
 
 test "a dropout isn't the tuner's fault if its advice was just turned down" {
   var tuner = leaving_a()
   tuner.cancel(11s)
   tuner.lost(12s)
-  expect tuner.ruling(13s, "b") == "nobody"
+  expect ruling(edit tuner, 13s, "b") == "nobody"
 }
 
 test "a cancel still counts after a failed switch" {
-  (lost_at, ruling) = each((16s, "nobody"), (16001ms, "a>b late"))
+  (lost_at, expected) = each((16s, "nobody"), (16001ms, "a>b late"))
   var tuner = leaving_a()
   tuner.cancel(11s)
-  expect tuner.hear(12s, [("a", 50), ("b", 55)]) == :stay
-  expect tuner.hear(13s, [("a", 50), ("b", 55)]) == :switch_to("b")
-  expect tuner.ruling(14s, "a") == "a>b early"
+  expect tuner.observe(12s, scan([("a", 50), ("b", 55)])) == :stay
+  expect tuner.observe(13s, scan([("a", 50), ("b", 55)])) == :switch_to("b")
+  expect ruling(edit tuner, 14s, "a") == "a>b early"
   tuner.lost(lost_at)
-  expect tuner.ruling(17s, "b") == ruling
+  expect ruling(edit tuner, 17s, "b") == expected
 }
 
 test "a cancel still counts after a reconnection" {
-  (lost_at, ruling) = each((12500ms, "nobody"), (16s, "nobody"), (16001ms, "a>b late"))
+  (lost_at, expected) = each((12500ms, "nobody"), (16s, "nobody"), (16001ms, "a>b late"))
   var tuner = leaving_a()
   tuner.cancel(11s)
   tuner.lost(11500ms)
-  expect tuner.ruling(12s, "a") == "nobody"
-  expect tuner.hear(12s, [("b", 55)]) == :stay
+  expect ruling(edit tuner, 12s, "a") == "nobody"
+  expect tuner.observe(12s, scan([("b", 55)])) == :stay
   tuner.lost(lost_at)
-  expect tuner.ruling(lost_at + 500ms, "b") == ruling
+  expect ruling(edit tuner, lost_at + 500ms, "b") == expected
 }
 
 test "a cancel still counts after a switch that was advised and completed" {
-  (lost_at, ruling) = each((16s, "nobody"), (16001ms, "b>d late"))
+  (lost_at, expected) = each((16s, "nobody"), (16001ms, "b>d late"))
   var tuner = leaving_a()
   tuner.cancel(11s)
-  expect tuner.hear(12s, [("a", 50), ("b", 55)]) == :stay
-  expect tuner.hear(13s, [("a", 50), ("b", 55)]) == :switch_to("b")
-  expect tuner.ruling(14s, "b") == "nobody"
-  expect tuner.hear(15s, [("d", 50)]) == :stay
+  expect tuner.observe(12s, scan([("a", 50), ("b", 55)])) == :stay
+  expect tuner.observe(13s, scan([("a", 50), ("b", 55)])) == :switch_to("b")
+  expect ruling(edit tuner, 14s, "b") == "nobody"
+  expect tuner.observe(15s, scan([("d", 50)])) == :stay
   tuner.lost(lost_at)
-  expect tuner.ruling(17s, "d") == ruling
+  expect ruling(edit tuner, 17s, "d") == expected
 }
 
 test "a switch that wasn't advised still counts after a reconnection" {
-  (lost_at, ruling) = each((15s, "nobody"), (15001ms, "b>a late"))
+  (lost_at, expected) = each((15s, "nobody"), (15001ms, "b>a late"))
   var tuner = on_a()
-  expect tuner.ruling(10s, "b") == "nobody"
+  expect ruling(edit tuner, 10s, "b") == "nobody"
   tuner.lost(11s)
-  expect tuner.ruling(12s, "b") == "nobody"
-  expect tuner.hear(13s, [("a", 50)]) == :stay
+  expect ruling(edit tuner, 12s, "b") == "nobody"
+  expect tuner.observe(13s, scan([("a", 50)])) == :stay
   tuner.lost(lost_at)
-  expect tuner.ruling(16s, "a") == ruling
+  expect ruling(edit tuner, 16s, "a") == expected
 }
 
 test "a cancel with no switch in progress excuses nothing" {
   var tuner = on_a()
-  expect tuner.hear(10s, [("a", 50), ("b", 52)]) == :stay
+  expect tuner.observe(10s, scan([("a", 50), ("b", 52)])) == :stay
   tuner.cancel(10s)
   tuner.lost(11s)
-  expect tuner.ruling(12s, "b") == "a>b late"
+  expect ruling(edit tuner, 12s, "b") == "a>b late"
 }
 
 test "a switch that wasn't advised is never blamed" {
   var tuner = on_a()
-  expect tuner.hear(10s, [("a", 50), ("b", 40)]) == :stay
-  expect tuner.ruling(10s, "b") == "nobody"
+  expect tuner.observe(10s, scan([("a", 50), ("b", 40)])) == :stay
+  expect ruling(edit tuner, 10s, "b") == "nobody"
   tuner.lost(11s)
-  expect tuner.ruling(12s, "a") == "nobody"
+  expect ruling(edit tuner, 12s, "a") == "nobody"
 }
 
 test "a provider that was lost isn't recommended until it's heard again" {
   var tuner = on_a()
-  expect tuner.hear(1s, [("a", 50), ("b", 40)]) == :stay
+  expect tuner.observe(1s, scan([("a", 50), ("b", 40)])) == :stay
   tuner.lost(2s)
-  expect tuner.hear(2s, []) == :disconnected("b")
-  expect tuner.hear(3s, [("a", 50)]) == :disconnected("a")
+  expect tuner.observe(2s, scan([])) == :disconnected("b")
+  expect tuner.observe(3s, scan([("a", 50)])) == :disconnected("a")
 }
 
 // Gives the same readings for a while, completes each switch, and returns the providers visited.
-fn Tuner.follow(edit self, start: Duration, readings: [(Str, Int)]) -> Text {
+fn follow(edit tuner: Tuner, start: Duration, readings: [(Str, Int)]) -> Text {
   var visited = ""
   for tick in 0..100 {
     now = start + tick * 2s
-    :switch_to(rival) = @hear(now, readings) else continue
-    _ = @connected(now, rival)
+    :switch_to(rival) = tuner.observe(now, scan(readings)) else continue
+    _ = tuner.connected(now, rival)
     visited += rival
   }
 
@@ -295,9 +284,9 @@ fn Tuner.follow(edit self, start: Duration, readings: [(Str, Int)]) -> Text {
 fn on_a_ring() -> Tuner {
   var tuner = on_a(Settings { margin: 1, margin_step: 3, judging_window: 1s })
   for (now, from, to) in [(10s, "a", "b"), (20s, "b", "c"), (30s, "c", "a")] {
-    expect tuner.hear(now, [(to, 0)]) == :stay
+    expect tuner.observe(now, scan([(to, 0)])) == :stay
     tuner.lost(now)
-    expect tuner.ruling(now, to) == "{from}>{to} late"
+    expect ruling(edit tuner, now, to) == "{from}>{to} late"
     expect tuner.tuning(from, to).margin == -2
   }
 
@@ -306,37 +295,37 @@ fn on_a_ring() -> Tuner {
 
 test "steady readings don't send the device around a ring forever" {
   var tuner = on_a_ring()
-  expect tuner.follow(1h, [("a", 50), ("b", 49), ("c", 48)]) == "bca"
-  expect tuner.follow(2h, [("a", 50), ("b", 49), ("c", 48)]) == ""
+  expect follow(edit tuner, 1h, [("a", 50), ("b", 49), ("c", 48)]) == "bca"
+  expect follow(edit tuner, 2h, [("a", 50), ("b", 49), ("c", 48)]) == ""
 
   // Once a reading changes, the margins apply again, for one more round.
-  expect tuner.follow(3h, [("a", 49), ("b", 49), ("c", 48)]) == "bca"
+  expect follow(edit tuner, 3h, [("a", 49), ("b", 49), ("c", 48)]) == "bca"
 }
 
 test "equal readings send the device around a ring only once" {
   var tuner = on_a_ring()
-  expect tuner.follow(1h, [("a", 50), ("b", 50), ("c", 50)]) == "bca"
+  expect follow(edit tuner, 1h, [("a", 50), ("b", 50), ("c", 50)]) == "bca"
 }
 
 test "a reading that's replaced in the same call doesn't reopen a ring" {
   var tuner = on_a_ring()
-  expect tuner.follow(1h, [("a", 7), ("b", 7), ("a", 50), ("b", 49), ("c", 48)]) == "bca"
+  expect follow(edit tuner, 1h, [("a", 7), ("b", 7), ("a", 50), ("b", 49), ("c", 48)]) == "bca"
 }
 
 test "a dropout doesn't reopen a ring if the readings are the same afterward" {
   var tuner = on_a_ring()
-  expect tuner.follow(1h, [("a", 50), ("b", 49), ("c", 48)]) == "bca"
+  expect follow(edit tuner, 1h, [("a", 50), ("b", 49), ("c", 48)]) == "bca"
   tuner.lost(2h)
-  expect tuner.ruling(2h, "a") == "nobody"
-  expect tuner.follow(2h, [("a", 50), ("b", 49), ("c", 48)]) == ""
+  expect ruling(edit tuner, 2h, "a") == "nobody"
+  expect follow(edit tuner, 2h, [("a", 50), ("b", 49), ("c", 48)]) == ""
 }
 
 test "a reset doesn't reopen a ring" {
   var tuner = on_a_ring()
-  expect tuner.follow(1h, [("a", 50), ("b", 49), ("c", 48)]) == "bca"
+  expect follow(edit tuner, 1h, [("a", 50), ("b", 49), ("c", 48)]) == "bca"
   (from, to) = each(("a", "c"), ("b", "a"), ("b", "c"), ("c", "a"))
   _ = tuner.reset(from, to)
-  expect tuner.follow(2h, [("a", 50), ("b", 49), ("c", 48)]) == ""
+  expect follow(edit tuner, 2h, [("a", 50), ("b", 49), ("c", 48)]) == ""
 }
 
 test "a ring isn't reopened by a provider outside it, or by a dropout during each switch" {
@@ -344,7 +333,7 @@ test "a ring isn't reopened by a provider outside it, or by a dropout during eac
   drops_out = each(false, true)
   for tick in 0..100 {
     now = 1h + tick * 2s
-    advice = tuner.hear(now, [("a", 50), ("b", 49), ("c", 48), ("d", tick % 7)])
+    advice = tuner.observe(now, scan([("a", 50), ("b", 49), ("c", 48), ("d", tick % 7)]))
     :switch_to(rival) = advice else continue
     if drops_out { tuner.lost(now) }
     _ = tuner.connected(now, rival)
@@ -362,9 +351,9 @@ test "a ring isn't reopened by a provider outside it that reads highest" {
 
   for tick in 1..=100 {
     now = tick * 10s
-    advice = tuner.hear(now, [("a", 50), ("b", 50), ("c", 50), ("d", 51 + tick % 2)])
+    advice = tuner.observe(now, scan([("a", 50), ("b", 50), ("c", 50), ("d", 51 + tick % 2)]))
     :switch_to(rival) = advice else continue
-    expect tuner.ruling(now, rival) == "nobody"
+    expect ruling(edit tuner, now, rival) == "nobody"
     visited += rival
   }
 
@@ -373,9 +362,9 @@ test "a ring isn't reopened by a provider outside it that reads highest" {
 
 test "a provider that was left for no better isn't taken to be in range" {
   var tuner = on_a_ring()
-  expect tuner.follow(1h, [("a", 50), ("b", 49), ("c", 48)]) == "bca"
+  expect follow(edit tuner, 1h, [("a", 50), ("b", 49), ("c", 48)]) == "bca"
   tuner.lost(2h)
-  expect tuner.ruling(2h, "b") == "nobody"
+  expect ruling(edit tuner, 2h, "b") == "nobody"
 }
 
 test "a provider that always reads the same until it vanishes is left in time, on every lap" {
@@ -391,7 +380,7 @@ test "a provider that always reads the same until it vanishes is left in time, o
         laps_with_dropouts.push(lap)
       }
 
-      if tuner.hear(now, readings) is :switch_to(next) | :disconnected(some(next)) {
+      if tuner.observe(now, scan(readings)) is :switch_to(next) | :disconnected(some(next)) {
         _ = tuner.connected(now, next)
       }
     }
@@ -408,30 +397,35 @@ fn leaving_a_for_no_better() -> Tuner {
     (Route { from: "a", to: "b" }, Tuning { margin: -3, wait: 0s }),
     (Route { from: "b", to: "a" }, Tuning { margin: 5, wait: 0s }),
   ]))
-  expect tuner.hear(1s, [("a", 50), ("b", 49)]) == :switch_to("b")
+  expect tuner.observe(1s, scan([("a", 50), ("b", 49)])) == :switch_to("b")
   tuner
 }
 
 test "a switch to no better is advised again if it wasn't made" {
   var tuner = leaving_a_for_no_better()
-  if each(true, false) { tuner.cancel(2s) } else { expect tuner.ruling(2s, "a") == "a>b early" }
-  expect tuner.follow(1m, [("a", 50), ("b", 49)]) == "b"
+  if each(true, false) {
+    tuner.cancel(2s)
+  } else {
+    expect ruling(edit tuner, 2s, "a") == "a>b early"
+  }
+
+  expect follow(edit tuner, 1m, [("a", 50), ("b", 49)]) == "b"
 }
 
 test "it's no ring if a dropout or the caller brought the device back" {
   var tuner = leaving_a_for_no_better()
-  expect tuner.ruling(2s, "b") == "nobody"
+  expect ruling(edit tuner, 2s, "b") == "nobody"
   if each(true, false) { tuner.lost(1m) }
   (put_on, visited) = each(("a", "b"), ("c", "ab"))
-  expect tuner.ruling(1h, put_on) == "nobody"
-  expect tuner.follow(2h, [("a", 50), ("b", 49), ("c", 10)]) == visited
+  expect ruling(edit tuner, 1h, put_on) == "nobody"
+  expect follow(edit tuner, 2h, [("a", 50), ("b", 49), ("c", 10)]) == visited
 }
 
 test "it's no ring if a reading changed along the way" {
   var tuner = leaving_a_for_no_better()
-  expect tuner.ruling(2s, "b") == "nobody"
-  expect tuner.follow(1h, [("b", 49), ("c", 60)]) == "c"
-  expect tuner.follow(2h, [("a", 50), ("b", 49), ("c", 10)]) == "ab"
+  expect ruling(edit tuner, 2s, "b") == "nobody"
+  expect follow(edit tuner, 1h, [("b", 49), ("c", 60)]) == "c"
+  expect follow(edit tuner, 2h, [("a", 50), ("b", 49), ("c", 10)]) == "ab"
 }
 
 test "a failing switch is retried until the margin passes the lead, or else once for each pause" {
@@ -439,8 +433,8 @@ test "a failing switch is retried until the margin passes the lead, or else once
     each((5, 60s, 3), (11, 60s, 9), (12, 60s, 10), (12, 10s, 14), (12, 0s, 50))
   var tuner = on_a(Settings { wait: 0s, wait_step: 0s, retry_pause }), attempts = 0
   for tick in 0..50 {
-    if tuner.hear(tick * 1s, [("a", 50), ("b", 50 + lead)]) == :stay { continue }
-    expect tuner.ruling(tick * 1s, "a") == "a>b early"
+    if tuner.observe(tick * 1s, scan([("a", 50), ("b", 50 + lead)])) == :stay { continue }
+    expect ruling(edit tuner, tick * 1s, "a") == "a>b early"
     attempts += 1
   }
 
@@ -451,7 +445,7 @@ test "a provider that reads well but refuses the device is soon tried only once 
   var tuner = on_a(), attempts = 0
   for second in 1..=3600 {
     _ = tuner.connected(second * 1s, "a")
-    if tuner.hear(second * 1s, [("a", 50), ("b", 70)]) == :switch_to("b") { attempts += 1 }
+    if tuner.observe(second * 1s, scan([("a", 50), ("b", 70)])) == :switch_to("b") { attempts += 1 }
   }
 
   // The tenth try is at max_margin, at 35s. Then there's one every 65s.
@@ -462,7 +456,7 @@ test "a provider that drops the device back on a isn't tried all day by way of b
   var tuner = on_a(), attempts = 0
   for second in 1..=3600 {
     now = second * 1s
-    :switch_to(rival) = tuner.hear(now, [("a", 50), ("b", 70), ("c", 90)]) else continue
+    :switch_to(rival) = tuner.observe(now, scan([("a", 50), ("b", 70), ("c", 90)])) else continue
     if rival == "c" {
       attempts += 1
       tuner.lost(now)
@@ -482,8 +476,8 @@ test "a switch that ends in an outage isn't retried on the same lead, however lo
   var tuner = on_a(Settings { wait: 0s, wait_step: 0s }), attempts = 0
   for tick in 0..50 {
     now = tick * 10s
-    if tuner.hear(now, [("a", 50), ("b", 53)]) == :stay { continue }
-    if completes { expect tuner.ruling(now, "b") == "nobody" }
+    if tuner.observe(now, scan([("a", 50), ("b", 53)])) == :stay { continue }
+    if completes { expect ruling(edit tuner, now, "b") == "nobody" }
     tuner.lost(now + 1s)
     _ = tuner.connected(now + 1s + outage, "a")
     attempts += 1
@@ -494,33 +488,35 @@ test "a switch that ends in an outage isn't retried on the same lead, however lo
 
 test "a switch that fails and costs a long outage is early" {
   var tuner = on_a()
-  expect tuner.hear(1s, [("a", 50), ("b", 53)]) == :stay
-  expect tuner.hear(2s, [("a", 50), ("b", 53)]) == :switch_to("b")
+  expect tuner.observe(1s, scan([("a", 50), ("b", 53)])) == :stay
+  expect tuner.observe(2s, scan([("a", 50), ("b", 53)])) == :switch_to("b")
   tuner.lost(3s)
-  expect tuner.ruling(11s, "a") == "a>b early"
+  expect ruling(edit tuner, 11s, "a") == "a>b early"
   expect tuner.tuning("a", "b") == Tuning { margin: 4, wait: 1250ms }
-  for now in [12s, 14s] { expect tuner.hear(now, [("a", 50), ("b", 53)]) == :stay }
+  for now in [12s, 14s] {
+    expect tuner.observe(now, scan([("a", 50), ("b", 53)])) == :stay
+  }
 }
 
 test "a long outage just after a switch is judged by where the device reconnects" {
-  (ended_on, ruling) =
+  (ended_on, expected) =
     each(("a", "a>b early"), ("b", "a>b early"), ("c", "a>b misdirected"), ("z", "nobody"))
   var tuner = on_a()
-  expect tuner.hear(1s, [("a", 50), ("b", 53), ("c", 40)]) == :stay
-  expect tuner.hear(2s, [("a", 50), ("b", 53), ("c", 40)]) == :switch_to("b")
-  expect tuner.ruling(2s, "b") == "nobody"
+  expect tuner.observe(1s, scan([("a", 50), ("b", 53), ("c", 40)])) == :stay
+  expect tuner.observe(2s, scan([("a", 50), ("b", 53), ("c", 40)])) == :switch_to("b")
+  expect ruling(edit tuner, 2s, "b") == "nobody"
   tuner.lost(3s)
-  expect tuner.ruling(600s, ended_on) == ruling
+  expect ruling(edit tuner, 600s, ended_on) == expected
 }
 
 test "power cuts teach nothing if the rival was too far behind for any margin to help" {
   var tuner = on_a()
   for day in 1..=9 {
     now = day * 24h
-    expect tuner.hear(now, [("a", 50), ("b", 10)]) == :stay
+    expect tuner.observe(now, scan([("a", 50), ("b", 10)])) == :stay
     tuner.lost(now)
-    expect tuner.ruling(now + 1s, "b") == "nobody"
-    expect tuner.follow(now + 1h, [("a", 50), ("b", 10)]) == "a"
+    expect ruling(edit tuner, now + 1s, "b") == "nobody"
+    expect follow(edit tuner, now + 1h, [("a", 50), ("b", 10)]) == "a"
   }
 
   expect tuner.learned().is_empty()
@@ -529,62 +525,62 @@ test "power cuts teach nothing if the rival was too far behind for any margin to
 test "a dropout is late only if the rival led by min_margin, and the outage was short" {
   (theirs, back_at, is_late) = each((44, 6s, true), (43, 6s, false), (44, 6001ms, false))
   var tuner = on_a()
-  expect tuner.hear(1s, [("a", 50), ("b", theirs)]) == :stay
+  expect tuner.observe(1s, scan([("a", 50), ("b", theirs)])) == :stay
   tuner.lost(1s)
-  expect tuner.ruling(back_at, "b") == if is_late { "a>b late" } else { "nobody" }
+  expect ruling(edit tuner, back_at, "b") == if is_late { "a>b late" } else { "nobody" }
   expect tuner.tuning("a", "b")
     == if is_late { Tuning { margin: 2, wait: 750ms } } else { Tuning { margin: 3, wait: 1s } }
 }
 
 test "only the latest readings before a dropout say how far behind the rival was" {
-  (earlier, latest, ruling) = each((50, 10, "nobody"), (10, 50, "a>b late"))
+  (earlier, latest, expected) = each((50, 10, "nobody"), (10, 50, "a>b late"))
   var tuner = on_a()
-  expect tuner.hear(1s, [("a", 50), ("b", earlier)]) == :stay
-  expect tuner.hear(2s, [("b", latest)]) == :stay
+  expect tuner.observe(1s, scan([("a", 50), ("b", earlier)])) == :stay
+  expect tuner.observe(2s, scan([("b", latest)])) == :stay
   tuner.lost(2s)
-  expect tuner.hear(3s, [("b", earlier)]) == :disconnected("b")
-  expect tuner.ruling(3s, "b") == ruling
+  expect tuner.observe(3s, scan([("b", earlier)])) == :disconnected("b")
+  expect ruling(edit tuner, 3s, "b") == expected
 }
 
 test "a rival's lead matters even if the lost provider's reading has expired" {
   lost_at = each(6s, 7s)
   var tuner = on_a()
-  expect tuner.hear(1s, [("a", 50), ("b", 10)]) == :stay
-  expect tuner.hear(6s, [("b", 10)]) == :stay
+  expect tuner.observe(1s, scan([("a", 50), ("b", 10)])) == :stay
+  expect tuner.observe(6s, scan([("b", 10)])) == :stay
   tuner.lost(lost_at)
-  expect tuner.ruling(8s, "b") == "nobody"
+  expect ruling(edit tuner, 8s, "b") == "nobody"
 }
 
 test "a reading that ended with one dropout isn't live at the next" {
   var tuner = on_a()
-  expect tuner.hear(1s, [("a", 50), ("b", 10)]) == :stay
+  expect tuner.observe(1s, scan([("a", 50), ("b", 10)])) == :stay
   tuner.lost(1s)
-  expect tuner.ruling(2s, "a") == "nobody"
+  expect ruling(edit tuner, 2s, "a") == "nobody"
   tuner.lost(3s)
-  expect tuner.ruling(4s, "b") == "a>b late"
+  expect ruling(edit tuner, 4s, "b") == "a>b late"
 }
 
 test "a rival's lead doesn't matter if the dropout came during a switch to it" {
   var tuner = on_a()
-  expect tuner.hear(1s, [("a", 50), ("b", 53)]) == :stay
-  expect tuner.hear(2s, [("a", 50), ("b", 53)]) == :switch_to("b")
-  expect tuner.hear(3s, [("a", 50), ("b", 10)]) == :switching("b", 2s)
+  expect tuner.observe(1s, scan([("a", 50), ("b", 53)])) == :stay
+  expect tuner.observe(2s, scan([("a", 50), ("b", 53)])) == :switch_to("b")
+  expect tuner.observe(3s, scan([("a", 50), ("b", 10)])) == :switching("b", 2s)
   tuner.lost(3s)
-  expect tuner.ruling(4s, "b") == "a>b late"
+  expect ruling(edit tuner, 4s, "b") == "a>b late"
 }
 
 test "a dropout is judged on readings at opposite ends of the range" {
   (low, high) = (Int.min_value(), Int.max_value())
-  (ours, theirs, ruling) = each((high, low, "nobody"), (low, high, "a>b late"))
+  (ours, theirs, expected) = each((high, low, "nobody"), (low, high, "a>b late"))
   var tuner = on_a()
-  expect tuner.hear(1s, [("a", ours), ("b", theirs)]) == :stay
+  expect tuner.observe(1s, scan([("a", ours), ("b", theirs)])) == :stay
   tuner.lost(1s)
-  expect tuner.ruling(2s, "b") == ruling
+  expect ruling(edit tuner, 2s, "b") == expected
 }
 
 test "what one tuner has learned can be given to another" {
   var first = leaving_a(), second = on_a()
-  expect first.ruling(12s, "a") == "a>b early"
+  expect ruling(edit first, 12s, "a") == "a>b early"
   second.restore(first.learned())
   expect second.tuning("a", "b") == Tuning { margin: 4, wait: 1250ms }
   second.restore(Map())
@@ -601,8 +597,8 @@ test "a restored tuning has to keep to the settings" {
 
 test "a lead under the old margin doesn't count toward a restored one" {
   var tuner = on_a()
-  expect tuner.hear(0s, [("a", 50), ("b", 53)]) == :stay
+  expect tuner.observe(0s, scan([("a", 50), ("b", 53)])) == :stay
   tuner.restore(Map.of_pairs([(Route { from: "a", to: "b" }, Tuning { margin: 9, wait: 1s })]))
-  expect tuner.hear(1s, [("a", 50), ("b", 59)]) == :stay
-  expect tuner.hear(2s, [("a", 50), ("b", 59)]) == :switch_to("b")
+  expect tuner.observe(1s, scan([("a", 50), ("b", 59)])) == :stay
+  expect tuner.observe(2s, scan([("a", 50), ("b", 59)])) == :switch_to("b")
 }

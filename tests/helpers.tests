@@ -1,4 +1,4 @@
-// What the tests in this folder share.
+// What handover.tests and the tests in this folder share.
 
 import handover { Reading, Route, Settings, Tuner, Tuning }
 
@@ -9,7 +9,7 @@ pub fn scan(qualities: [(Str, Int)]) -> List<Reading> {
 }
 
 // Returns a tuner that connected to a at 0s. Each tuning is (from, to, margin, wait).
-pub fn on_a(settings: Settings, tunings: [(Str, Str, Int, Duration)] = []) -> Tuner {
+pub fn on_a(settings: Settings = Settings {}, tunings: [(Str, Str, Int, Duration)] = []) -> Tuner {
   var tuner = Tuner.new(settings)
   expect tuner.connected(0s, "a") is none
   tuner.restore(Map.of(tunings, ((from, to, margin, wait)) => {

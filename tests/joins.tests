@@ -7,7 +7,7 @@ import ./helpers { next_switch, on_a, ruling, scan }
 const three = scan([("b", 70), ("c", 60), ("d", 50)])
 
 fn lost_at_1s() -> Tuner {
-  var tuner = on_a(Settings {})
+  var tuner = on_a()
   tuner.lost(1s)
   tuner
 }
@@ -105,7 +105,7 @@ test "a repeated loss means nothing if the device has connected since the last n
 
 test "a failed join gets no verdict, and doesn't restart the outage" {
   (back_at, expected) = each((6s, "a>c late"), (6s + 1us, "nobody"))
-  var tuner = on_a(Settings {})
+  var tuner = on_a()
   expect tuner.observe(1s, three) == :stay
   tuner.lost(1s)
   expect tuner.observe(2s, three) == :disconnected("b")

@@ -6,7 +6,7 @@ import ./helpers { next_switch, on_a, ruling, scan }
 
 // Returns a tuner that was sent from a to b at 2s, when it could also hear c.
 fn on_b(arrived_at: Duration) -> Tuner {
-  var tuner = on_a(Settings {})
+  var tuner = on_a()
   expect next_switch(edit tuner, 1s, scan([("a", 50), ("b", 70), ("c", 40)])) == "b at 2s"
   expect tuner.connected(arrived_at, "b") is none
   tuner
@@ -64,7 +64,7 @@ test "readings from after the dropout don't count" {
 }
 
 test "a switch that fails is misdirected however low the old provider reads" {
-  var tuner = on_a(Settings {})
+  var tuner = on_a()
   expect next_switch(edit tuner, 1s, scan([("a", 50), ("b", 70), ("c", 60)])) == "b at 2s"
   expect ruling(edit tuner, 3s, "c") == "a>b misdirected"
 }

@@ -12,7 +12,7 @@ fn ruling_on_a_cut(edit tuner: Tuner, now: Duration, b: Int) -> Text {
 }
 
 test "power cuts teach nothing, even if each is reported after the reading has expired" {
-  var tuner = on_a(Settings {})
+  var tuner = on_a()
   for day in 1..=12 {
     now = day * 24h
     expect tuner.connected(now, "a") is none
@@ -24,7 +24,7 @@ test "power cuts teach nothing, even if each is reported after the reading has e
 }
 
 test "the lead goes by the last reading, if there has been one" {
-  var tuner = on_a(Settings {})
+  var tuner = on_a()
   (a, expected) = each((some(37), "nobody"), (some(36), "a>b late"), (none, "a>b late"))
   if a is some(quality) {
     expect tuner.observe(1s, scan([("a", quality), ("b", 30)])) == :stay
@@ -43,14 +43,14 @@ test "the bars go by the last reading too" {
 
 test "a reading counts only if it was live at some time since the device moved there" {
   (moved_at, expected) = each((6s, "nobody"), (6s + 1us, "c>b late"))
-  var tuner = on_a(Settings {})
+  var tuner = on_a()
   expect tuner.observe(1s, scan([("a", 90), ("c", 90)])) == :stay
   expect tuner.connected(moved_at, "c") is none
   expect ruling_on_a_cut(edit tuner, 1m, b: 30) == expected
 }
 
 test "after a rejoin, a reading from the outage counts, and one from before it doesn't" {
-  var tuner = on_a(Settings {})
+  var tuner = on_a()
   expect tuner.observe(1s, scan([("a", 90)])) == :stay
   tuner.lost(10s)
   was_heard = each(false, true)
@@ -64,7 +64,7 @@ test "after a rejoin, a reading from the outage counts, and one from before it d
 
 test "a reading from after the dropout doesn't count" {
   (before, after, expected) = each((90, 30, "nobody"), (30, 90, "a>b late"))
-  var tuner = on_a(Settings {})
+  var tuner = on_a()
   expect tuner.observe(1s, scan([("a", before)])) == :stay
   expect tuner.observe(7s, scan([("b", 30)])) == :stay
   tuner.lost(7s)
@@ -74,7 +74,7 @@ test "a reading from after the dropout doesn't count" {
 
 // Returns a tuner that began a switch from a to b at 2s, and last read a at 3s.
 fn trying_b() -> Tuner {
-  var tuner = on_a(Settings {})
+  var tuner = on_a()
   expect next_switch(edit tuner, 1s, scan([("a", 20), ("b", 30)])) == "b at 2s"
   expect tuner.observe(3s, scan([("a", 90)])) == :switching("b", 2s)
   tuner

@@ -26,7 +26,7 @@ test "a reset goes back to the settings' values, even if they're higher" {
 }
 
 test "it's no error to reset a route that was never heard of" {
-  var tuner = on_a(Settings {})
+  var tuner = on_a()
   if each(false, true) { tuner = Tuner.new() }
   expect tuner.reset("x", each("y", "x", "")) == Reset { before: untuned, after: untuned }
   expect tuner.learned().is_empty()
