@@ -35,3 +35,11 @@ pub fn ruling(edit tuner: Tuner, now: Duration, provider: Str) -> Text {
   blame = tuner.connected(now, provider)?.blame else return "nobody"
   "{blame.route.from}>{blame.route.to} {blame.verdict.name}"
 }
+
+// Returns a tuner that began a switch from a to b at 11s, when it could also hear c.
+pub fn leaving_a() -> Tuner {
+  var tuner = on_a()
+  expect tuner.observe(10s, scan([("a", 50), ("b", 55), ("c", 40)])) == :stay
+  expect tuner.observe(11s, scan([("a", 50), ("b", 55), ("c", 40)])) == :switch_to("b")
+  tuner
+}
