@@ -43,3 +43,16 @@ pub fn leaving_a() -> Tuner {
   expect tuner.observe(11s, scan([("a", 50), ("b", 55), ("c", 40)])) == :switch_to("b")
   tuner
 }
+
+// Gives the same readings for a while, completes each switch, and returns the providers visited.
+pub fn follow(edit tuner: Tuner, start: Duration, readings: [(Str, Int)]) -> Text {
+  var visited = ""
+  for tick in 0..100 {
+    now = start + tick * 2s
+    :switch_to(rival) = tuner.observe(now, scan(readings)) else continue
+    _ = tuner.connected(now, rival)
+    visited += rival
+  }
+
+  visited
+}

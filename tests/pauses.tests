@@ -1,8 +1,9 @@
-// When a route is paused, and what that does and doesn't hold back.
+// When a route is paused, what that does and doesn't hold back, and how often a switch that keeps
+// failing is retried.
 
 import handover { BadTuning, Route, Settings, Tuner, Tuning }
 
-import ./helpers { next_switch, on_a, scan }
+import ./helpers { next_switch, on_a, ruling, scan }
 
 const a_to_b = Route { from: "a", to: "b" }
 
@@ -191,4 +192,62 @@ test "a refusal that's also a quick return pauses the switch that was refused" {
   made = tuner.connected(6s, "a")
   expect made?.blame.route == Route { from: "b", to: "c" } and made?.pause == 60s
   expect tuner.tuning("a", "b") == Tuning { margin: 12, wait: 1s }
+}
+
+test "a failing switch is retried until the margin passes the lead, or else once for each pause" {
+  (lead, retry_pause, expected) =
+    each((5, 60s, 3), (11, 60s, 9), (12, 60s, 10), (12, 10s, 14), (12, 0s, 50))
+  var tuner = on_a(Settings { wait: 0s, wait_step: 0s, retry_pause }), attempts = 0
+  for tick in 0..50 {
+    if tuner.observe(tick * 1s, scan([("a", 50), ("b", 50 + lead)])) == :stay { continue }
+    expect ruling(edit tuner, tick * 1s, "a") == "a>b early"
+    attempts += 1
+  }
+
+  expect attempts == expected
+}
+
+test "a provider that reads well but refuses the device is soon tried only once a minute" {
+  var tuner = on_a(), attempts = 0
+  for second in 1..=3600 {
+    _ = tuner.connected(second * 1s, "a")
+    if tuner.observe(second * 1s, scan([("a", 50), ("b", 70)])) == :switch_to("b") { attempts += 1 }
+  }
+
+  // The tenth try is at max_margin, at 35s. Then there's one every 65s.
+  expect attempts == 64
+}
+
+test "a provider that drops the device back on a isn't tried all day by way of b" {
+  var tuner = on_a(), attempts = 0
+  for second in 1..=3600 {
+    now = second * 1s
+    :switch_to(rival) = tuner.observe(now, scan([("a", 50), ("b", 70), ("c", 90)])) else continue
+    if rival == "c" {
+      attempts += 1
+      tuner.lost(now)
+    }
+
+    _ = tuner.connected(now, if rival == "c" { "a" } else { "b" })
+  }
+
+  // The route from b to c soon reaches max_margin, and is then tried once for each pause.
+  expect attempts == 66 and tuner.tuning("b", "c").margin == 12
+  expect tuner.tuning("a", "b") == Tuning { margin: 3, wait: 1s }
+}
+
+test "a switch that ends in an outage isn't retried on the same lead, however long that lasts" {
+  outage = each(5s, 5001ms, 8s)
+  completes = each(false, true)
+  var tuner = on_a(Settings { wait: 0s, wait_step: 0s }), attempts = 0
+  for tick in 0..50 {
+    now = tick * 10s
+    if tuner.observe(now, scan([("a", 50), ("b", 53)])) == :stay { continue }
+    if completes { expect ruling(edit tuner, now, "b") == "nobody" }
+    tuner.lost(now + 1s)
+    _ = tuner.connected(now + 1s + outage, "a")
+    attempts += 1
+  }
+
+  expect attempts == 1
 }

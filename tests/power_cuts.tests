@@ -1,14 +1,84 @@
-// Whether a dropout is late when the reading of the provider in use has expired.
+// Which readings make a dropout late, and which show that no margin would have helped, as in a
+// power cut.
 
-import handover { Settings, Tuner }
+import handover { Settings, Tuner, Tuning }
 
-import ./helpers { next_switch, on_a, ruling, scan }
+import ./helpers { follow, next_switch, on_a, ruling, scan }
 
 // Hears only b, drops out, and rejoins on b a second later.
 fn ruling_on_a_cut(edit tuner: Tuner, now: Duration, b: Int) -> Text {
   expect tuner.observe(now, scan([("b", b)])) == :stay
   tuner.lost(now)
   ruling(edit tuner, now + 1s, "b")
+}
+
+test "power cuts teach nothing if the rival was too far behind for any margin to help" {
+  var tuner = on_a()
+  for day in 1..=9 {
+    now = day * 24h
+    expect tuner.observe(now, scan([("a", 50), ("b", 10)])) == :stay
+    tuner.lost(now)
+    expect ruling(edit tuner, now + 1s, "b") == "nobody"
+    expect follow(edit tuner, now + 1h, [("a", 50), ("b", 10)]) == "a"
+  }
+
+  expect tuner.learned().is_empty()
+}
+
+test "a dropout is late only if the rival led by min_margin, and the outage was short" {
+  (theirs, back_at, is_late) = each((44, 6s, true), (43, 6s, false), (44, 6001ms, false))
+  var tuner = on_a()
+  expect tuner.observe(1s, scan([("a", 50), ("b", theirs)])) == :stay
+  tuner.lost(1s)
+  expect ruling(edit tuner, back_at, "b") == if is_late { "a>b late" } else { "nobody" }
+  expect tuner.tuning("a", "b")
+    == if is_late { Tuning { margin: 2, wait: 750ms } } else { Tuning { margin: 3, wait: 1s } }
+}
+
+test "only the latest readings before a dropout say how far behind the rival was" {
+  (earlier, latest, expected) = each((50, 10, "nobody"), (10, 50, "a>b late"))
+  var tuner = on_a()
+  expect tuner.observe(1s, scan([("a", 50), ("b", earlier)])) == :stay
+  expect tuner.observe(2s, scan([("b", latest)])) == :stay
+  tuner.lost(2s)
+  expect tuner.observe(3s, scan([("b", earlier)])) == :disconnected("b")
+  expect ruling(edit tuner, 3s, "b") == expected
+}
+
+test "a rival's lead matters even if the lost provider's reading has expired" {
+  lost_at = each(6s, 7s)
+  var tuner = on_a()
+  expect tuner.observe(1s, scan([("a", 50), ("b", 10)])) == :stay
+  expect tuner.observe(6s, scan([("b", 10)])) == :stay
+  tuner.lost(lost_at)
+  expect ruling(edit tuner, 8s, "b") == "nobody"
+}
+
+test "a reading that ended with one dropout isn't live at the next" {
+  var tuner = on_a()
+  expect tuner.observe(1s, scan([("a", 50), ("b", 10)])) == :stay
+  tuner.lost(1s)
+  expect ruling(edit tuner, 2s, "a") == "nobody"
+  tuner.lost(3s)
+  expect ruling(edit tuner, 4s, "b") == "a>b late"
+}
+
+test "a rival's lead doesn't matter if the dropout came during a switch to it" {
+  var tuner = on_a()
+  expect tuner.observe(1s, scan([("a", 50), ("b", 53)])) == :stay
+  expect tuner.observe(2s, scan([("a", 50), ("b", 53)])) == :switch_to("b")
+  expect tuner.observe(3s, scan([("a", 50), ("b", 10)])) == :switching("b", 2s)
+  tuner.lost(3s)
+  expect ruling(edit tuner, 4s, "b") == "a>b late"
+}
+
+test "a dropout is judged on readings at opposite ends of the range" {
+  (low, high) = (Int.min_value(), Int.max_value())
+  (ours, theirs, expected) = each((high, low, "nobody"), (low, high, "a>b late"))
+  var tuner = on_a()
+  expect tuner.observe(1s, scan([("a", ours), ("b", theirs)])) == :stay
+  tuner.lost(1s)
+  expect ruling(edit tuner, 2s, "b") == expected
 }
 
 test "power cuts teach nothing, even if each is reported after the reading has expired" {
