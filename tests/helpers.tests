@@ -2,6 +2,7 @@
 
 import handover { Reading, Route, Settings, Tuner, Tuning }
 
+pub const a_to_b = Route { from: "a", to: "b" }
 pub const levels = Settings { usable_quality: 30, weak_quality: 40, good_quality: 70 }
 
 pub fn scan(qualities: [(Str, Int)]) -> List<Reading> {

@@ -13,7 +13,7 @@ fn lost_at_1s() -> Tuner {
 }
 
 // Returns a tuner that failed to join b at 2s, when it read 70.
-fn refused_by_b() -> Tuner {
+fn failed_to_join_b() -> Tuner {
   var tuner = lost_at_1s()
   expect tuner.observe(2s, three) == :disconnected("b")
   tuner.lost(2s)
@@ -42,7 +42,7 @@ test "providers that tie take their turns by name" {
 }
 
 test "a provider is passed over while it reads no higher, until the device connects" {
-  var tuner = refused_by_b()
+  var tuner = failed_to_join_b()
   for (now, b, expected) in [(3s, 70, "c"), (4s, 71, "b"), (5s, 69, "c")] {
     expect tuner.observe(now, scan([("b", b), ("c", 60)])) == :disconnected(expected)
   }
@@ -53,7 +53,7 @@ test "a provider is passed over while it reads no higher, until the device conne
 }
 
 test "a second failure goes by the reading that it was named on" {
-  var tuner = refused_by_b()
+  var tuner = failed_to_join_b()
   for (now, b, expected) in [(3s, 75, "b"), (4s, 75, "c"), (5s, 76, "b")] {
     expect tuner.observe(now, scan([("b", b)])) == :disconnected(expected)
     tuner.lost(now)
@@ -68,7 +68,7 @@ test "a join can fail after the reading that it was named on has expired" {
 }
 
 test "a failed join outlasts a cancel, a restore, a reset, a refused call and an expired reading" {
-  var tuner = refused_by_b()
+  var tuner = failed_to_join_b()
   tuner.cancel(2s)
   tuner.restore(Map())
   _ = tuner.reset("a", "b")
@@ -78,7 +78,7 @@ test "a failed join outlasts a cancel, a restore, a reset, a refused call and an
 }
 
 test "a scan that hears nothing forgets failed joins, and a loss after it means nothing" {
-  var tuner = refused_by_b()
+  var tuner = failed_to_join_b()
   expect tuner.observe(3s, three) == :disconnected("c")
   expect tuner.observe(1m, []) == :disconnected(none)
   tuner.lost(1m)
@@ -89,7 +89,7 @@ test "a scan that hears nothing forgets failed joins, and a loss after it means 
 // This shows where rule 15 in NOTES.md stops.
 test "slow joins take turns if a scan's readings are passed together, and not if they're split" {
   is_split = each(false, true)
-  var tuner = refused_by_b()
+  var tuner = failed_to_join_b()
   if is_split { expect tuner.observe(10s, three[..1]) == :disconnected("b") }
   expect tuner.observe(10s, three) == :disconnected(if is_split { "b" } else { "c" })
 }

@@ -3,31 +3,27 @@
 
 import handover { BadTuning, Route, Settings, Tuner, Tuning }
 
-import ./helpers { next_switch, on_a, ruling, scan }
-
-const a_to_b = Route { from: "a", to: "b" }
+import ./helpers { a_to_b, next_switch, on_a, ruling, scan }
 
 const b_leads = scan([("a", 50), ("b", 70)])
 
 // Returns a tuner that began a switch from a to b at 2s.
-fn trying_b(settings: Settings = Settings {}, margin: Int = 12) -> Tuner {
-  var tuner = Tuner.new(settings)
-  expect tuner.connected(0s, "a") is none
-  tuner.restore(Map.of_pairs([(a_to_b, Tuning { margin, wait: 1s })]))
+fn switching_to_b(settings: Settings = Settings {}, margin: Int = 12) -> Tuner {
+  var tuner = on_a(settings, [("a", "b", margin, 1s)])
   expect next_switch(edit tuner, 1s, b_leads) == "b at 2s"
   tuner
 }
 
 // Returns a tuner on a, whose route to b was paused at 3s.
-fn refused_by_b() -> Tuner {
-  var tuner = trying_b()
+fn paused_to_b() -> Tuner {
+  var tuner = switching_to_b()
   expect tuner.connected(3s, "a")?.pause == 60s
   tuner
 }
 
 // Returns a tuner that reached b at 2s, and began a switch back at 4s.
 fn told_to_leave_b() -> Tuner {
-  var tuner = trying_b()
+  var tuner = switching_to_b()
   expect tuner.connected(2s, "b") is none
   expect next_switch(edit tuner, 3s, scan([("a", 50), ("b", 40)])) == "a at 4s"
   tuner
@@ -36,7 +32,7 @@ fn told_to_leave_b() -> Tuner {
 expect Tuner.new(Settings { retry_pause: -1s }) fails :retry_pause
 
 test "a switch that fails at max_margin pauses its route, and says so" {
-  var tuner = trying_b()
+  var tuner = switching_to_b()
   made = tuner.connected(3s, "a") else panic("a switch that fails is always judged")
   expect made.after == Tuning { margin: 12, wait: 1250ms } and made.pause == 60s
   expect made.blame.verdict == :early and "{made}".ends_with(" This route is now paused for 60s.")
@@ -45,7 +41,7 @@ test "a switch that fails at max_margin pauses its route, and says so" {
 
 test "there's no pause if the margin could still rise, or retry_pause is zero" {
   (margin, retry_pause) = each((11, 60s), (12, 0s))
-  var tuner = trying_b(Settings { retry_pause }, margin)
+  var tuner = switching_to_b(Settings { retry_pause }, margin)
   made = tuner.connected(3s, "a") else panic("a switch that fails is always judged")
   expect made.after.margin == 12 and made.pause is none and not "{made}".contains("pause")
   expect next_switch(edit tuner, 4s, b_leads) == "b at 6s"
@@ -53,19 +49,19 @@ test "there's no pause if the margin could still rise, or retry_pause is zero" {
 
 test "a lead can start at the end of a pause, and no sooner" {
   (start, expected) = each((63s, "b at 64.25s"), (63s - 1us, "b at 66.25s"))
-  var tuner = refused_by_b()
+  var tuner = paused_to_b()
   expect tuner.observe(start, b_leads) == :stay
   expect next_switch(edit tuner, 64250ms, b_leads) == expected
 }
 
 test "a restore ends a pause, which isn't part of what was learned" {
-  var tuner = refused_by_b()
+  var tuner = paused_to_b()
   tuner.restore(tuner.learned())
   expect next_switch(edit tuner, 4s, b_leads) == "b at 6s"
 }
 
 test "a pause outlasts a refused restore, a late verdict, a move away and expired readings" {
-  var tuner = refused_by_b()
+  var tuner = paused_to_b()
   expect tuner.restore(Map.of_pairs([(a_to_b, Tuning { margin: 13, wait: 1s })])) fails BadTuning {
     ..,
   }
@@ -79,7 +75,7 @@ test "a pause outlasts a refused restore, a late verdict, a move away and expire
 }
 
 test "another route to the same provider isn't paused" {
-  var tuner = refused_by_b()
+  var tuner = paused_to_b()
   readings = b_leads + scan([("c", 55)])
   expect next_switch(edit tuner, 4s, readings) == "c at 5s"
   expect tuner.connected(5s, "c") is none
@@ -87,19 +83,19 @@ test "another route to the same provider isn't paused" {
 }
 
 test "the way back isn't paused" {
-  var tuner = refused_by_b()
+  var tuner = paused_to_b()
   expect tuner.connected(4s, "b") is none
   expect next_switch(edit tuner, 5s, scan([("a", 50), ("b", 40)])) == "a at 6s"
 }
 
 test "a device that's lost is still told of the provider that refused it" {
-  var tuner = refused_by_b()
+  var tuner = paused_to_b()
   tuner.lost(4s)
   expect tuner.observe(5s, b_leads) == :disconnected("b")
 }
 
 test "a misdirected switch is paused too, from its verdict and not from its dropout" {
-  var tuner = trying_b()
+  var tuner = switching_to_b()
   tuner.lost(3s)
   made = tuner.connected(100s, "c")
   expect made?.blame.verdict == :misdirected and made?.pause == 60s
@@ -130,7 +126,7 @@ test "advice to leave still counts if it was canceled or failed, but not after a
 
 test "a provider that fades is paused if it drops the device during the switch back" {
   drops_out = each(false, true)
-  var tuner = trying_b()
+  var tuner = switching_to_b()
   expect tuner.connected(2s, "b") is none
   expect next_switch(edit tuner, 3s, scan([("a", 50), ("b", 20)])) == "a at 4s"
   if drops_out { tuner.lost(5s) }
@@ -168,7 +164,7 @@ test "a provider that drops the device after each join costs no more dropouts if
 }
 
 test "a quick return by the caller's own choice, or by a dropout, begins a pause" {
-  var tuner = trying_b()
+  var tuner = switching_to_b()
   expect tuner.connected(2s, "b") is none
   if each(false, true) { tuner.lost(3s) }
   expect tuner.connected(4s, "a")?.pause == 60s
@@ -177,7 +173,7 @@ test "a quick return by the caller's own choice, or by a dropout, begins a pause
 
 // This shows where rule 5 in NOTES.md stops.
 test "a margin that can't rise to max_margin begins no pause" {
-  var tuner = trying_b(Settings { margin_step: 0, wait_step: 0s }, margin: 11)
+  var tuner = switching_to_b(Settings { margin_step: 0, wait_step: 0s }, margin: 11)
   for second in 3..100 {
     expect tuner.connected(second * 1s, "a") is some(made) and made.pause is none
     expect next_switch(edit tuner, second * 1s, b_leads) == "b at {(second + 1) * 1s}"
@@ -185,7 +181,7 @@ test "a margin that can't rise to max_margin begins no pause" {
 }
 
 test "a refusal that's also a quick return pauses the switch that was refused" {
-  var tuner = trying_b(Settings { margin: 12 })
+  var tuner = switching_to_b(Settings { margin: 12 })
   expect tuner.connected(2s, "b") is none
   expect next_switch(edit tuner, 3s, b_leads + scan([("c", 90)])) == "c at 4s"
   tuner.lost(5s)

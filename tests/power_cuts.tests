@@ -143,7 +143,7 @@ test "a reading from after the dropout doesn't count" {
 }
 
 // Returns a tuner that began a switch from a to b at 2s, and last read a at 3s.
-fn trying_b() -> Tuner {
+fn read_a_mid_switch() -> Tuner {
   var tuner = on_a()
   expect next_switch(edit tuner, 1s, scan([("a", 20), ("b", 30)])) == "b at 2s"
   expect tuner.observe(3s, scan([("a", 90)])) == :switching("b", 2s)
@@ -151,13 +151,13 @@ fn trying_b() -> Tuner {
 }
 
 test "a reading from during a switch still counts if that fails or is canceled" {
-  var tuner = trying_b()
+  var tuner = read_a_mid_switch()
   if each(false, true) { tuner.cancel(20s) } else { _ = tuner.connected(20s, "a") }
   expect ruling_on_a_cut(edit tuner, 1m, b: 30) == "nobody"
 }
 
 test "an expired reading doesn't matter if the dropout came during a switch" {
-  var tuner = trying_b()
+  var tuner = read_a_mid_switch()
   tuner.lost(1m)
   expect ruling(edit tuner, 1m, "b") == "a>b late"
 }

@@ -2,9 +2,8 @@
 
 import handover { Route, Settings, Tuner, Tuning }
 
-import ./helpers { levels, next_switch, on_a, ruling, scan }
+import ./helpers { a_to_b, levels, next_switch, on_a, ruling, scan }
 
-const a_to_b = Route { from: "a", to: "b" }
 const a_is_weak = scan([("a", 35), ("b", 42)])
 
 // Returns a tuner that began a rescue from a to b at 1s, on a lead that's too small for the route.

@@ -2,9 +2,8 @@
 
 import handover { Reset, Route, Settings, Tuner, Tuning }
 
-import ./helpers { next_switch, on_a, scan }
+import ./helpers { a_to_b, next_switch, on_a, scan }
 
-const a_to_b = Route { from: "a", to: "b" }
 const b_to_a = Route { from: "b", to: "a" }
 const untuned = Tuning { margin: 3, wait: 1s }
 

@@ -120,7 +120,7 @@ fn run_session(seed: Int, settings: Settings) -> Set<Verdict> {
     } else if rng.chance(0.03) {
       session.cancel(now)
     } else {
-      session.observe(now, scan(edit world, edit rng))
+      session.observe(now, random_scan(edit world, edit rng))
     }
 
     session.expect_same_state(now)
@@ -131,7 +131,7 @@ fn run_session(seed: Int, settings: Settings) -> Set<Verdict> {
 }
 
 // Reads some of the providers, most of which haven't changed.
-fn scan(edit world: Map<Text, Int>, edit rng: random.Rng) -> List<Reading> {
+fn random_scan(edit world: Map<Text, Int>, edit rng: random.Rng) -> List<Reading> {
   names.filter(_ => rng.chance(0.6)).map(provider => {
     if not world.has(provider) or not rng.chance(0.7) { world[provider] = rng.below(10) }
     Reading { provider, quality: world[provider] }
@@ -216,7 +216,7 @@ fn run_unruly_session(settings: Settings, edit rng: random.Rng) {
       }
       else => {
         if rng.chance(0.1) { in_range = names.filter(_ => rng.chance(0.7)) }
-        readings = scan(edit world, edit rng) + scan(edit world, edit rng)
+        readings = random_scan(edit world, edit rng) + random_scan(edit world, edit rng)
         session.observe(now, readings.filter(reading => in_range.has(reading.provider)))
       }
     }
@@ -241,7 +241,13 @@ test "they match under any levels too" (seed: Int) {
   }
 }
 
-type Step = favor(Text) | connect(Text) | lose | cancel | pause | reset(from: Text, to: Text)
+type Step =
+  | favor(Text)
+  | connect(Text)
+  | lose
+  | cancel
+  | let_time_pass
+  | reset(from: Text, to: Text)
 
 const steps: List<Step> = [
   :favor("a"),
@@ -252,7 +258,7 @@ const steps: List<Step> = [
   :connect("c"),
   :lose,
   :cancel,
-  :pause,
+  :let_time_pass,
 ]
 
 fn try_every_run(start: Session, started_at: Duration, length: Int, choices: [Step] = steps) {
@@ -268,7 +274,7 @@ fn try_every_run(start: Session, started_at: Duration, length: Int, choices: [St
       :connect(provider) => session.connected(now, provider)
       :lose => session.lost(now)
       :cancel => session.cancel(now)
-      :pause => now += 6s
+      :let_time_pass => now += 6s
       :reset(from, to) => session.reset(from, to)
     }
 
