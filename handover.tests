@@ -51,6 +51,18 @@ test "a canceled switch is advised again after another wait" {
   expect tuner.observe(13s, scan([("a", 50), ("b", 55)])) == :switch_to("b")
 }
 
+test "a provider that's always canceled hides a lower rival, unless it's left out of the scans" {
+  readings = scan([("a", 50), ("c", 65), ("b", 70)])
+  (heard, expected) = each((3, "b"), (2, "c"))
+  var tuner = on_a(), advised = Set<Text>()
+  for second in 1..=100 {
+    if tuner.observe(second * 1s, readings[..heard]) is :switch_to(rival) { advised.add(rival) }
+    tuner.cancel(second * 1s)
+  }
+
+  expect advised.keys() == [expected]
+}
+
 test "a repeated report or a needless cancel doesn't hold up a switch" {
   var tuner = on_a()
   expect tuner.observe(0s, scan([("a", 50), ("b", 55)])) == :stay

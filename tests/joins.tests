@@ -41,6 +41,21 @@ test "providers that tie take their turns by name" {
   expect five_names(lost_at_1s(), scan([("d", 60), ("b", 60), ("c", 60)]), losses: 1) == "bcdbc"
 }
 
+test "an unusable provider gets its turn too" {
+  var tuner = on_a(Settings { usable_quality: 30 })
+  tuner.lost(1s)
+  expect five_names(tuner, scan([("b", 70), ("c", 10)]), losses: 1) == "bcbcb"
+}
+
+test "a provider that accepts the device and then drops it is named every time" {
+  var tuner = lost_at_1s()
+  for now in [2s, 4s, 6s] {
+    expect tuner.observe(now, scan([("b", 70), ("c", 60)])) == :disconnected("b")
+    expect ruling(edit tuner, now, "b") == "nobody"
+    tuner.lost(now + 1s)
+  }
+}
+
 test "a provider is passed over while it reads no higher, until the device connects" {
   var tuner = failed_to_join_b()
   for (now, b, expected) in [(3s, 70, "c"), (4s, 71, "b"), (5s, 69, "c")] {

@@ -247,3 +247,11 @@ test "a switch that ends in an outage isn't retried on the same lead, however lo
 
   expect attempts == 1
 }
+
+test "a pause runs on through an outage, and may end during one" {
+  (back_at, expected) = each((30s, "b at 65s"), (70s, "b at 72s"))
+  var tuner = paused_to_b()
+  tuner.lost(4s)
+  expect ruling(edit tuner, back_at, "a") == "nobody"
+  expect next_switch(edit tuner, back_at, b_leads) == expected
+}

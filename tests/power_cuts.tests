@@ -3,7 +3,7 @@
 
 import handover { Settings, Tuner, Tuning }
 
-import ./helpers { follow, next_switch, on_a, ruling, scan }
+import ./helpers { a_to_b, follow, next_switch, on_a, ruling, scan }
 
 // Hears only b, drops out, and rejoins on b a second later.
 fn ruling_on_a_cut(edit tuner: Tuner, now: Duration, b: Int) -> Text {
@@ -101,6 +101,19 @@ test "the lead goes by the last reading, if there has been one" {
   }
 
   expect ruling_on_a_cut(edit tuner, 7s, b: 30) == expected
+}
+
+test "the last reading is the one that counts, even if no call came before it expired" {
+  (first, last, is_late) = each((90, 30, true), (30, 90, false))
+  var tuner = on_a()
+  expect tuner.observe(1s, scan([("a", first)])) == :stay
+  expect tuner.observe(2s, scan([("a", last)])) == :stay
+  expect ruling_on_a_cut(edit tuner, 20s, b: 30) == if is_late { "a>b late" } else { "nobody" }
+  both_ways = Map.of_pairs([
+    (a_to_b, Tuning { margin: 2, wait: 750ms }),
+    (a_to_b.reversed(), Tuning { margin: 3, wait: 1s }),
+  ])
+  expect tuner.learned() == if is_late { both_ways } else { Map() }
 }
 
 test "the bars go by the last reading too" {

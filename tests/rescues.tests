@@ -1,6 +1,6 @@
 // When a rescue is advised, and what becomes of it.
 
-import handover { Route, Settings, Tuner, Tuning }
+import handover { Advice, Route, Settings, Tuner, Tuning, Verdict }
 
 import ./helpers { a_to_b, levels, next_switch, on_a, ruling, scan }
 
@@ -32,6 +32,25 @@ test "a rescue needs both readings to be live, but not to be from the same scan"
   var tuner = on_a(levels)
   expect tuner.observe(1s, [a_is_weak[first]]) == :stay
   expect next_switch(edit tuner, now, [a_is_weak[1 - first]]) == expected
+}
+
+test "a scan with no readings advises a rescue while the earlier ones are live" {
+  (now, expected) = each((7s, Advice.switch_to("b")), (8s, Advice.stay))
+  var tuner = on_a(Settings { weak_quality: 40 })
+  expect next_switch(edit tuner, 1s, a_is_weak) == "rescue to b at 1s"
+  tuner.cancel(1s)
+  expect tuner.observe(2s, a_is_weak) == :stay
+  expect tuner.observe(now, []) == expected and tuner.is_rescuing() == (expected != :stay)
+}
+
+test "a scan that's split can rescue the device to a provider that's no longer usable" {
+  var tuner = on_a(Settings { usable_quality: 30, weak_quality: 40 })
+  expect tuner.observe(1s, scan([("a", 50), ("b", 45)])) == :stay
+  if each(false, true) {
+    expect tuner.observe(2s, scan([("a", 35), ("b", 20)])) == :stay
+  } else {
+    expect next_switch(edit tuner, 2s, scan([("a", 35)])) == "rescue to b at 2s"
+  }
 }
 
 test "a rescue to a higher rival comes before an ordinary switch that's due" {
@@ -139,6 +158,21 @@ test "a rescue that completed is blamed if the tuner didn't advise leaving" {
   made = tuner.connected(3s, ended_on) else panic("the dropout came soon after the rescue")
   expect made.blame.was_rescue and "{made}".starts_with("The rescue from a to b was {verdict}:")
   expect tuner.tuning("a", "b") == Tuning { margin: 4, wait: 1250ms }
+}
+
+test "a dropout just after a rescue is late if the device was passing through" {
+  (a, route, verdict, was_rescue, after) = each(
+    (20, Route { from: "b", to: "c" }, Verdict.late, false, Tuning { margin: 2, wait: 750ms }),
+    (58, a_to_b, Verdict.misdirected, true, Tuning { margin: 4, wait: 1250ms }),
+  )
+  var tuner = on_a(Settings { weak_quality: 40 })
+  expect next_switch(edit tuner, 1s, scan([("a", 35), ("b", 60), ("c", 45)])) == "rescue to b at 1s"
+  expect tuner.connected(1s, "b") is none
+  expect tuner.observe(2s, scan([("a", a), ("b", 58), ("c", 60)])) == :stay
+  tuner.lost(2s)
+  made = tuner.connected(3s, "c") else panic("the dropout came soon after the rescue")
+  expect made.blame.route == route and made.blame.verdict == verdict
+  expect made.blame.was_rescue == was_rescue and made.after == after
 }
 
 test "advice to leave spares a rescue, unless the stay ends in a dropout" {

@@ -152,3 +152,16 @@ test "it's no ring if a reading changed along the way" {
   expect follow(edit tuner, 1h, [("b", 49), ("c", 60)]) == "c"
   expect follow(edit tuner, 2h, [("a", 50), ("b", 49), ("c", 10)]) == "ab"
 }
+
+test "a restore doesn't reopen a ring, and a changed reading at any stop does" {
+  var tuner = on_a(Settings {}, [("a", "b", 0, 0s), ("b", "c", 0, 0s), ("c", "a", 0, 0s)])
+  readings = scan([("a", 50), ("b", 50), ("c", 50)])
+  for (now, rival) in [(10s, "b"), (20s, "c"), (30s, "a")] {
+    expect tuner.observe(now, readings) == :switch_to(rival)
+    expect ruling(edit tuner, now, rival) == "nobody"
+  }
+
+  tuner.restore(tuner.learned())
+  expect tuner.observe(40s, readings) == :stay
+  expect tuner.observe(41s, scan([("a", 50), ("b", 50), ("c", 49)])) == :switch_to("b")
+}
