@@ -10,6 +10,7 @@ must not panic
 import ./src/adjustment
 import ./src/blame { Dropout, Episode, Stay, Switch }
 import ./src/joins { Joins }
+import ./src/pauses { Pauses }
 import ./src/settings
 import ./src/signals { Signals }
 import ./src/tunings { Tunings }
@@ -49,6 +50,7 @@ pub data Reset { before: Tuning, after: Tuning }
 pub type Tuner {
   tunings: Tunings,
   internal readonly signals: Signals,
+  internal readonly pauses: Pauses,
   internal readonly episode: Episode?,
   internal readonly joins: Joins,
   internal readonly latest: Duration?,
@@ -72,6 +74,7 @@ pub fn Tuner.new(settings: Settings = Settings {}) -> Tuner fails BadSettings {
   Tuner {
     tunings: Tunings.new(settings),
     signals: Signals.new(),
+    pauses: Pauses.new(),
     episode: none,
     joins: Joins.new(),
     latest: none,
@@ -124,13 +127,13 @@ pub fn Tuner.observe(edit self, now: Duration, readings: [Reading]) -> Advice fa
 
   claim if succeeds and result is :stay {
     @provider() is some(from)
-      and every rival, _ in @signals.heard { not @signals.is_due(rival, from, @tunings) }
+      and every rival, _ in @signals.heard { not @signals.is_due(rival, from, @tunings, @pauses) }
   }
 
   // A rescue has to be allowed, and the interval until the next starts when it's advised.
   claim if succeeds and result is :switch_to(rival) and @is_rescuing() {
     @provider() is some(from)
-      and @signals.can_rescue(rival, from, @settings())
+      and @signals.can_rescue(rival, from, @settings(), @pauses)
       and not (old self).was_just_rescued(now)
       and @rescued_at == now
   } else {
@@ -154,7 +157,7 @@ pub fn Tuner.observe(edit self, now: Duration, readings: [Reading]) -> Advice fa
   // These are for laws/steady_readings.stet and laws/leads.stet.
   claim if succeeds { @signals.only_learned(readings, old @signals) }
   claim if succeeds {
-    @signals.has_expired_pauses(now, @settings().retry_pause, old @signals)
+    @pauses.has_expired(now, @settings().retry_pause, old @pauses)
   }
 
   @advance_to(now)
@@ -167,10 +170,15 @@ pub fn Tuner.observe(edit self, now: Duration, readings: [Reading]) -> Advice fa
 
   current = episode.stay.provider
   spec recorded = @signals
-  @signals.track_leads(now, current, @tunings)
+  @signals.track_leads(now, current, @tunings, @pauses)
   proof signals.same_readings_contradict_alike(@signals, recorded, (old @signals).trail)
-  rescuer = if is_too_soon_to_rescue { none } else { @signals.rescuer(current, @tunings.settings) }
-  rival = rescuer else @signals.due_rival(current, @tunings) else return :stay
+  rescuer = if is_too_soon_to_rescue {
+    none
+  } else {
+    @signals.rescuer(current, @tunings.settings, @pauses)
+  }
+
+  rival = rescuer else @signals.due_rival(current, @tunings, @pauses) else return :stay
   is_rescue = rescuer is not none
   if is_rescue { @rescued_at = now }
 
@@ -233,9 +241,8 @@ pub fn Tuner.connected(edit self, now: Duration, provider: Str) -> Adjustment? f
 
   @episode = Episode { stay: blame.next_stay(ended, provider, now) }
   culprit = try blame.judge(ended, provider, now, @signals, @tunings.settings)
-  made = adjustment.adjust(edit @tunings, culprit, ended.has_wavered(culprit.route))
-  if made.pause is not none { @signals.pause(made.blame.route, now) }
-  made
+  pause = @pauses.begin_for(culprit, ended.has_wavered(culprit.route), @tunings, now)
+  adjustment.adjust(edit @tunings, culprit, pause)
 }
 
 // Reports that the device has no connection, which also ends any switch in progress. Don't report a
@@ -323,7 +330,7 @@ pub fn Tuner.restore(edit self, learned: Map<Route, Tuning>) fails BadTuning {
   claim @settings() == (old self).settings() and @latest == old @latest
 
   @tunings.restore(learned)
-  @signals.end_all_pauses()
+  @pauses.end_all()
   @signals.restart_leads()
 }
 
@@ -343,13 +350,13 @@ pub fn Tuner.reset(edit self, from: Str, to: Str) -> Reset {
   }
 
   claim @learned().has(Route { from, to }) == is_held_up
-  claim not @signals.paused.has(Route { from, to })
+  claim not @pauses.has(Route { from, to })
 
   // Every other route keeps its tuning and its pause, even the way back.
   claim every other: Route {
     if other != (Route { from, to }) {
       @learned().get(other) == (old self).learned().get(other)
-        and @signals.paused.get(other) == (old @signals).paused.get(other)
+        and @pauses.began.get(other) == (old @pauses).began.get(other)
     }
   }
 
@@ -360,7 +367,7 @@ pub fn Tuner.reset(edit self, from: Str, to: Str) -> Reset {
   route = Route { from, to }
   before = @tunings.get(route)
   @tunings.reset(route)
-  @signals.end_pause(route)
+  @pauses.end(route)
 
   // Leads are timed only against the provider in use.
   if @provider() == from { @signals.restart_lead(to) }
@@ -375,7 +382,7 @@ fn Tuner.advance_to(edit self, now: Duration) {
   }
 
   claim if succeeds {
-    @signals.has_expired_pauses(now, @settings().retry_pause, old @signals)
+    @pauses.has_expired(now, @settings().retry_pause, old @pauses)
   }
 
   if @latest is some(latest) and now < latest { fail TimeWentBack { now, latest } }
@@ -386,7 +393,7 @@ fn Tuner.advance_to(edit self, now: Duration) {
   }
 
   @signals.forget_before(now - @tunings.settings.reading_lifetime)
-  @signals.expire_pauses(now, @tunings.settings.retry_pause)
+  @pauses.expire(now, @tunings.settings.retry_pause)
 
   // Nobody can be said to have led a provider while it went unheard.
   if @provider() is some(current) and @signals.quality(current) is none { @signals.restart_leads() }

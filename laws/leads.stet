@@ -112,7 +112,7 @@ fn watch_scan(
   // The watch and the tuner agree on the readings, so on the lead, and so on whether it's due.
   prove is_same(watch.ours, tuner, route.from)
   prove is_same(watch.theirs, tuner, route.to)
-  prove watch.pause?.since == tuner.signals.paused.get(route)
+  prove watch.pause?.since == tuner.pauses.began.get(route)
   tuning = tuner.tuning(route.from, route.to)
   prove tuning.wait >= 0s
   is_in_ring = watch.trip.left_downhill.has(route.from)
@@ -129,7 +129,7 @@ fn watch_scan(
     == (watch.led_since is not none and tuner.signals.led_for(route.to, route.from) >= tuning.wait)
 
   prove may_rescue
-    == (tuner.signals.can_rescue(route.to, route.from, tuner.settings())
+    == (tuner.signals.can_rescue(route.to, route.from, tuner.settings(), tuner.pauses)
       and not is_too_soon((old tuner).rescued_at, now, tuner.settings()))
 
   :switch_to(chosen) = advice else return not is_due and not may_rescue
@@ -200,7 +200,7 @@ spec fn Watch.agrees_with(self, tuner: Tuner, route: Route) -> Bool {
     and is_same(@theirs, tuner, route.to)
     and @led_since == if settled_on(tuner) == route.from { since } else { none }
     and @rescued_at == tuner.rescued_at
-    and @pause?.since == tuner.signals.paused.get(route)
+    and @pause?.since == tuner.pauses.began.get(route)
     and if @pause is some(pause) { pause.length == tuner.settings().retry_pause }
 }
 

@@ -73,7 +73,7 @@ spec fn is_remembered(refused_at: Duration?, tuner: Tuner, route: Route) -> Bool
   tuner.latest is some(now)
     and at <= now
     and if now - at < tuner.settings().retry_pause {
-      tuner.signals.paused.get(route) is some(since)
+      tuner.pauses.began.get(route) is some(since)
         and at <= since
         and tuner.switch_in_progress() != route
     }

@@ -57,7 +57,7 @@ pub spec fn is_one_step(made: Adjustment, settings: Settings) -> Bool {
     }
 }
 
-pub fn adjust(edit tunings: Tunings, take blame: Blame, has_wavered: Bool) -> Adjustment {
+pub fn adjust(edit tunings: Tunings, take blame: Blame, pause: Duration?) -> Adjustment {
   require blame.route.from != blame.route.to
 
   claim result.blame == old blame and describes(result, old tunings, tunings)
@@ -70,17 +70,13 @@ pub fn adjust(edit tunings: Tunings, take blame: Blame, has_wavered: Bool) -> Ad
     :late => tunings.lower(route)
   }
 
-  // A margin that can't rise won't stop the retries. But a wavering signal isn't a refusal.
-  Settings { max_margin, retry_pause, .. } = tunings.settings
-  needs_pause = blame.verdict != :late and before.margin == max_margin and not has_wavered
-
   Adjustment {
     blame,
     before,
     after: tunings.get(route),
     back_margin_before,
     back_margin_after: tunings.get(route.reversed()).margin,
-    pause: if needs_pause and retry_pause > 0s { retry_pause } else { none },
+    pause,
   }
 }
 

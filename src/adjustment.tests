@@ -1,11 +1,13 @@
 import ./blame { Evidence, Verdict }
+import ./pauses { Pauses }
 import ./settings { Settings }
 import ./tunings { Route }
 
 fn explain(settings: Settings, verdict: Verdict, evidence: Evidence, ended_on: Str) -> Text {
-  var tunings = Tunings.new(settings)
-  route = Route { from: "a", to: "b" }
-  "{adjust(edit tunings, Blame { route, verdict, evidence, ended_on }, has_wavered: false)}"
+  var tunings = Tunings.new(settings), pauses = Pauses.new()
+  blame = Blame { route: Route { from: "a", to: "b" }, verdict, evidence, ended_on }
+  pause = pauses.begin_for(blame, has_wavered: false, tunings, now: 0s)
+  "{adjust(edit tunings, blame, pause)}"
 }
 
 expect explain(Settings {}, :early, :left_after(2s), "a")

@@ -1,5 +1,6 @@
 // The latest reading of each provider, and how long each rival has led the one in use.
 
+import ./pauses { Pauses }
 import ./settings { Settings }
 import ./tunings { Route, Tunings }
 
@@ -18,14 +19,9 @@ pub type Signals {
 
   // The readings of both ends of each advised switch. If one changes, the device isn't in a ring.
   pub readonly trail: Map<Text, Int>,
-
-  // The routes on which no lead counts for now, and when the pause of each began.
-  pub readonly paused: Map<Route, Duration>,
 }
 
-pub fn Signals.new() -> Signals {
-  Signals { heard: Map(), left_downhill: Set(), trail: Map(), paused: Map() }
-}
+pub fn Signals.new() -> Signals { Signals { heard: Map(), left_downhill: Set(), trail: Map() } }
 
 pub fn Signals.quality(self, provider: Str) -> Int? { @heard.get(provider)?.quality }
 
@@ -82,18 +78,6 @@ pub fn Signals.forget_trail(edit self) {
   @left_downhill.clear()
 }
 
-pub fn Signals.pause(edit self, route: Route, now: Duration) { @paused[route] = now }
-
-pub fn Signals.expire_pauses(edit self, now: Duration, length: Duration) {
-  claim @has_expired_pauses(now, length, old self)
-
-  @paused.retain((_, since) => now - since < length)
-}
-
-pub fn Signals.end_pause(edit self, route: Route) { @paused.swap_remove(route) }
-
-pub fn Signals.end_all_pauses(edit self) { @paused.clear() }
-
 pub fn Signals.restart_lead(edit self, rival: Str) {
   if edit @heard.get(rival) is some(signal) { signal.leading_since = none }
 }
@@ -107,10 +91,16 @@ pub fn Signals.restart_leads(edit self) {
 
 // Starts the clock for each rival that has just taken the lead, and resets it for each that lost
 // it.
-pub fn Signals.track_leads(edit self, now: Duration, current: Str, tunings: Tunings) {
+pub fn Signals.track_leads(
+  edit self,
+  now: Duration,
+  current: Str,
+  tunings: Tunings,
+  pauses: Pauses,
+) {
   claim @has_same_readings(old self)
   claim every rival, signal in @heard {
-    signal.leading_since == (old self).lead_start(now, rival, current, tunings)
+    signal.leading_since == (old self).lead_start(now, rival, current, tunings, pauses)
   }
 
   rivals = @heard.keys()
@@ -119,49 +109,49 @@ pub fn Signals.track_leads(edit self, now: Duration, current: Str, tunings: Tuni
     invariant every other, signal in @heard {
       signal.leading_since
         == if rivals[..at].has(other) {
-          (old self).lead_start(now, other, current, tunings)
+          (old self).lead_start(now, other, current, tunings, pauses)
         } else {
           (old @heard).get(other)?.leading_since
         }
     }
 
-    is_leading = @leads(rival, current, tunings)
+    is_leading = @leads(rival, current, tunings, pauses)
     edit signal = @heard[rival]
     signal.leading_since = if is_leading { signal.leading_since else now } else { none }
   }
 }
 
 // Returns the best of the rivals that have led for long enough.
-pub fn Signals.due_rival(self, current: Str, tunings: Tunings) -> Text? {
+pub fn Signals.due_rival(self, current: Str, tunings: Tunings, pauses: Pauses) -> Text? {
   claim if result is some(rival) {
-    @is_due(rival, current, tunings)
+    @is_due(rival, current, tunings, pauses)
   } else {
-    every rival, _ in @heard { not @is_due(rival, current, tunings) }
+    every rival, _ in @heard { not @is_due(rival, current, tunings, pauses) }
   }
 
   claim if result is some(chosen) and @quality(chosen) is some(best) {
     every rival, signal in @heard {
-      if rival != chosen and @is_due(rival, current, tunings) {
+      if rival != chosen and @is_due(rival, current, tunings, pauses) {
         best > signal.quality or (best == signal.quality and chosen < rival)
       }
     }
   }
 
-  @best_where(rival => @is_due(rival, current, tunings))
+  @best_where(rival => @is_due(rival, current, tunings, pauses))
 }
 
-pub fn Signals.is_due(self, rival: Str, current: Str, tunings: Tunings) -> Bool {
-  @leads(rival, current, tunings)
+pub fn Signals.is_due(self, rival: Str, current: Str, tunings: Tunings, pauses: Pauses) -> Bool {
+  @leads(rival, current, tunings, pauses)
     and @led_for(rival, current) >= tunings.get(Route { from: current, to: rival }).wait
 }
 
-pub fn Signals.leads(self, rival: Str, current: Str, tunings: Tunings) -> Bool {
+pub fn Signals.leads(self, rival: Str, current: Str, tunings: Tunings, pauses: Pauses) -> Bool {
   ours = @quality(current) else return false
   theirs = @quality(rival) else return false
   if tunings.settings.bars(ours, theirs) { return false }
   if theirs <= ours and @left_downhill.has(current) { return false }
   route = Route { from: current, to: rival }
-  rival != current and i128(theirs) - ours >= tunings.get(route).margin and not @paused.has(route)
+  rival != current and i128(theirs) - ours >= tunings.get(route).margin and not pauses.has(route)
 }
 
 // A lead counts only up to the older of the two readings that show it. Otherwise one freak reading
@@ -174,16 +164,16 @@ pub fn Signals.led_for(self, rival: Str, current: Str) -> Duration {
 }
 
 // Returns the best of the rivals that the device could be rescued to.
-pub fn Signals.rescuer(self, current: Str, settings: Settings) -> Text? {
+pub fn Signals.rescuer(self, current: Str, settings: Settings, pauses: Pauses) -> Text? {
   claim if result is some(rival) {
-    @can_rescue(rival, current, settings)
+    @can_rescue(rival, current, settings, pauses)
   } else {
-    every rival, _ in @heard { not @can_rescue(rival, current, settings) }
+    every rival, _ in @heard { not @can_rescue(rival, current, settings, pauses) }
   }
 
   claim if result is some(chosen) and @quality(chosen) is some(best) {
     every rival, signal in @heard {
-      if rival != chosen and @can_rescue(rival, current, settings) {
+      if rival != chosen and @can_rescue(rival, current, settings, pauses) {
         best > signal.quality or (best == signal.quality and chosen < rival)
       }
     }
@@ -191,16 +181,22 @@ pub fn Signals.rescuer(self, current: Str, settings: Settings) -> Text? {
 
   // Most scans find the provider in good health, and needn't search.
   if not settings.is_weak(try @quality(current)) { return none }
-  @best_where(rival => @can_rescue(rival, current, settings))
+  @best_where(rival => @can_rescue(rival, current, settings, pauses))
 }
 
-pub fn Signals.can_rescue(self, rival: Str, current: Str, settings: Settings) -> Bool {
+pub fn Signals.can_rescue(
+  self,
+  rival: Str,
+  current: Str,
+  settings: Settings,
+  pauses: Pauses,
+) -> Bool {
   ours = @quality(current) else return false
   theirs = @quality(rival) else return false
   settings.is_weak(ours)
     and i128(theirs) - ours >= settings.rescue_margin
     and not settings.bars(ours, theirs)
-    and not @paused.has(Route { from: current, to: rival })
+    and not pauses.has(Route { from: current, to: rival })
 }
 
 pub fn Signals.best_where(self, is_allowed: fn(Str) -> Bool) -> Text? {
@@ -248,8 +244,13 @@ pub spec fn Signals.lead_start(
   rival: Str,
   current: Str,
   tunings: Tunings,
+  pauses: Pauses,
 ) -> Duration? {
-  if @leads(rival, current, tunings) { @heard.get(rival)?.leading_since else now } else { none }
+  if @leads(rival, current, tunings, pauses) {
+    @heard.get(rival)?.leading_since else now
+  } else {
+    none
+  }
 }
 
 // Whether just the readings from before the cutoff are gone, along with every lead if it restarts.
@@ -260,19 +261,6 @@ pub spec fn Signals.has_expired(self, cutoff: Duration, restarts: Bool, before: 
     } else {
       not @heard.has(provider)
     }
-  }
-}
-
-// Whether just the pauses that have lasted their whole length are gone.
-pub spec fn Signals.has_expired_pauses(
-  self,
-  now: Duration,
-  length: Duration,
-  before: Signals,
-) -> Bool {
-  every route: Route {
-    was = before.paused.get(route)
-    @paused.get(route) == if was is some(since) and now - since < length { was } else { none }
   }
 }
 
