@@ -11,6 +11,7 @@ import ./src/adjustment
 import ./src/blame { Dropout, Episode, Stay, Switch }
 import ./src/joins { Joins }
 import ./src/pauses { Pauses }
+import ./src/rings { Rings }
 import ./src/settings
 import ./src/signals { Signals }
 import ./src/tunings { Tunings }
@@ -51,6 +52,7 @@ pub type Tuner {
   tunings: Tunings,
   internal readonly signals: Signals,
   internal readonly pauses: Pauses,
+  internal readonly rings: Rings,
   internal readonly episode: Episode?,
   internal readonly joins: Joins,
   internal readonly latest: Duration?,
@@ -75,6 +77,7 @@ pub fn Tuner.new(settings: Settings = Settings {}) -> Tuner fails BadSettings {
     tunings: Tunings.new(settings),
     signals: Signals.new(),
     pauses: Pauses.new(),
+    rings: Rings.new(),
     episode: none,
     joins: Joins.new(),
     latest: none,
@@ -126,8 +129,9 @@ pub fn Tuner.observe(edit self, now: Duration, readings: [Reading]) -> Advice fa
   }
 
   claim if succeeds and result is :stay {
-    @provider() is some(from)
-      and every rival, _ in @signals.heard { not @signals.is_due(rival, from, @tunings, @pauses) }
+    @provider() is some(from) and every rival, _ in @signals.heard {
+      not @signals.is_due(rival, from, @tunings, @pauses, @rings)
+    }
   }
 
   // A rescue has to be allowed, and the interval until the next starts when it's advised.
@@ -143,7 +147,7 @@ pub fn Tuner.observe(edit self, now: Duration, readings: [Reading]) -> Advice fa
   // No provider gets onto the trail from outside a ring, or it could reopen that ring.
   claim if succeeds {
     advised: Route? = if result is :switch_to(_) { @switch_in_progress() } else { none }
-    @signals.has_traced(advised, old @signals)
+    @rings.has_traced(advised, @signals, old @rings)
   }
 
   // A new switch holds the other rivals that can be heard, which laws/verdicts.stet relies on.
@@ -162,6 +166,7 @@ pub fn Tuner.observe(edit self, now: Duration, readings: [Reading]) -> Advice fa
 
   @advance_to(now)
   @signals.record(now, readings)
+  @rings.note_readings(@signals)
 
   is_too_soon_to_rescue = @was_just_rescued(now)
   edit episode = @episode else return :disconnected(@joins.name_next(@signals))
@@ -170,20 +175,20 @@ pub fn Tuner.observe(edit self, now: Duration, readings: [Reading]) -> Advice fa
 
   current = episode.stay.provider
   spec recorded = @signals
-  @signals.track_leads(now, current, @tunings, @pauses)
-  proof signals.same_readings_contradict_alike(@signals, recorded, (old @signals).trail)
+  @signals.track_leads(now, current, @tunings, @pauses, @rings)
+  proof rings.same_readings_contradict_alike(@signals, recorded, old @rings)
   rescuer = if is_too_soon_to_rescue {
     none
   } else {
     @signals.rescuer(current, @tunings.settings, @pauses)
   }
 
-  rival = rescuer else @signals.due_rival(current, @tunings, @pauses) else return :stay
+  rival = rescuer else @signals.due_rival(current, @tunings, @pauses, @rings) else return :stay
   is_rescue = rescuer is not none
   if is_rescue { @rescued_at = now }
 
   route = Route { from: current, to: rival }
-  @signals.note_advised(route)
+  @rings.note_advised(route, @signals)
   if edit episode.stay.arrival is some(arrival) { arrival.was_told_to_leave = true }
   episode.attempt = Switch {
     route,
@@ -234,9 +239,9 @@ pub fn Tuner.connected(edit self, now: Duration, provider: Str) -> Adjustment? f
 
   // A move that wasn't advised is no part of a ring.
   if ended.attempt?.route is some(route) and route.to == provider {
-    @signals.note_completed(route)
+    @rings.note_completed(route)
   } else if provider != ended.stay.provider {
-    @signals.forget_trail()
+    @rings.reopen()
   }
 
   @episode = Episode { stay: blame.next_stay(ended, provider, now) }

@@ -116,7 +116,7 @@ fn watch_scan(
   tuning = tuner.tuning(route.from, route.to)
   prove tuning.wait >= 0s
   is_in_ring = watch.trip.left_downhill.has(route.from)
-  prove is_in_ring == tuner.signals.left_downhill.has(route.from)
+  prove is_in_ring == tuner.rings.left_downhill.has(route.from)
   watch.led_since = if watch.leads(tuning.margin, is_in_ring, tuner.settings()) {
     watch.led_since else now
   } else {

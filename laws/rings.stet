@@ -34,7 +34,7 @@ pub fn only_a_ring_holds_a_switch_back(settings: Settings, calls: [Call], home: 
     invariant trip.agrees_with(tuner)
 
     _ = trip.follow(edit tuner, call)
-    if tuner.signals.left_downhill.has(home) != trip.left_downhill.has(home) { return false }
+    if tuner.rings.left_downhill.has(home) != trip.left_downhill.has(home) { return false }
   }
 
   true
@@ -75,7 +75,7 @@ pub fn Trip.follow_scan(edit self, edit tuner: Tuner, now: Duration, readings: [
 
   prove every name, signal in tuner.signals.heard { latest.get(name) == signal.quality }
   has_changed = @stops.any(stop => latest.get(stop) != @readings.get(stop))
-  prove has_changed == tuner.signals.contradicts((old tuner).signals.trail)
+  prove has_changed == (old tuner).rings.is_contradicted_by(tuner.signals)
   if has_changed { @reopen() }
   @readings = latest
   if advice is :switch_to(to) and @provider is some(from) {
@@ -128,16 +128,17 @@ fn is_downhill(readings: Map<Text, Int>, from: Text, to: Text) -> Bool {
 
 pub spec fn Trip.agrees_with(self, tuner: Tuner) -> Bool {
   signals = tuner.signals
+  rings = tuner.rings
   attempt = tuner.episode?.attempt?.route
   @provider == tuner.episode?.stay.provider
     and @sent_to == attempt?.to
     and (if tuner.episode is some(episode) { @is_lost == (episode.dropout is not none) })
     and @is_sent_downhill
-      == (attempt is some(route) and is_downhill(signals.trail, route.from, route.to))
+      == (attempt is some(route) and is_downhill(rings.trail, route.from, route.to))
     and (every name, signal in signals.heard { @readings.get(name) == signal.quality })
-    and (every name: Text { signals.trail.has(name) == @stops.has(name) })
-    and (every name, quality in signals.trail { @readings.get(name) == quality })
-    and (every name: Text { signals.left_downhill.has(name) == @left_downhill.has(name) })
+    and (every name: Text { rings.trail.has(name) == @stops.has(name) })
+    and (every name, quality in rings.trail { @readings.get(name) == quality })
+    and (every name: Text { rings.left_downhill.has(name) == @left_downhill.has(name) })
     and if @provider is none {
       every name: Text { not @stops.has(name) and not @left_downhill.has(name) }
     }

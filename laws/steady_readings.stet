@@ -61,9 +61,9 @@ fn follow(edit tuner: Tuner, world: Map<Text, Int>, call: Call) -> Move {
 
   home = last_provider(tuner)
   switch = tuner.switch_in_progress()
-  spec marks = tuner.signals.left_downhill
+  spec marks = tuner.rings.left_downhill
   _ = make_call(edit tuner, call)
-  spec new_marks = tuner.signals.left_downhill
+  spec new_marks = tuner.rings.left_downhill
   proof count_grows(world.keys(), p => marks.has(p), p => new_marks.has(p))
   if home is some(from) {
     proof better_ranks_higher(world, from, switch?.to else from)
@@ -94,25 +94,25 @@ fn last_provider(tuner: Tuner) -> Text? { tuner.episode?.stay.provider }
 // reading gives every such move back, so that setback is counted in advance.
 spec fn progress(tuner: Tuner, world: Map<Text, Int>) -> Int {
   setback = if has_old_readings(tuner, world) { world.size * (world.size + 1) } else { 0 }
-  spent(tuner.signals.left_downhill, world) * world.size + standing(tuner, world) - setback
+  spent(tuner.rings.left_downhill, world) * world.size + standing(tuner, world) - setback
 }
 
 // During a switch that may not be a gain, this is low enough to make it one.
 spec fn standing(tuner: Tuner, world: Map<Text, Int>) -> Int {
   home = last_provider(tuner) else return 0
   route = tuner.switch_in_progress() else return rank(world, home)
-  will_spend = tuner.signals.trail.get(route.from) is some(ours)
-    and tuner.signals.trail.get(route.to) is some(theirs)
+  will_spend = tuner.rings.trail.get(route.from) is some(ours)
+    and tuner.rings.trail.get(route.to) is some(theirs)
     and theirs <= ours
     and world.has(home)
-    and not tuner.signals.left_downhill.has(home)
+    and not tuner.rings.left_downhill.has(home)
 
   if will_spend or is_below(world, home, route.to) { rank(world, home) } else { -1 }
 }
 
 // Whether the tuner remembers advising a switch on a reading that differs from the world's.
 spec fn has_old_readings(tuner: Tuner, world: Map<Text, Int>) -> Bool {
-  any provider, quality in tuner.signals.trail { world.get(provider) != quality }
+  any provider, quality in tuner.rings.trail { world.get(provider) != quality }
 }
 
 spec fn rank(world: Map<Text, Int>, provider: Text) -> Int {

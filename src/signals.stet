@@ -1,6 +1,7 @@
 // The latest reading of each provider, and how long each rival has led the one in use.
 
 import ./pauses { Pauses }
+import ./rings { Rings }
 import ./settings { Settings }
 import ./tunings { Route, Tunings }
 
@@ -9,19 +10,9 @@ pub data Reading { provider: Text, quality: Int }
 
 pub data Signal { quality: Int, heard_at: Duration, leading_since: Duration? }
 
-pub type Signals {
-  pub readonly heard: Map<Text, Signal>,
+pub type Signals { pub readonly heard: Map<Text, Signal> }
 
-  // Margins of zero or less could send the device around a ring of three providers forever, even
-  // though each pair's margins add up to more than zero. So a provider that has been left for one
-  // that read no higher isn't left that way again, while the device may still be going around.
-  pub readonly left_downhill: Set<Text>,
-
-  // The readings of both ends of each advised switch. If one changes, the device isn't in a ring.
-  pub readonly trail: Map<Text, Int>,
-}
-
-pub fn Signals.new() -> Signals { Signals { heard: Map(), left_downhill: Set(), trail: Map() } }
+pub fn Signals.new() -> Signals { Signals { heard: Map() } }
 
 pub fn Signals.quality(self, provider: Str) -> Int? { @heard.get(provider)?.quality }
 
@@ -44,38 +35,11 @@ pub fn Signals.forget_before(edit self, cutoff: Duration) {
 
 pub fn Signals.record(edit self, now: Duration, readings: [Reading]) {
   claim @has_stored(now, readings, old self) and @only_learned(readings, old self)
-  claim @has_traced(none, old self)
-
-  @store(now, readings)
-  if @heard.any((provider, signal) => @trail.get(provider) is some(was) and was != signal.quality) {
-    @forget_trail()
-  }
-}
-
-fn Signals.store(edit self, now: Duration, readings: [Reading]) {
-  claim @has_stored(now, readings, old self)
 
   for reading in readings {
     leading_since = @heard.get(reading.provider)?.leading_since
     @heard[reading.provider] = Signal { quality: reading.quality, heard_at: now, leading_since }
   }
-}
-
-pub fn Signals.note_advised(edit self, route: Route) {
-  if @quality(route.from) is some(ours) { @trail[route.from] = ours }
-  if @quality(route.to) is some(theirs) { @trail[route.to] = theirs }
-}
-
-// The trail won't have this switch if a reading changed while it was in progress.
-pub fn Signals.note_completed(edit self, route: Route) {
-  ours = @trail.get(route.from) else return
-  theirs = @trail.get(route.to) else return
-  if theirs <= ours { @left_downhill.add(route.from) }
-}
-
-pub fn Signals.forget_trail(edit self) {
-  @trail.clear()
-  @left_downhill.clear()
 }
 
 pub fn Signals.restart_lead(edit self, rival: Str) {
@@ -97,10 +61,11 @@ pub fn Signals.track_leads(
   current: Str,
   tunings: Tunings,
   pauses: Pauses,
+  rings: Rings,
 ) {
   claim @has_same_readings(old self)
   claim every rival, signal in @heard {
-    signal.leading_since == (old self).lead_start(now, rival, current, tunings, pauses)
+    signal.leading_since == (old self).lead_start(now, rival, current, tunings, pauses, rings)
   }
 
   rivals = @heard.keys()
@@ -109,47 +74,67 @@ pub fn Signals.track_leads(
     invariant every other, signal in @heard {
       signal.leading_since
         == if rivals[..at].has(other) {
-          (old self).lead_start(now, other, current, tunings, pauses)
+          (old self).lead_start(now, other, current, tunings, pauses, rings)
         } else {
           (old @heard).get(other)?.leading_since
         }
     }
 
-    is_leading = @leads(rival, current, tunings, pauses)
+    is_leading = @leads(rival, current, tunings, pauses, rings)
     edit signal = @heard[rival]
     signal.leading_since = if is_leading { signal.leading_since else now } else { none }
   }
 }
 
 // Returns the best of the rivals that have led for long enough.
-pub fn Signals.due_rival(self, current: Str, tunings: Tunings, pauses: Pauses) -> Text? {
+pub fn Signals.due_rival(
+  self,
+  current: Str,
+  tunings: Tunings,
+  pauses: Pauses,
+  rings: Rings,
+) -> Text? {
   claim if result is some(rival) {
-    @is_due(rival, current, tunings, pauses)
+    @is_due(rival, current, tunings, pauses, rings)
   } else {
-    every rival, _ in @heard { not @is_due(rival, current, tunings, pauses) }
+    every rival, _ in @heard { not @is_due(rival, current, tunings, pauses, rings) }
   }
 
   claim if result is some(chosen) and @quality(chosen) is some(best) {
     every rival, signal in @heard {
-      if rival != chosen and @is_due(rival, current, tunings, pauses) {
+      if rival != chosen and @is_due(rival, current, tunings, pauses, rings) {
         best > signal.quality or (best == signal.quality and chosen < rival)
       }
     }
   }
 
-  @best_where(rival => @is_due(rival, current, tunings, pauses))
+  @best_where(rival => @is_due(rival, current, tunings, pauses, rings))
 }
 
-pub fn Signals.is_due(self, rival: Str, current: Str, tunings: Tunings, pauses: Pauses) -> Bool {
-  @leads(rival, current, tunings, pauses)
+pub fn Signals.is_due(
+  self,
+  rival: Str,
+  current: Str,
+  tunings: Tunings,
+  pauses: Pauses,
+  rings: Rings,
+) -> Bool {
+  @leads(rival, current, tunings, pauses, rings)
     and @led_for(rival, current) >= tunings.get(Route { from: current, to: rival }).wait
 }
 
-pub fn Signals.leads(self, rival: Str, current: Str, tunings: Tunings, pauses: Pauses) -> Bool {
+pub fn Signals.leads(
+  self,
+  rival: Str,
+  current: Str,
+  tunings: Tunings,
+  pauses: Pauses,
+  rings: Rings,
+) -> Bool {
   ours = @quality(current) else return false
   theirs = @quality(rival) else return false
   if tunings.settings.bars(ours, theirs) { return false }
-  if theirs <= ours and @left_downhill.has(current) { return false }
+  if rings.holds_back(current, ours, theirs) { return false }
   route = Route { from: current, to: rival }
   rival != current and i128(theirs) - ours >= tunings.get(route).margin and not pauses.has(route)
 }
@@ -245,8 +230,9 @@ pub spec fn Signals.lead_start(
   current: Str,
   tunings: Tunings,
   pauses: Pauses,
+  rings: Rings,
 ) -> Duration? {
-  if @leads(rival, current, tunings, pauses) {
+  if @leads(rival, current, tunings, pauses, rings) {
     @heard.get(rival)?.leading_since else now
   } else {
     none
@@ -283,26 +269,4 @@ pub spec fn Signals.only_learned(self, readings: [Reading], before: Signals) -> 
   every provider, signal in @heard {
     (last_reading(readings, provider) else before.quality(provider)) == signal.quality
   }
-}
-
-// Whether the trail gained just the ends of the advised switch, and was forgotten first just if a
-// reading on it changed.
-pub spec fn Signals.has_traced(self, advised: Route?, before: Signals) -> Bool {
-  is_kept = not @contradicts(before.trail)
-  every provider: Text {
-    was: Int? = if is_kept { before.trail.get(provider) } else { none }
-    is_an_end = provider == advised?.from or provider == advised?.to
-    @trail.get(provider) == (if is_an_end { @quality(provider) } else { was })
-      and @left_downhill.has(provider) == (is_kept and before.left_downhill.has(provider))
-  }
-}
-
-pub spec fn Signals.contradicts(self, trail: Map<Text, Int>) -> Bool {
-  any provider, signal in @heard { trail.get(provider) is some(was) and was != signal.quality }
-}
-
-pub proof fn same_readings_contradict_alike(one: Signals, other: Signals, trail: Map<Text, Int>) {
-  require one.has_same_readings(other)
-
-  claim one.contradicts(trail) == other.contradicts(trail)
 }

@@ -2,8 +2,8 @@
 fn Signals.due_after(edit self, now: Duration, readings: [(Str, Int)]) -> Text? {
   tunings = Tunings.new(Settings {})
   @record(now, readings.map(((provider, quality)) => Reading { provider, quality }))
-  @track_leads(now, "a", tunings, Pauses.new())
-  @due_rival("a", tunings, Pauses.new())
+  @track_leads(now, "a", tunings, Pauses.new(), Rings.new())
+  @due_rival("a", tunings, Pauses.new(), Rings.new())
 }
 
 test "a rival is due once it has led by the margin for the waiting time" {
