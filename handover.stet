@@ -12,6 +12,7 @@ import ./src/blame { Dropout, Episode, Stay, Switch }
 import ./src/joins { Joins }
 import ./src/pauses { Pauses }
 import ./src/rings { Rings }
+import ./src/rivals { Choice, Contest }
 import ./src/settings
 import ./src/signals { Signals }
 import ./src/tunings { Tunings }
@@ -129,15 +130,14 @@ pub fn Tuner.observe(edit self, now: Duration, readings: [Reading]) -> Advice fa
   }
 
   claim if succeeds and result is :stay {
-    @provider() is some(from) and every rival, _ in @signals.heard {
-      not @signals.is_due(rival, from, @tunings, @pauses, @rings)
-    }
+    @provider() is some(from)
+      and every rival, _ in @signals.heard { not @contest(from).is_due(rival, @signals) }
   }
 
   // A rescue has to be allowed, and the interval until the next starts when it's advised.
   claim if succeeds and result is :switch_to(rival) and @is_rescuing() {
     @provider() is some(from)
-      and @signals.can_rescue(rival, from, @settings(), @pauses)
+      and @contest(from).can_rescue(rival, @signals)
       and not (old self).was_just_rescued(now)
       and @rescued_at == now
   } else {
@@ -168,23 +168,17 @@ pub fn Tuner.observe(edit self, now: Duration, readings: [Reading]) -> Advice fa
   @signals.record(now, readings)
   @rings.note_readings(@signals)
 
-  is_too_soon_to_rescue = @was_just_rescued(now)
+  may_rescue = not @was_just_rescued(now)
   edit episode = @episode else return :disconnected(@joins.name_next(@signals))
   if episode.dropout is not none { return :disconnected(@joins.name_next(@signals)) }
   if episode.attempt is some(switch) { return :switching(switch.route.to, switch.started_at) }
 
   current = episode.stay.provider
+  contest = Contest { current, tunings: @tunings, pauses: @pauses, rings: @rings }
   spec recorded = @signals
-  @signals.track_leads(now, current, @tunings, @pauses, @rings)
+  contest.track_leads(edit @signals, now)
   proof rings.same_readings_contradict_alike(@signals, recorded, old @rings)
-  rescuer = if is_too_soon_to_rescue {
-    none
-  } else {
-    @signals.rescuer(current, @tunings.settings, @pauses)
-  }
-
-  rival = rescuer else @signals.due_rival(current, @tunings, @pauses, @rings) else return :stay
-  is_rescue = rescuer is not none
+  Choice { rival, is_rescue } = contest.choose(@signals, may_rescue) else return :stay
   if is_rescue { @rescued_at = now }
 
   route = Route { from: current, to: rival }
@@ -406,6 +400,10 @@ fn Tuner.advance_to(edit self, now: Duration) {
 
 fn Tuner.was_just_rescued(self, now: Duration) -> Bool {
   @rescued_at is some(at) and now - at < @tunings.settings.rescue_interval
+}
+
+internal spec fn Tuner.contest(self, current: Str) -> Contest {
+  Contest { current, tunings: @tunings, pauses: @pauses, rings: @rings }
 }
 
 spec fn Tuner.is_past(self, now: Duration) -> Bool { @latest is some(latest) and now < latest }

@@ -129,7 +129,7 @@ fn watch_scan(
     == (watch.led_since is not none and tuner.signals.led_for(route.to, route.from) >= tuning.wait)
 
   prove may_rescue
-    == (tuner.signals.can_rescue(route.to, route.from, tuner.settings(), tuner.pauses)
+    == (tuner.contest(route.from).can_rescue(route.to, tuner.signals)
       and not is_too_soon((old tuner).rescued_at, now, tuner.settings()))
 
   :switch_to(chosen) = advice else return not is_due and not may_rescue

@@ -1,10 +1,5 @@
 // The latest reading of each provider, and how long each rival has led the one in use.
 
-import ./pauses { Pauses }
-import ./rings { Rings }
-import ./settings { Settings }
-import ./tunings { Route, Tunings }
-
 // Higher is better, in any unit that all the providers share.
 pub data Reading { provider: Text, quality: Int }
 
@@ -24,9 +19,6 @@ pub fn Signals.qualities(self) -> Map<Text, Int> {
   qualities
 }
 
-// Returns the provider that reads highest. A tie goes to the name that sorts first.
-pub fn Signals.best(self) -> Text? { @best_where(_ => true) }
-
 pub fn Signals.forget(edit self, provider: Str) { @heard.swap_remove(provider) }
 
 pub fn Signals.forget_before(edit self, cutoff: Duration) {
@@ -42,6 +34,11 @@ pub fn Signals.record(edit self, now: Duration, readings: [Reading]) {
   }
 }
 
+// Starts the clock for this rival's lead, unless it's already running.
+pub fn Signals.note_lead(edit self, rival: Str, now: Duration) {
+  if edit @heard.get(rival) is some(signal) { signal.leading_since = signal.leading_since else now }
+}
+
 pub fn Signals.restart_lead(edit self, rival: Str) {
   if edit @heard.get(rival) is some(signal) { signal.leading_since = none }
 }
@@ -53,92 +50,6 @@ pub fn Signals.restart_leads(edit self) {
   for _, edit signal in @heard { signal.leading_since = none }
 }
 
-// Starts the clock for each rival that has just taken the lead, and resets it for each that lost
-// it.
-pub fn Signals.track_leads(
-  edit self,
-  now: Duration,
-  current: Str,
-  tunings: Tunings,
-  pauses: Pauses,
-  rings: Rings,
-) {
-  claim @has_same_readings(old self)
-  claim every rival, signal in @heard {
-    signal.leading_since == (old self).lead_start(now, rival, current, tunings, pauses, rings)
-  }
-
-  rivals = @heard.keys()
-  for at, rival in rivals {
-    invariant @has_same_readings(old self)
-    invariant every other, signal in @heard {
-      signal.leading_since
-        == if rivals[..at].has(other) {
-          (old self).lead_start(now, other, current, tunings, pauses, rings)
-        } else {
-          (old @heard).get(other)?.leading_since
-        }
-    }
-
-    is_leading = @leads(rival, current, tunings, pauses, rings)
-    edit signal = @heard[rival]
-    signal.leading_since = if is_leading { signal.leading_since else now } else { none }
-  }
-}
-
-// Returns the best of the rivals that have led for long enough.
-pub fn Signals.due_rival(
-  self,
-  current: Str,
-  tunings: Tunings,
-  pauses: Pauses,
-  rings: Rings,
-) -> Text? {
-  claim if result is some(rival) {
-    @is_due(rival, current, tunings, pauses, rings)
-  } else {
-    every rival, _ in @heard { not @is_due(rival, current, tunings, pauses, rings) }
-  }
-
-  claim if result is some(chosen) and @quality(chosen) is some(best) {
-    every rival, signal in @heard {
-      if rival != chosen and @is_due(rival, current, tunings, pauses, rings) {
-        best > signal.quality or (best == signal.quality and chosen < rival)
-      }
-    }
-  }
-
-  @best_where(rival => @is_due(rival, current, tunings, pauses, rings))
-}
-
-pub fn Signals.is_due(
-  self,
-  rival: Str,
-  current: Str,
-  tunings: Tunings,
-  pauses: Pauses,
-  rings: Rings,
-) -> Bool {
-  @leads(rival, current, tunings, pauses, rings)
-    and @led_for(rival, current) >= tunings.get(Route { from: current, to: rival }).wait
-}
-
-pub fn Signals.leads(
-  self,
-  rival: Str,
-  current: Str,
-  tunings: Tunings,
-  pauses: Pauses,
-  rings: Rings,
-) -> Bool {
-  ours = @quality(current) else return false
-  theirs = @quality(rival) else return false
-  if tunings.settings.bars(ours, theirs) { return false }
-  if rings.holds_back(current, ours, theirs) { return false }
-  route = Route { from: current, to: rival }
-  rival != current and i128(theirs) - ours >= tunings.get(route).margin and not pauses.has(route)
-}
-
 // A lead counts only up to the older of the two readings that show it. Otherwise one freak reading
 // would cause a switch just by not being replaced.
 pub fn Signals.led_for(self, rival: Str, current: Str) -> Duration {
@@ -148,42 +59,9 @@ pub fn Signals.led_for(self, rival: Str, current: Str) -> Duration {
   max(min(ours.heard_at, theirs.heard_at) - since, 0s)
 }
 
-// Returns the best of the rivals that the device could be rescued to.
-pub fn Signals.rescuer(self, current: Str, settings: Settings, pauses: Pauses) -> Text? {
-  claim if result is some(rival) {
-    @can_rescue(rival, current, settings, pauses)
-  } else {
-    every rival, _ in @heard { not @can_rescue(rival, current, settings, pauses) }
-  }
+pub fn Signals.best(self) -> Text? { @best_where(_ => true) }
 
-  claim if result is some(chosen) and @quality(chosen) is some(best) {
-    every rival, signal in @heard {
-      if rival != chosen and @can_rescue(rival, current, settings, pauses) {
-        best > signal.quality or (best == signal.quality and chosen < rival)
-      }
-    }
-  }
-
-  // Most scans find the provider in good health, and needn't search.
-  if not settings.is_weak(try @quality(current)) { return none }
-  @best_where(rival => @can_rescue(rival, current, settings, pauses))
-}
-
-pub fn Signals.can_rescue(
-  self,
-  rival: Str,
-  current: Str,
-  settings: Settings,
-  pauses: Pauses,
-) -> Bool {
-  ours = @quality(current) else return false
-  theirs = @quality(rival) else return false
-  settings.is_weak(ours)
-    and i128(theirs) - ours >= settings.rescue_margin
-    and not settings.bars(ours, theirs)
-    and not pauses.has(Route { from: current, to: rival })
-}
-
+// Returns the allowed provider that reads highest. A tie goes to the name that sorts first.
 pub fn Signals.best_where(self, is_allowed: fn(Str) -> Bool) -> Text? {
   var best: Reading? = none
   for provider, signal in @heard {
@@ -208,6 +86,16 @@ fn outranks(provider: Str, quality: Int, other: Reading) -> Bool {
   quality > other.quality or (quality == other.quality and provider < other.provider)
 }
 
+// Whether the chosen provider is allowed and ranks above every other that is, or else none is.
+pub spec fn Signals.is_best(self, chosen: Text?, is_allowed: fn(Str) -> Bool) -> Bool {
+  winner = chosen else return every provider, _ in @heard { not is_allowed(provider) }
+  is_allowed(winner) and @quality(winner) is some(best) and every provider, signal in @heard {
+    if provider != winner and is_allowed(provider) {
+      best > signal.quality or (best == signal.quality and winner < provider)
+    }
+  }
+}
+
 // The quality that one call's readings give for a provider.
 pub spec fn last_reading(readings: [Reading], provider: Text) -> Int? {
   last = try readings.last()
@@ -219,23 +107,6 @@ pub spec fn Signals.has_same_readings(self, before: Signals) -> Bool {
   every provider: Text {
     @quality(provider) == before.quality(provider)
       and @heard.get(provider)?.heard_at == before.heard.get(provider)?.heard_at
-  }
-}
-
-// When the rival's lead began, if it's leading now.
-pub spec fn Signals.lead_start(
-  self,
-  now: Duration,
-  rival: Str,
-  current: Str,
-  tunings: Tunings,
-  pauses: Pauses,
-  rings: Rings,
-) -> Duration? {
-  if @leads(rival, current, tunings, pauses, rings) {
-    @heard.get(rival)?.leading_since else now
-  } else {
-    none
   }
 }
 

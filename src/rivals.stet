@@ -1,0 +1,86 @@
+// Which rivals lead the provider in use, and which of them the device should switch to.
+
+import ./pauses { Pauses }
+import ./rings { Rings }
+import ./signals { Signals }
+import ./tunings { Route, Tunings }
+
+// The provider in use, and all that can keep a rival from taking its place.
+pub data Contest { current: Str, tunings: read Tunings, pauses: read Pauses, rings: read Rings }
+
+pub data Choice { rival: Text, is_rescue: Bool }
+
+// Returns the switch to advise, if any. A rescue comes ahead of an ordinary switch that's due.
+pub fn Contest.choose(self, signals: Signals, may_rescue: Bool) -> Choice? {
+  if may_rescue and @rescuer(signals) is some(rival) { return Choice { rival, is_rescue: true } }
+  Choice { rival: try @due_rival(signals), is_rescue: false }
+}
+
+fn Contest.rescuer(self, signals: Signals) -> Text? {
+  claim signals.is_best(result, rival => @can_rescue(rival, signals))
+
+  // Most scans find the provider in good health, and needn't search.
+  if not @tunings.settings.is_weak(try signals.quality(@current)) { return none }
+  signals.best_where(rival => @can_rescue(rival, signals))
+}
+
+pub fn Contest.can_rescue(self, rival: Str, signals: Signals) -> Bool {
+  ours = signals.quality(@current) else return false
+  theirs = signals.quality(rival) else return false
+  settings = @tunings.settings
+  settings.is_weak(ours)
+    and i128(theirs) - ours >= settings.rescue_margin
+    and not settings.bars(ours, theirs)
+    and not @pauses.has(@route_to(rival))
+}
+
+fn Contest.due_rival(self, signals: Signals) -> Text? {
+  claim signals.is_best(result, rival => @is_due(rival, signals))
+
+  signals.best_where(rival => @is_due(rival, signals))
+}
+
+// Whether the rival has led for long enough.
+pub fn Contest.is_due(self, rival: Str, signals: Signals) -> Bool {
+  @leads(rival, signals) and signals.led_for(rival, @current) >= @tunings.get(@route_to(rival)).wait
+}
+
+fn Contest.leads(self, rival: Str, signals: Signals) -> Bool {
+  ours = signals.quality(@current) else return false
+  theirs = signals.quality(rival) else return false
+  if @tunings.settings.bars(ours, theirs) { return false }
+  if @rings.holds_back(@current, ours, theirs) { return false }
+  route = @route_to(rival)
+  rival != @current and i128(theirs) - ours >= @tunings.get(route).margin and not @pauses.has(route)
+}
+
+// Starts the clock for each rival that has just taken the lead, and resets it for each that lost
+// it.
+pub fn Contest.track_leads(self, edit signals: Signals, now: Duration) {
+  claim signals.has_same_readings(old signals)
+  claim every rival, signal in signals.heard {
+    signal.leading_since == @lead_start(rival, old signals, now)
+  }
+
+  rivals = signals.heard.keys()
+  for at, rival in rivals {
+    invariant signals.has_same_readings(old signals)
+    invariant every other, signal in signals.heard {
+      signal.leading_since
+        == if rivals[..at].has(other) {
+          @lead_start(other, old signals, now)
+        } else {
+          (old signals).heard.get(other)?.leading_since
+        }
+    }
+
+    if @leads(rival, signals) { signals.note_lead(rival, now) } else { signals.restart_lead(rival) }
+  }
+}
+
+fn Contest.route_to(self, rival: Str) -> Route { Route { from: @current, to: rival } }
+
+// When the rival's lead began, if it's leading now.
+spec fn Contest.lead_start(self, rival: Str, signals: Signals, now: Duration) -> Duration? {
+  if @leads(rival, signals) { signals.heard.get(rival)?.leading_since else now } else { none }
+}
