@@ -8,7 +8,8 @@ pub module
 must not panic
 
 import ./src/adjustment
-import ./src/blame { Dropout, Episode, Stay, Switch }
+import ./src/blame
+import ./src/episode { Dropout, Episode, Stay, Switch }
 import ./src/joins { Joins }
 import ./src/pauses { Pauses }
 import ./src/rings { Rings }
@@ -238,7 +239,7 @@ pub fn Tuner.connected(edit self, now: Duration, provider: Str) -> Adjustment? f
     @rings.reopen()
   }
 
-  @episode = Episode { stay: blame.next_stay(ended, provider, now) }
+  @episode = Episode { stay: ended.next_stay(provider, now) }
   culprit = try blame.judge(ended, provider, now, @signals, @tunings.settings)
   pause = @pauses.begin_for(culprit, ended.has_wavered(culprit.route), @tunings, now)
   adjustment.adjust(edit @tunings, culprit, pause)

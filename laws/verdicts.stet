@@ -1,7 +1,7 @@
 // Verdicts fit what the caller reported, in any run of calls.
 
 import /handover { Adjustment, Blame, Evidence, Route, Settings, Tuner, Verdict }
-import /src/blame { Dropout, Episode, Switch }
+import /src/episode { Dropout, Episode, Switch }
 
 import ./calls { Call, Reply, make_call }
 import ./dropouts { last_known_quality, live_quality, rules_out }

@@ -1,3 +1,5 @@
+import ./episode { Arrival }
+
 fn switch_of(from: Str, to: Str, started_at: Duration) -> Switch {
   alternatives: List<Text> = ["a", "b", "c"]
   Switch {

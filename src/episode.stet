@@ -1,0 +1,78 @@
+// What has happened to the device since it last connected, kept until it connects again and that
+// can be judged.
+
+import ./tunings { Route }
+
+// A switch that the tuner advised. The alternatives are the other rivals that it could hear then.
+pub data Switch {
+  route: Route,
+  started_at: Duration,
+  alternatives: List<Text>,
+  is_rescue: Bool = false,
+}
+
+pub data Arrival {
+  switch: Switch,
+  at: Duration,
+
+  // Whether any switch has been advised since, even one that failed or was canceled.
+  was_told_to_leave: Bool = false,
+}
+
+// The device's time on one provider.
+pub data Stay {
+  provider: Text,
+
+  // This is none unless the device got here by a switch that the tuner advised.
+  arrival: Arrival? = none,
+
+  // When the caller last canceled a switch or made one that wasn't advised, even if that was during
+  // an earlier stay.
+  overruled_at: Duration? = none,
+
+  // The provider's last reading from this stay, even if it has expired. Each call notes it before
+  // dropping old readings, so it lags a scan behind, but is up to date at a dropout.
+  last_quality: Int? = none,
+}
+
+// A lost connection, with the readings that were live when it happened.
+pub data Dropout { at: Duration, heard: Map<Text, Int> }
+
+// A stay, and all that has happened since to end it. A switch that ends in a dropout is one
+// failure, so the two are judged together.
+pub data Episode { stay: Stay, attempt: Switch? = none, dropout: Dropout? = none }
+
+// Returns the stay that follows, when the episode has just ended with the device on `ended_on`.
+pub fn Episode.next_stay(self, ended_on: Str, now: Duration) -> Stay {
+  overruled_at = @stay.overruled_at
+  if @dropout is not none { return Stay { provider: ended_on, overruled_at } }
+  if ended_on == @stay.provider { return @stay }
+  if @attempt is some(switch) and switch.route.to == ended_on {
+    return Stay { provider: ended_on, arrival: Arrival { switch, at: now }, overruled_at }
+  }
+
+  Stay { provider: ended_on, overruled_at: now }
+}
+
+// Whether the episode's switches lead to and from its provider.
+pub spec fn Episode.is_consistent(self) -> Bool {
+  here = @stay.provider
+  (if @stay.arrival?.switch is some(came) { came.route.to == here and came.is_consistent() })
+    and (if @attempt is some(going) { going.route.from == here and going.is_consistent() })
+}
+
+spec fn Switch.is_consistent(self) -> Bool {
+  @route.to != @route.from and not @alternatives.has(@route.to)
+}
+
+// Whether the device came by this route, or has tried to leave by it.
+pub spec fn Episode.involves(self, route: Route) -> Bool {
+  @stay.arrival?.switch.route == route or @attempt?.route == route
+}
+
+// Whether the device came by this route, and the tuner then advised it to leave. A provider that
+// dropped the device did more than waver.
+pub fn Episode.has_wavered(self, route: Route) -> Bool {
+  if @dropout is not none { return false }
+  @stay.arrival is some(arrival) and arrival.switch.route == route and arrival.was_told_to_leave
+}
