@@ -9,11 +9,11 @@ must not panic
 
 import ./src/adjustment
 import ./src/blame
-import ./src/episode { Dropout, Episode, Stay, Switch }
+import ./src/episode { Dropout, Episode, Stay, if_connected }
 import ./src/joins { Joins }
 import ./src/pauses { Pauses }
 import ./src/rings { Rings }
-import ./src/rivals { Choice, Contest }
+import ./src/rivals { Contest }
 import ./src/settings
 import ./src/signals { Signals }
 import ./src/tunings { Tunings }
@@ -166,12 +166,10 @@ pub fn Tuner.observe(edit self, now: Duration, readings: [Reading]) -> Advice fa
   }
 
   @advance_to(now)
-  @signals.record(now, readings)
-  @rings.note_readings(@signals)
+  @take_in(now, readings)
 
   may_rescue = not @was_just_rescued(now)
-  edit episode = @episode else return :disconnected(@joins.name_next(@signals))
-  if episode.dropout is not none { return :disconnected(@joins.name_next(@signals)) }
+  edit episode = if_connected(edit @episode) else return :disconnected(@joins.name_next(@signals))
   if episode.attempt is some(switch) { return :switching(switch.route.to, switch.started_at) }
 
   current = episode.stay.provider
@@ -179,20 +177,13 @@ pub fn Tuner.observe(edit self, now: Duration, readings: [Reading]) -> Advice fa
   spec recorded = @signals
   contest.track_leads(edit @signals, now)
   proof rings.same_readings_contradict_alike(@signals, recorded, old @rings)
-  Choice { rival, is_rescue } = contest.choose(@signals, may_rescue) else return :stay
-  if is_rescue { @rescued_at = now }
+  switch = contest.choose_switch(@signals, may_rescue, now) else return :stay
 
-  route = Route { from: current, to: rival }
-  @rings.note_advised(route, @signals)
-  if edit episode.stay.arrival is some(arrival) { arrival.was_told_to_leave = true }
-  episode.attempt = Switch {
-    route,
-    started_at: now,
-    alternatives: @signals.heard.keys().filter(other => other != current and other != rival),
-    is_rescue,
-  }
-
-  :switch_to(rival)
+  advice = Advice.switch_to(switch.route.to)
+  if switch.is_rescue { @rescued_at = now }
+  @rings.note_advised(switch.route, @signals)
+  episode.begin_switch(switch)
+  advice
 }
 
 // Reports that the device has settled on this provider: at the start, after a loss, or at the end
@@ -262,12 +253,11 @@ pub fn Tuner.lost(edit self, now: Duration) fails TimeWentBack {
   }
 
   @advance_to(now)
-  if @provider() is none {
+  edit episode = if_connected(edit @episode) else {
     @joins.note_failure()
     return
   }
 
-  edit episode = @episode else return
   episode.dropout = Dropout { at: now, heard: @signals.qualities() }
 
   // However good its last reading was, it shouldn't be recommended until it's heard again.
@@ -286,29 +276,22 @@ pub fn Tuner.cancel(edit self, now: Duration) fails TimeWentBack {
   claim identical(@tunings, old @tunings) and identical(@joins, old @joins)
 
   @advance_to(now)
-  edit episode = @episode else return
-  if episode.attempt is none or episode.dropout is not none { return }
-  episode.attempt = none
-  episode.stay.overruled_at = now
+  edit episode = if_connected(edit @episode) else return
+  if episode.attempt is none { return }
+  episode.cancel_switch(now)
   @signals.restart_leads()
 }
 
 // Returns the provider in use. During a switch, that's the one being left.
-pub fn Tuner.provider(self) -> Text? {
-  episode = try @episode
-  if episode.dropout is none { episode.stay.provider } else { none }
-}
+pub fn Tuner.provider(self) -> Text? { if_connected(@episode)?.stay.provider }
 
-pub fn Tuner.switch_in_progress(self) -> Route? {
-  episode = try @episode
-  if episode.dropout is none { episode.attempt?.route } else { none }
-}
+pub fn Tuner.switch_in_progress(self) -> Route? { if_connected(@episode)?.attempt?.route }
 
 // Whether a switch is in progress, and is a rescue from a weak provider.
 pub fn Tuner.is_rescuing(self) -> Bool {
   claim if result { @switch_in_progress() is not none }
 
-  @episode is some(episode) and episode.dropout is none and episode.attempt?.is_rescue == true
+  if_connected(@episode)?.attempt?.is_rescue == true
 }
 
 pub fn Tuner.tuning(self, from: Str, to: Str) -> Tuning { @tunings.get(Route { from, to }) }
@@ -387,7 +370,7 @@ fn Tuner.advance_to(edit self, now: Duration) {
 
   if @latest is some(latest) and now < latest { fail TimeWentBack { now, latest } }
   @latest = now
-  if edit @episode is some(episode) and episode.dropout is none {
+  if edit if_connected(edit @episode) is some(episode) {
     episode.stay.last_quality =
       @signals.quality(episode.stay.provider) else episode.stay.last_quality
   }
@@ -397,6 +380,13 @@ fn Tuner.advance_to(edit self, now: Duration) {
 
   // Nobody can be said to have led a provider while it went unheard.
   if @provider() is some(current) and @signals.quality(current) is none { @signals.restart_leads() }
+}
+
+fn Tuner.take_in(edit self, now: Duration, readings: [Reading]) {
+  proved require @latest == now
+
+  @signals.record(now, readings)
+  @rings.note_readings(@signals)
 }
 
 fn Tuner.was_just_rescued(self, now: Duration) -> Bool {

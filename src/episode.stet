@@ -40,7 +40,31 @@ pub data Dropout { at: Duration, heard: Map<Text, Int> }
 
 // A stay, and all that has happened since to end it. A switch that ends in a dropout is one
 // failure, so the two are judged together.
-pub data Episode { stay: Stay, attempt: Switch? = none, dropout: Dropout? = none }
+pub data Episode {
+  stay: Stay,
+
+  // The advised switch away from the stay's provider. It outlasts a dropout, so that it can be
+  // judged, and is only in progress while the device is connected.
+  attempt: Switch? = none,
+  dropout: Dropout? = none,
+}
+
+// Returns the episode if the device is connected. It isn't before its first episode, or after a
+// dropout.
+pub fn if_connected(latest: Episode?) -> edit Episode? {
+  edit episode = try latest
+  if episode.dropout is none { episode } else { none }
+}
+
+pub fn Episode.begin_switch(edit self, take switch: Switch) {
+  @attempt = switch
+  if edit @stay.arrival is some(arrival) { arrival.was_told_to_leave = true }
+}
+
+pub fn Episode.cancel_switch(edit self, now: Duration) {
+  @attempt = none
+  @stay.overruled_at = now
+}
 
 // Returns the stay that follows, when the episode has just ended with the device on `ended_on`.
 pub fn Episode.next_stay(self, ended_on: Str, now: Duration) -> Stay {

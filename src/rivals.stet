@@ -1,5 +1,6 @@
 // Which rivals lead the provider in use, and which of them the device should switch to.
 
+import ./episode { Switch }
 import ./pauses { Pauses }
 import ./rings { Rings }
 import ./signals { Signals }
@@ -8,12 +9,16 @@ import ./tunings { Route, Tunings }
 // The provider in use, and all that can keep a rival from taking its place.
 pub data Contest { current: Str, tunings: read Tunings, pauses: read Pauses, rings: read Rings }
 
-pub data Choice { rival: Text, is_rescue: Bool }
-
 // Returns the switch to advise, if any. A rescue comes ahead of an ordinary switch that's due.
-pub fn Contest.choose(self, signals: Signals, may_rescue: Bool) -> Choice? {
-  if may_rescue and @rescuer(signals) is some(rival) { return Choice { rival, is_rescue: true } }
-  Choice { rival: try @due_rival(signals), is_rescue: false }
+pub fn Contest.choose_switch(self, signals: Signals, may_rescue: Bool, now: Duration) -> Switch? {
+  rescuer = if may_rescue { @rescuer(signals) } else { none }
+  rival = try (rescuer else @due_rival(signals))
+  Switch {
+    route: @route_to(rival),
+    started_at: now,
+    alternatives: signals.heard.keys().filter(other => other != @current and other != rival),
+    is_rescue: rescuer is not none,
+  }
 }
 
 fn Contest.rescuer(self, signals: Signals) -> Text? {
