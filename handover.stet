@@ -92,78 +92,10 @@ pub fn Tuner.observe(edit self, now: Duration, readings: [Reading]) -> Advice fa
   claim fails == (old self).is_past(now)
   claim if fails { identical(self, old self) } else { @latest == now }
   claim @provider() == (old self).provider() and identical(@tunings, old @tunings)
-
-  // A switch is advised only when none is in progress, and nothing else starts or ends one.
-  claim if succeeds and result is :switch_to(rival) {
-    (old self).switch_in_progress() is none
-      and @switch_in_progress() is some(route)
-      and route.to == rival
-      and route.from == @provider()
-      and route.from != route.to
-  } else {
-    @switch_in_progress() == (old self).switch_in_progress()
-      and @is_rescuing() == (old self).is_rescuing()
-  }
-
-  // A caller acts on `:disconnected` too, so that's never said while it's connected or switching.
-  claim if succeeds { (result is :disconnected(_)) == (@provider() is none) }
-  claim if succeeds and result is :disconnected(best) {
-    @joins.has_named(best, @signals, old @joins)
-  } else {
-    identical(@joins, old @joins)
-  }
-
-  claim if succeeds {
-    (result is :switching(_, _)) == ((old self).switch_in_progress() is not none)
-  }
-
-  claim if succeeds and result is :switching(to, since) {
-    to == @switch_in_progress()?.to and since == @episode?.attempt?.started_at
-  }
-
-  // Only a rescue skips the route's own margin and wait.
-  claim if succeeds and result is :switch_to(rival) and not @is_rescuing() {
-    @provider() is some(from)
-      and @quality(from) is some(ours)
-      and @quality(rival) is some(theirs)
-      and theirs - ours >= @tuning(from, rival).margin
-      and @signals.led_for(rival, from) >= @tuning(from, rival).wait
-  }
-
-  claim if succeeds and result is :stay {
-    @provider() is some(from)
-      and every rival, _ in @signals.heard { not @contest(from).is_due(rival, @signals) }
-  }
-
-  // A rescue has to be allowed, and the interval until the next starts when it's advised.
-  claim if succeeds and result is :switch_to(rival) and @is_rescuing() {
-    @provider() is some(from)
-      and @contest(from).can_rescue(rival, @signals)
-      and not (old self).was_just_rescued(now)
-      and @rescued_at == now
-  } else {
-    @rescued_at == old @rescued_at
-  }
-
-  // No provider gets onto the trail from outside a ring, or it could reopen that ring.
-  claim if succeeds {
-    advised: Route? = if result is :switch_to(_) { @switch_in_progress() } else { none }
-    @rings.has_traced(advised, @signals, old @rings)
-  }
-
-  // A new switch holds the other rivals that can be heard, which laws/verdicts.stet relies on.
-  claim if succeeds and result is :switch_to(rival) {
-    @episode?.attempt is some(switch) and every other: Text {
-      switch.alternatives.has(other)
-        == (other != rival and other != @provider() and @quality(other) is not none)
-    }
-  }
-
-  // These are for laws/steady_readings.stet and laws/leads.stet.
-  claim if succeeds { @signals.only_learned(readings, old @signals) }
-  claim if succeeds {
-    @pauses.has_expired(now, @settings().retry_pause, old @pauses)
-  }
+  claim if succeeds { @has_started_only(result, old self) }
+  claim if succeeds { @is_described_by(result, old self) }
+  claim if succeeds { @has_grounds_for(result, now, old self) }
+  claim if succeeds { @has_taken_note(result, now, readings, old self) }
 
   @advance_to(now)
   @take_in(now, readings)
@@ -393,8 +325,86 @@ fn Tuner.was_just_rescued(self, now: Duration) -> Bool {
   @rescued_at is some(at) and now - at < @tunings.settings.rescue_interval
 }
 
+// The rest of this file is the terms that the claims above use. `before` is the tuner as it was
+// before the call.
+
+spec fn Tuner.is_past(self, now: Duration) -> Bool { @latest is some(latest) and now < latest }
+
+// Whether a switch was advised only with none in progress, and nothing else started or ended one.
+spec fn Tuner.has_started_only(self, advice: Advice, before: Tuner) -> Bool {
+  if advice is :switch_to(rival) {
+    before.switch_in_progress() is none
+      and @switch_in_progress() is some(route)
+      and route.to == rival
+      and route.from == @provider()
+      and route.from != route.to
+  } else {
+    @switch_in_progress() == before.switch_in_progress() and @is_rescuing() == before.is_rescuing()
+  }
+}
+
+// Whether `:disconnected` and `:switching` are said just when they're true, with the right details.
+spec fn Tuner.is_described_by(self, advice: Advice, before: Tuner) -> Bool {
+  (advice is :disconnected(_)) == (@provider() is none)
+    and (advice is :switching(_, _)) == (before.switch_in_progress() is not none)
+    and (if advice is :switching(to, since) {
+      to == @switch_in_progress()?.to and since == @episode?.attempt?.started_at
+    })
+    and if advice is :disconnected(best) {
+      @joins.has_named(best, @signals, before.joins)
+    } else {
+      identical(@joins, before.joins)
+    }
+}
+
+// Whether a rescue was allowed, any other switch met its route's margin and wait, and `:stay` left
+// no rival that's due.
+spec fn Tuner.has_grounds_for(self, advice: Advice, now: Duration, before: Tuner) -> Bool {
+  match advice {
+    :switch_to(rival) if @is_rescuing() => {
+      @provider() is some(from)
+        and @contest(from).can_rescue(rival, @signals)
+        and not before.was_just_rescued(now)
+    }
+    :switch_to(rival) => {
+      @provider() is some(from)
+        and @quality(from) is some(ours)
+        and @quality(rival) is some(theirs)
+        and theirs - ours >= @tuning(from, rival).margin
+        and @signals.led_for(rival, from) >= @tuning(from, rival).wait
+    }
+    :stay => {
+      @provider() is some(from)
+        and every rival, _ in @signals.heard { not @contest(from).is_due(rival, @signals) }
+    }
+    :switching(_, _) | :disconnected(_) => true
+  }
+}
+
+// Whether a scan left just the right record for later calls, which the laws rely on.
+spec fn Tuner.has_taken_note(
+  self,
+  advice: Advice,
+  now: Duration,
+  readings: [Reading],
+  before: Tuner,
+) -> Bool {
+  advised: Route? = if advice is :switch_to(_) { @switch_in_progress() } else { none }
+  is_rescue = advice is :switch_to(_) and @is_rescuing()
+  @signals.only_learned(readings, before.signals)
+    and @pauses.has_expired(now, @settings().retry_pause, before.pauses)
+    and @rings.has_traced(advised, @signals, before.rings)
+    and @rescued_at == (if is_rescue { now } else { before.rescued_at })
+    and if advice is :switch_to(rival) { @has_noted_alternatives_to(rival) }
+}
+
+spec fn Tuner.has_noted_alternatives_to(self, rival: Text) -> Bool {
+  @episode?.attempt is some(switch) and every other: Text {
+    switch.alternatives.has(other)
+      == (other != rival and other != @provider() and @quality(other) is not none)
+  }
+}
+
 internal spec fn Tuner.contest(self, current: Str) -> Contest {
   Contest { current, tunings: @tunings, pauses: @pauses, rings: @rings }
 }
-
-spec fn Tuner.is_past(self, now: Duration) -> Bool { @latest is some(latest) and now < latest }
