@@ -9,7 +9,7 @@ must not panic
 
 import ./src/adjustment
 import ./src/blame
-import ./src/episode { Dropout, Episode, Stay, if_connected }
+import ./src/episode { Episode, Stay, if_connected }
 import ./src/joins { Joins }
 import ./src/pauses { Pauses }
 import ./src/rings { Rings }
@@ -64,6 +64,9 @@ pub type Tuner {
 }
   claim if @episode is some(episode) { episode.is_consistent() }
   claim every _, signal in @signals.heard { @latest is some(latest) and signal.heard_at <= latest }
+
+  // The stay's last reading never lags, so the live one can expire at any time.
+  claim if if_connected(@episode) is some(episode) { episode.stay.is_up_to_date(@signals) }
 
 pub fn Tuner.new(settings: Settings = Settings {}) -> Tuner fails BadSettings {
   claim fails == (settings.problem() is not none)
@@ -151,7 +154,7 @@ pub fn Tuner.connected(edit self, now: Duration, provider: Str) -> Adjustment? f
 
   @signals.restart_leads()
   ended = @episode.take() else {
-    @episode = Episode { stay: Stay { provider } }
+    @begin_episode(Stay { provider })
     return none
   }
 
@@ -162,7 +165,7 @@ pub fn Tuner.connected(edit self, now: Duration, provider: Str) -> Adjustment? f
     @rings.reopen()
   }
 
-  @episode = Episode { stay: ended.next_stay(provider, now) }
+  @begin_episode(ended.next_stay(provider, now))
   culprit = try blame.judge(ended, provider, now, @signals, @tunings.settings)
   pause = @pauses.begin_for(culprit, ended.has_wavered(culprit.route), @tunings, now)
   adjustment.adjust(edit @tunings, culprit, pause)
@@ -190,7 +193,7 @@ pub fn Tuner.lost(edit self, now: Duration) fails TimeWentBack {
     return
   }
 
-  episode.dropout = Dropout { at: now, heard: @signals.qualities() }
+  episode.drop_out(now, @signals)
 
   // However good its last reading was, it shouldn't be recommended until it's heard again.
   @signals.forget(episode.stay.provider)
@@ -302,11 +305,6 @@ fn Tuner.advance_to(edit self, now: Duration) {
 
   if @latest is some(latest) and now < latest { fail TimeWentBack { now, latest } }
   @latest = now
-  if edit if_connected(edit @episode) is some(episode) {
-    episode.stay.last_quality =
-      @signals.quality(episode.stay.provider) else episode.stay.last_quality
-  }
-
   @signals.forget_before(now - @tunings.settings.reading_lifetime)
   @pauses.expire(now, @tunings.settings.retry_pause)
 
@@ -319,6 +317,12 @@ fn Tuner.take_in(edit self, now: Duration, readings: [Reading]) {
 
   @signals.record(now, readings)
   @rings.note_readings(@signals)
+  if edit if_connected(edit @episode) is some(episode) { episode.stay.note_reading(@signals) }
+}
+
+fn Tuner.begin_episode(edit self, take stay: Stay) {
+  stay.note_reading(@signals)
+  @episode = Episode { stay }
 }
 
 fn Tuner.was_just_rescued(self, now: Duration) -> Bool {

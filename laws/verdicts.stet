@@ -1,7 +1,7 @@
 // Verdicts fit what the caller reported, in any run of calls.
 
 import /handover { Adjustment, Blame, Evidence, Route, Settings, Tuner, Verdict }
-import /src/episode { Dropout, Episode, Switch }
+import /src/episode { Episode, Switch }
 
 import ./calls { Call, Reply, make_call }
 import ./dropouts { last_known_quality, live_quality, rules_out }
@@ -74,7 +74,7 @@ fn check_call(edit tuner: Tuner, edit kept: Diary?, call: Call, watched: Text) -
   prove if call is :lost(_) and (old tuner).provider() is some(from) and watched != from {
     tuner.episode is some(episode)
       and episode.dropout is some(dropout)
-      and dropout.heard.has(watched) == (tuner.quality(watched) is not none)
+      and (dropout.live_quality(watched) is not none) == (tuner.quality(watched) is not none)
       and was_ruled_out == shows_ruled_out(episode, watched, tuner.settings())
   }
 
@@ -262,12 +262,15 @@ spec fn is_up_to_date(kept: Diary?, tuner: Tuner, watched: Text) -> Bool {
     and (if episode.dropout is none { diary.last_quality == last_known_quality(tuner) })
     and heard_the_same(diary.arrived, episode.stay.arrival?.switch, watched)
     and heard_the_same(diary.leaving, episode.attempt, watched)
-    and (if episode.dropout is some(Dropout { heard, .. }) and diary.arrived?.route is some(route) {
-      diary.was_passing
-        == shows_passing(heard.get(route.from), heard.get(route.to), heard.get(watched))
+    and (if episode.dropout is some(dropout) and diary.arrived?.route is some(route) {
+      diary.was_passing == shows_passing(
+        dropout.live_quality(route.from),
+        dropout.live_quality(route.to),
+        dropout.live_quality(watched),
+      )
     })
     and if episode.dropout is some(dropout) and watched != diary.provider {
-      diary.could_hear_when_lost == dropout.heard.has(watched)
+      diary.could_hear_when_lost == (dropout.live_quality(watched) is not none)
         and diary.was_ruled_out_when_lost == shows_ruled_out(episode, watched, tuner.settings())
     }
 }
@@ -280,6 +283,6 @@ spec fn heard_the_same(noted: Move?, recorded: Switch?, watched: Text) -> Bool {
 
 spec fn shows_ruled_out(episode: Episode, rival: Text, settings: Settings) -> Bool {
   episode.dropout is some(dropout)
-    and dropout.heard.get(rival) is some(theirs)
-    and rules_out(episode.stay.last_quality, theirs, settings)
+    and dropout.live_quality(rival) is some(theirs)
+    and rules_out(dropout.last_quality(episode.stay.provider), theirs, settings)
 }

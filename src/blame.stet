@@ -1,6 +1,6 @@
 // Decides which decision, if any, is to blame for how the device came to be where it is.
 
-import ./episode { Dropout, Episode, Stay, Switch }
+import ./episode { Dropout, Episode, Switch }
 import ./settings { Settings }
 import ./signals { Signals }
 import ./tunings { Route }
@@ -77,7 +77,7 @@ fn find_suspect(
   if ended_on == episode.stay.provider {
     // The new provider wasn't ready. That's only a mistake if the old one was still there.
     (switch, evidence) = try recent
-    if not dropout.heard.has(switch.route.from) { return none }
+    if dropout.live_quality(switch.route.from) is none { return none }
     return blame_switch(switch, :early, evidence, ended_on)
   }
 
@@ -86,7 +86,8 @@ fn find_suspect(
 
   // No margin would have helped if the rival was unheard, barred or far behind, or the caller took
   // over.
-  if episode.attempt is none and not may_have_led(dropout, ended_on, episode.stay, settings) {
+  if episode.attempt is none
+      and not may_have_led(dropout, ended_on, episode.stay.provider, settings) {
     return none
   }
 
@@ -118,7 +119,7 @@ fn was_passing(episode: Episode, route: Route, next: Str, live: Signals) -> Bool
 
 fn final_quality(episode: Episode, provider: Str, live: Signals) -> Int? {
   if episode.dropout is some(dropout) {
-    dropout.heard.get(provider)
+    dropout.live_quality(provider)
   } else {
     live.quality(provider)
   }
@@ -126,9 +127,9 @@ fn final_quality(episode: Episode, provider: Str, live: Signals) -> Int? {
 
 // Whether the rival was heard, and no reading showed it to be barred, or its lead to be less than
 // `min_margin`.
-fn may_have_led(dropout: Dropout, rival: Str, stay: Stay, settings: Settings) -> Bool {
-  theirs = dropout.heard.get(rival) else return false
-  if settings.bars(stay.last_quality, theirs) { return false }
-  ours = stay.last_quality else return true
+fn may_have_led(dropout: Dropout, rival: Str, lost: Str, settings: Settings) -> Bool {
+  theirs = dropout.live_quality(rival) else return false
+  if settings.bars(dropout.last_quality(lost), theirs) { return false }
+  ours = dropout.last_quality(lost) else return true
   i128(theirs) - ours >= settings.min_margin
 }

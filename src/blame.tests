@@ -1,4 +1,4 @@
-import ./episode { Arrival }
+import ./episode { Arrival, LastReading, Stay }
 
 fn switch_of(from: Str, to: Str, started_at: Duration) -> Switch {
   alternatives: List<Text> = ["a", "b", "c"]
@@ -16,7 +16,8 @@ const stay_on_b = Stay {
 }
 
 fn dropped(at: Duration, heard: List<Text> = ["a", "b", "c", "d"]) -> Episode {
-  Episode { stay: stay_on_b, dropout: Dropout { at, heard: Map.of(heard, name => (name, 50)) } }
+  readings = Map.of(heard, name => (name, LastReading { quality: 50, is_live: true }))
+  Episode { stay: stay_on_b, dropout: Dropout { at, readings } }
 }
 
 fn leaving(to: Str, at: Duration) -> Episode {
@@ -24,7 +25,7 @@ fn leaving(to: Str, at: Duration) -> Episode {
 }
 
 fn leaving_and_dropped(to: Str, at: Duration) -> Episode {
-  Episode { ..leaving(to, at), dropout: Dropout { at, heard: Map() } }
+  Episode { ..leaving(to, at), dropout: Dropout { at, readings: Map() } }
 }
 
 fn blamed(episode: Episode, ended_on: Str, now: Duration) -> Text {

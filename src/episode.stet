@@ -1,6 +1,7 @@
 // What has happened to the device since it last connected, kept until it connects again and that
 // can be judged.
 
+import ./signals { Signals }
 import ./tunings { Route }
 
 // A switch that the tuner advised. The alternatives are the other rivals that it could hear then.
@@ -30,13 +31,33 @@ pub data Stay {
   // an earlier stay.
   overruled_at: Duration? = none,
 
-  // The provider's last reading from this stay, even if it has expired. Each call notes it before
-  // dropping old readings, so it lags a scan behind, but is up to date at a dropout.
+  // The provider's last reading to have been live during this stay. It's kept for a dropout that's
+  // reported after the reading has expired.
   last_quality: Int? = none,
 }
 
-// A lost connection, with the readings that were live when it happened.
-pub data Dropout { at: Duration, heard: Map<Text, Int> }
+// Call this when the stay begins and after each scan, which is whenever the reading can change.
+pub fn Stay.note_reading(edit self, signals: Signals) {
+  if signals.quality(@provider) is some(quality) { @last_quality = quality }
+}
+
+pub spec fn Stay.is_up_to_date(self, signals: Signals) -> Bool {
+  if signals.quality(@provider) is some(quality) { @last_quality == quality }
+}
+
+// What a provider last read before a dropout, and whether that reading was still live.
+pub data LastReading { quality: Int, is_live: Bool }
+
+// A lost connection, with all the readings that it's judged by. Those are the live ones, and the
+// lost provider's last from that stay, even if it had expired.
+pub data Dropout { at: Duration, readings: Map<Text, LastReading> }
+
+pub fn Dropout.last_quality(self, provider: Str) -> Int? { @readings.get(provider)?.quality }
+
+pub fn Dropout.live_quality(self, provider: Str) -> Int? {
+  reading = try @readings.get(provider)
+  if reading.is_live { reading.quality } else { none }
+}
 
 // A stay, and all that has happened since to end it. A switch that ends in a dropout is one
 // failure, so the two are judged together.
@@ -64,6 +85,30 @@ pub fn Episode.begin_switch(edit self, take switch: Switch) {
 pub fn Episode.cancel_switch(edit self, now: Duration) {
   @attempt = none
   @stay.overruled_at = now
+}
+
+pub fn Episode.drop_out(edit self, now: Duration, signals: Signals) {
+  @dropout = Dropout { at: now, readings: last_readings(@stay, signals) }
+}
+
+fn last_readings(stay: Stay, signals: Signals) -> Map<Text, LastReading> {
+  claim every provider: Text {
+    live = signals.quality(provider)
+    kept: Int? = if provider == stay.provider { stay.last_quality } else { none }
+    result.get(provider)?.quality == (live else kept)
+      and (result.get(provider)?.is_live == true) == (live is not none)
+  }
+
+  var readings = Map<Text, LastReading>()
+  for provider, signal in signals.heard {
+    readings[provider] = LastReading { quality: signal.quality, is_live: true }
+  }
+
+  if not readings.has(stay.provider) and stay.last_quality is some(quality) {
+    readings[stay.provider] = LastReading { quality, is_live: false }
+  }
+
+  readings
 }
 
 // Returns the stay that follows, when the episode has just ended with the device on `ended_on`.

@@ -11,14 +11,6 @@ pub fn Signals.new() -> Signals { Signals { heard: Map() } }
 
 pub fn Signals.quality(self, provider: Str) -> Int? { @heard.get(provider)?.quality }
 
-pub fn Signals.qualities(self) -> Map<Text, Int> {
-  claim every provider: Text { result.get(provider) == @quality(provider) }
-
-  var qualities = Map<Text, Int>()
-  for provider, signal in @heard { qualities[provider] = signal.quality }
-  qualities
-}
-
 pub fn Signals.forget(edit self, provider: Str) { @heard.swap_remove(provider) }
 
 pub fn Signals.forget_before(edit self, cutoff: Duration) {
