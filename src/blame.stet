@@ -28,11 +28,17 @@ pub data Blame {
   was_rescue: Bool = false,
 }
 
-fn blame_switch(switch: Switch, verdict: Verdict, evidence: Evidence, ended_on: Str) -> Blame {
-  Blame { route: switch.route, verdict, evidence, ended_on, was_rescue: switch.is_rescue }
+// An episode that has just ended with the device on `ended_on`, and all else that it's judged by.
+data Ending {
+  episode: read Episode,
+  ended_on: Str,
+  now: Duration,
+  live: read Signals,
+  settings: read Settings,
 }
 
-// Judges an episode that has just ended with the device on `ended_on`.
+// Several decisions may have played a part, and the first of five rules that fits picks one.
+// README.md gives them under the same names.
 pub fn judge(
   episode: Episode,
   ended_on: Str,
@@ -40,96 +46,108 @@ pub fn judge(
   live: Signals,
   settings: Settings,
 ) -> Blame? {
-  suspect = try find_suspect(episode, ended_on, now, live, settings)
+  ending = Ending { episode, ended_on, now, live, settings }
+  suspect = try (ending.failed_switch()
+    else ending.quick_return()
+    else ending.detour()
+    else ending.false_start()
+    else ending.missed_switch())
 
   // A rescue did its job if it kept the device connected until the tuner advised moving on.
   if suspect.was_rescue and episode.has_wavered(suspect.route) { none } else { suspect }
 }
 
-// Several decisions may have played a part, and the first of the rules below that fits picks one.
-fn find_suspect(
-  episode: Episode,
-  ended_on: Str,
-  now: Duration,
-  live: Signals,
-  settings: Settings,
-) -> Blame? {
-  if episode.attempt is some(switch) and ended_on != switch.route.to {
-    verdict: Verdict = if ended_on == switch.route.from { :early } else { :misdirected }
-    return blame_switch(switch, verdict, :not_completed, ended_on)
-  }
-
-  window = settings.judging_window
-  recent = recent_switch(episode, now, window)
-  if recent is some((switch, evidence)) and ended_on == switch.route.from {
-    return blame_switch(switch, :early, evidence, ended_on)
-  }
-
-  // Moving on quickly is no mistake if the next provider couldn't be heard at the time, or the
-  // device was passing through.
-  if recent is some((switch, evidence))
-      and switch.alternatives.has(ended_on)
-      and not was_passing(episode, switch.route, ended_on, live) {
-    return blame_switch(switch, :misdirected, evidence, ended_on)
-  }
-
-  dropout = try episode.dropout
-  if ended_on == episode.stay.provider {
-    // The new provider wasn't ready. That's only a mistake if the old one was still there.
-    (switch, evidence) = try recent
-    if dropout.live_quality(switch.route.from) is none { return none }
-    return blame_switch(switch, :early, evidence, ended_on)
-  }
-
-  // After a long outage, where the device turns up says nothing about where it should have gone.
-  if now - dropout.at > window { return none }
-
-  // No margin would have helped if the rival was unheard, barred or far behind, or the caller took
-  // over.
-  if episode.attempt is none
-      and not may_have_led(dropout, ended_on, episode.stay.provider, settings) {
-    return none
-  }
-
-  if episode.stay.overruled_at is some(at) and dropout.at - at <= window { return none }
-  route = Route { from: episode.stay.provider, to: ended_on }
-  Blame { route, verdict: :late, evidence: :dropped_first, ended_on }
+// An advised switch ended anywhere but on its target.
+fn Ending.failed_switch(self) -> Blame? {
+  switch = try @episode.attempt
+  if @ended_on == switch.route.to { return none }
+  @blame(switch, if @ended_on == switch.route.from { :early } else { :misdirected }, :not_completed)
 }
 
-// Returns the switch that began the stay and how the stay ended, if it lasted no longer than the
+// The device soon left the new provider or dropped out, and ended up back on the old one.
+fn Ending.quick_return(self) -> Blame? {
+  switch = try @episode.stay.arrival?.switch
+  if @ended_on != switch.route.from { return none }
+  @blame(switch, :early, try @brief_stay())
+}
+
+// The same, but it ended up on a third provider. That's no mistake if the third couldn't be heard
+// when the switch was advised, or the device was passing through.
+fn Ending.detour(self) -> Blame? {
+  switch = try @episode.stay.arrival?.switch
+  evidence = try @brief_stay()
+  if not switch.alternatives.has(@ended_on) or @was_passing(switch.route) { return none }
+  @blame(switch, :misdirected, evidence)
+}
+
+// The device soon dropped out, and came back on the new provider, which wasn't ready. That's only a
+// mistake if the old one was still there.
+fn Ending.false_start(self) -> Blame? {
+  switch = try @episode.stay.arrival?.switch
+  dropout = try @episode.dropout
+  if @ended_on != switch.route.to or dropout.live_quality(switch.route.from) is none { return none }
+  @blame(switch, :early, try @brief_stay())
+}
+
+// The device dropped out, and soon reconnected to another provider that was in reach.
+fn Ending.missed_switch(self) -> Blame? {
+  dropout = try @episode.dropout
+  stay = @episode.stay
+  if @ended_on == stay.provider or not @was_in_reach(dropout) { return none }
+
+  // After a long outage, where the device turns up says nothing about where it should have gone.
+  if @now - dropout.at > @settings.judging_window { return none }
+
+  // No margin would have helped if the caller had just taken over.
+  if stay.overruled_at is some(at) and dropout.at - at <= @settings.judging_window { return none }
+
+  route = Route { from: stay.provider, to: @ended_on }
+  Blame { route, verdict: :late, evidence: :dropped_first, ended_on: @ended_on }
+}
+
+// Returns how the stay ended, if an advised switch began it and it lasted no longer than the
 // window. The time that the next switch took doesn't count, so a slow one can't hide a quick
 // return.
-fn recent_switch(episode: Episode, now: Duration, window: Duration) -> (Switch, Evidence)? {
-  arrival = try episode.stay.arrival
-  stayed = (episode.attempt?.started_at else episode.dropout?.at else now) - arrival.at
-  if stayed > window { return none }
-  was_cut_off = episode.attempt is none and episode.dropout is not none
-  (arrival.switch, if was_cut_off { :dropped_after(stayed) } else { :left_after(stayed) })
+fn Ending.brief_stay(self) -> Evidence? {
+  left_at = @episode.attempt?.started_at else @episode.dropout?.at else @now
+  stayed = left_at - try @episode.stay.arrival?.at
+  if stayed > @settings.judging_window { return none }
+  was_cut_off = @episode.attempt is none and @episode.dropout is not none
+  if was_cut_off { :dropped_after(stayed) } else { :left_after(stayed) }
 }
 
 // Whether the device was just passing through: the route's target and the next provider were both
-// heard, and its start was unheard or read lower than both. After a dropout, that goes by the
-// readings at the time, so that the outage makes no difference.
-fn was_passing(episode: Episode, route: Route, next: Str, live: Signals) -> Bool {
-  here = final_quality(episode, route.to, live) else return false
-  ahead = final_quality(episode, next, live) else return false
-  behind = final_quality(episode, route.from, live) else return true
+// heard, and its start was unheard or read lower than both.
+fn Ending.was_passing(self, route: Route) -> Bool {
+  here = @final_quality(route.to) else return false
+  ahead = @final_quality(@ended_on) else return false
+  behind = @final_quality(route.from) else return true
   behind < min(here, ahead)
 }
 
-fn final_quality(episode: Episode, provider: Str, live: Signals) -> Int? {
-  if episode.dropout is some(dropout) {
-    dropout.live_quality(provider)
-  } else {
-    live.quality(provider)
-  }
+// After a dropout, this goes by the readings at the time, so that the outage makes no difference.
+fn Ending.final_quality(self, provider: Str) -> Int? {
+  dropout = @episode.dropout else return @live.quality(provider)
+  dropout.live_quality(provider)
 }
 
-// Whether the rival was heard, and no reading showed it to be barred, or its lead to be less than
-// `min_margin`.
-fn may_have_led(dropout: Dropout, rival: Str, lost: Str, settings: Settings) -> Bool {
-  theirs = dropout.live_quality(rival) else return false
-  if settings.bars(dropout.last_quality(lost), theirs) { return false }
-  ours = dropout.last_quality(lost) else return true
-  i128(theirs) - ours >= settings.min_margin
+// Whether the device was switching to the provider that it ended on, or else that was heard, and no
+// reading showed it to be barred, or its lead to be less than `min_margin`.
+fn Ending.was_in_reach(self, dropout: Dropout) -> Bool {
+  if @episode.attempt is some(switch) and switch.route.to == @ended_on { return true }
+  theirs = dropout.live_quality(@ended_on) else return false
+  last = dropout.last_quality(@episode.stay.provider)
+  if @settings.bars(last, theirs) { return false }
+  ours = last else return true
+  i128(theirs) - ours >= @settings.min_margin
+}
+
+fn Ending.blame(self, switch: Switch, verdict: Verdict, evidence: Evidence) -> Blame {
+  Blame {
+    route: switch.route,
+    verdict,
+    evidence,
+    ended_on: @ended_on,
+    was_rescue: switch.is_rescue,
+  }
 }

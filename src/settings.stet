@@ -21,7 +21,9 @@ pub data Settings {
   // How long a reading counts for, unless a newer one replaces it.
   reading_lifetime: Duration = 5s,
 
-  // Two events that are further apart than this are taken to be unrelated.
+  // The longest stay that counts against the switch that began it, the longest outage that's judged
+  // late, and how long a cancel or an unadvised move rules a late verdict out. A switch is judged
+  // early or misdirected however long the outage that follows it.
   judging_window: Duration = 5s,
 
   // How long a route is left alone when a switch along it fails even at max_margin. Zero means no
