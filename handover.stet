@@ -167,7 +167,7 @@ pub fn Tuner.connected(edit self, now: Duration, provider: Str) -> Adjustment? f
 
   @begin_episode(ended.next_stay(provider, now))
   culprit = try blame.judge(ended, provider, now, @signals, @tunings.settings)
-  pause = @pauses.begin_for(culprit, ended.has_wavered(culprit.route), @tunings, now)
+  pause = @pauses.begin_for(culprit, ended.is_spared(culprit.route), @tunings, now)
   adjustment.adjust(edit @tunings, culprit, pause)
 }
 

@@ -7,7 +7,7 @@ import ./calls { Call, make_call, settled_on }
 import ./levels { is_barred }
 
 // If a switch would be blamed after an outage of one length, it's blamed alike after any other.
-pub fn no_outage_spares_a_switch(
+pub fn no_outage_changes_the_blame(
   tuner: Tuner,
   ended_on: Text,
   one_time: Duration,
@@ -28,7 +28,7 @@ fn blame_on_connecting(take tuner: Tuner, now: Duration, provider: Text) -> Blam
 // Say that a switch or a rescue completes, but the device soon drops out and ends up back where it
 // began. Whatever scans and cancels come between, that switch is blamed, unless a later one has
 // failed. And the route that's blamed is paused if its margin can't rise.
-pub fn no_advice_excuses_a_dropout(
+pub fn no_switch_is_spared_after_a_dropout(
   edit tuner: Tuner,
   arrived_at: Duration,
   calls: [Call],

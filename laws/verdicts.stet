@@ -116,7 +116,9 @@ fn Diary.is_fair(self, blame: Blame, ended_on: Text, now: Duration, window: Dura
   match blame.evidence {
     :not_completed => is_about(blame, @leaving) and ended_on != blame.route.to
     :left_after(_) | :dropped_after(_) => {
-      is_about(blame, @arrived) and @brief_stay(now, window) == blame.evidence and not @is_spared()
+      is_about(blame, @arrived)
+        and @brief_stay(now, window) == blame.evidence
+        and not @is_spared_rescue()
     }
     :dropped_first => {
       @was_briefly_lost_under_advice(now, window)
@@ -132,13 +134,14 @@ fn is_about(blame: Blame, switch: Move?) -> Bool {
 }
 
 // Whether the tuner advised leaving, and the stay didn't end in a dropout.
-fn Diary.is_excused(self) -> Bool { @was_told_to_leave and @lost_at is none }
+fn Diary.is_spared(self) -> Bool { @was_told_to_leave and @lost_at is none }
 
-fn Diary.is_spared(self) -> Bool { @arrived?.is_rescue == true and @is_excused() }
+fn Diary.is_spared_rescue(self) -> Bool { @arrived?.is_rescue == true and @is_spared() }
 
-// Whether the switch that began the stay got this verdict, or was spared and nothing was blamed.
+// Whether the switch that began the stay got this verdict, or is a spared rescue and nothing was
+// blamed.
 fn Diary.falls_on_arrival(self, blame: Blame?, verdict: Verdict) -> Bool {
-  if @is_spared() { return blame is none }
+  if @is_spared_rescue() { return blame is none }
   blame?.route == @arrived?.route and blame?.verdict == verdict
 }
 
@@ -179,7 +182,7 @@ fn Diary.is_vigilant(
 // Returns the pause that should begin with this adjustment.
 fn Diary.pause_for(self, made: Adjustment, settings: Settings) -> Duration? {
   if made.blame.verdict == :late or made.before.margin < settings.max_margin { return none }
-  if @arrived?.route == made.blame.route and @is_excused() { return none }
+  if @arrived?.route == made.blame.route and @is_spared() { return none }
   if settings.retry_pause == 0s { none } else { settings.retry_pause }
 }
 

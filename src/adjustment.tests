@@ -6,7 +6,7 @@ import ./tunings { Route }
 fn explain(settings: Settings, verdict: Verdict, evidence: Evidence, ended_on: Str) -> Text {
   var tunings = Tunings.new(settings), pauses = Pauses.new()
   blame = Blame { route: Route { from: "a", to: "b" }, verdict, evidence, ended_on }
-  pause = pauses.begin_for(blame, has_wavered: false, tunings, now: 0s)
+  pause = pauses.begin_for(blame, is_spared: false, tunings, now: 0s)
   "{adjust(edit tunings, blame, pause)}"
 }
 

@@ -54,7 +54,7 @@ pub fn judge(
     else ending.missed_switch())
 
   // A rescue did its job if it kept the device connected until the tuner advised moving on.
-  if suspect.was_rescue and episode.has_wavered(suspect.route) { none } else { suspect }
+  if suspect.was_rescue and episode.is_spared(suspect.route) { none } else { suspect }
 }
 
 // An advised switch ended anywhere but on its target.

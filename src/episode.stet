@@ -139,9 +139,10 @@ pub spec fn Episode.involves(self, route: Route) -> Bool {
   @stay.arrival?.switch.route == route or @attempt?.route == route
 }
 
-// Whether the device came by this route, and the tuner then advised it to leave. A provider that
-// dropped the device did more than waver.
-pub fn Episode.has_wavered(self, route: Route) -> Bool {
+// Whether the switch along this route is spared: it completed, the tuner then advised leaving, and
+// the stay didn't end in a dropout. Its provider only wavered, and didn't refuse the device. So it
+// begins no pause, and if it was a rescue, it gets no verdict.
+pub fn Episode.is_spared(self, route: Route) -> Bool {
   if @dropout is not none { return false }
   @stay.arrival is some(arrival) and arrival.switch.route == route and arrival.was_told_to_leave
 }

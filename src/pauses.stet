@@ -16,12 +16,12 @@ pub fn Pauses.has(self, route: Route) -> Bool { @began.has(route) }
 pub fn Pauses.begin_for(
   edit self,
   blame: Blame,
-  has_wavered: Bool,
+  is_spared: Bool,
   tunings: Tunings,
   now: Duration,
 ) -> Duration? {
   length = tunings.settings.retry_pause
-  was_refused = blame.verdict != :late and not has_wavered
+  was_refused = blame.verdict != :late and not is_spared
   is_at_limit = tunings.get(blame.route).margin == tunings.settings.max_margin
   if not was_refused or not is_at_limit or length == 0s { return none }
 

@@ -29,9 +29,9 @@ data Leg { from: Reading, to: Reading, was_made: Bool = false }
 // A scan that found the device disconnected, and whether a loss was reported before the next.
 data Offer { named: Reading?, has_failed: Bool = false }
 
-// A decision that could be blamed. A switch wavered if it completed, the tuner then advised
+// A decision that could be blamed. A switch is spared if it completed, the tuner then advised
 // leaving, and no dropout followed.
-data Suspect { blame: Blame, has_wavered: Bool = false }
+data Suspect { blame: Blame, is_spared: Bool = false }
 
 pub type Model {
   settings: Settings,
@@ -258,10 +258,10 @@ pub fn Model.connected(edit self, now: Duration, provider: Text) -> Adjustment? 
   @log(now, what)
   @provider = provider
   culprit = try suspects.first()
-  if culprit.blame.was_rescue and culprit.has_wavered { return none }
+  if culprit.blame.was_rescue and culprit.is_spared { return none }
 
   var made = @adjust(culprit.blame)
-  was_refused = made.blame.verdict != :late and not culprit.has_wavered
+  was_refused = made.blame.verdict != :late and not culprit.is_spared
   if was_refused and made.before.margin == @settings.max_margin and @settings.retry_pause != 0s {
     made.pause = @settings.retry_pause
     @pauses.push((made.blame.route, now + @settings.retry_pause))
@@ -323,7 +323,7 @@ fn Model.suspects(self, now: Duration, ended_on: Text) -> List<Suspect> {
   was_told_to_leave = @events[came..].any(event => event.what is :advised(_))
   (failures + returns + others).map(blame => {
     has_completed = blame.evidence is :left_after(_) | :dropped_after(_)
-    Suspect { blame, has_wavered: has_completed and was_told_to_leave and dropout is none }
+    Suspect { blame, is_spared: has_completed and was_told_to_leave and dropout is none }
   })
 }
 

@@ -161,7 +161,7 @@ test "a switch that wasn't advised still counts after a reconnection" {
   expect ruling(edit tuner, 16s, "a") == expected
 }
 
-test "a cancel with no switch in progress excuses nothing" {
+test "a cancel with no switch in progress doesn't rule out a late verdict" {
   var tuner = on_a()
   expect tuner.observe(10s, scan([("a", 50), ("b", 52)])) == :stay
   tuner.cancel(10s)
