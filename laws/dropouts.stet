@@ -4,7 +4,8 @@
 import /handover { Blame, Route, Settings, Tuner }
 
 import ./calls { Call, make_call, settled_on }
-import ./levels { is_barred }
+import ./levels { rules_out }
+import ./readings { live_quality }
 
 // If a switch would be blamed after an outage of one length, it's blamed alike after any other.
 pub fn no_outage_changes_the_blame(
@@ -104,7 +105,7 @@ pub fn a_slow_report_lowers_no_margin(
   current = tuner.provider() else return true
   var ours = tuner.quality(current) else return true
   for call in calls {
-    invariant tuner.provider() == current and last_known_quality(tuner) == ours
+    invariant tuner.provider() == current and tuner.episode?.stay.last_quality == ours
 
     if call is not (:connected(_, _) | :lost(_)) { _ = make_call(edit tuner, call) }
     ours = tuner.quality(current) else ours
@@ -119,26 +120,9 @@ pub fn a_slow_report_lowers_no_margin(
   tuner.tuning(route.from, route.to).margin >= before
 }
 
-// The reading that the tuner would go by, if the connection dropped now.
-pub spec fn last_known_quality(tuner: Tuner) -> Int? {
-  tuner.quality(try tuner.provider()) else tuner.episode?.stay.last_quality
-}
-
 // Whether the readings that are still live now show that no margin would lead to this rival.
 fn is_ruled_out(tuner: Tuner, rival: Text, now: Duration) -> Bool {
   tuner.provider() is some(current)
     and live_quality(tuner, rival, now) is some(theirs)
     and rules_out(live_quality(tuner, current, now), theirs, tuner.settings())
-}
-
-// Whether the rival is barred, or its lead is less than `min_margin`.
-pub fn rules_out(ours: Int?, theirs: Int, settings: Settings) -> Bool {
-  is_barred(ours, theirs, settings)
-    or (ours is some(current) and i128(theirs) - current < settings.min_margin)
-}
-
-// leads.stet proves that each quality and its time are those that were passed in.
-pub fn live_quality(tuner: Tuner, provider: Text, now: Duration) -> Int? {
-  signal = try tuner.signals.heard.get(provider)
-  if signal.heard_at >= now - tuner.settings().reading_lifetime { signal.quality } else { none }
 }

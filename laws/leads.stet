@@ -7,6 +7,7 @@ import /src/signals { last_reading }
 import ./calls { Call, make_call, settled_on }
 import ./levels { calls_for_rescue, is_barred }
 import ./pauses { Pause, pause_after }
+import ./readings { ranks_above }
 import ./rings { Trip }
 
 data Heard { quality: Int, at: Duration }
@@ -186,11 +187,6 @@ fn is_too_soon(rescued_at: Duration?, now: Duration, settings: Settings) -> Bool
 fn Watch.has_led_for(self, wait: Duration) -> Bool {
   (some(ours), some(theirs), some(since)) = (@ours, @theirs, @led_since) else return false
   wait == 0s or (ours.at - since >= wait and theirs.at - since >= wait)
-}
-
-pub fn ranks_above(tuner: Tuner, winner: Text, loser: Text) -> Bool {
-  (some(high), some(low)) = (tuner.quality(winner), tuner.quality(loser)) else return false
-  high > low or (high == low and winner < loser)
 }
 
 spec fn Watch.agrees_with(self, tuner: Tuner, route: Route) -> Bool {

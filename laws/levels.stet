@@ -1,5 +1,5 @@
-// What the quality levels mean, for the other laws. This shares no code with the tuner, so that one
-// slip can't change both.
+// Which rivals the settings rule out or call for, for the other laws. This shares no code with the
+// tuner, so that one slip can't change both.
 
 import /handover { Settings }
 
@@ -9,6 +9,12 @@ pub fn is_barred(ours: Int?, theirs: Int, settings: Settings) -> Bool {
   current = ours else return is_unusable
   is_needless = settings.good_quality is not none and not is_below(current, settings.good_quality)
   is_unusable or is_needless or calls_for_rescue(theirs, current, settings)
+}
+
+// Whether the rival is barred, or its lead is less than `min_margin`.
+pub fn rules_out(ours: Int?, theirs: Int, settings: Settings) -> Bool {
+  is_barred(ours, theirs, settings)
+    or (ours is some(current) and i128(theirs) - current < settings.min_margin)
 }
 
 // Whether a provider that reads `ours` is weak, and a rival leads it by `rescue_margin`.

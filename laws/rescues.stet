@@ -5,9 +5,8 @@ import /handover { Reading, Route, Settings, Tuner, Tuning }
 import /src/signals { last_reading }
 
 import ./calls { Call, make_call, settled_on }
-import ./dropouts { live_quality }
-import ./leads { ranks_above }
 import ./levels { calls_for_rescue, is_barred }
+import ./readings { live_quality, ranks_above }
 
 // The device is never sent off a good link, or to a provider that it can't join.
 pub fn advice_respects_the_levels(edit tuner: Tuner, now: Duration, readings: [Reading]) -> Bool {

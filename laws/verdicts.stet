@@ -4,8 +4,8 @@ import /handover { Adjustment, Blame, Evidence, Route, Settings, Tuner, Verdict 
 import /src/episode { Episode, Switch }
 
 import ./calls { Call, Reply, make_call }
-import ./dropouts { last_known_quality, live_quality, rules_out }
-import ./passing { is_passing, shows_passing }
+import ./levels { rules_out }
+import ./readings { is_passing, live_quality, shows_passing }
 
 // `could_hear` is whether the watched provider had a live reading when the switch was advised.
 data Move { route: Route, at: Duration, could_hear: Bool, is_rescue: Bool }
@@ -262,7 +262,7 @@ spec fn is_up_to_date(kept: Diary?, tuner: Tuner, watched: Text) -> Bool {
     and diary.leaving?.at == episode.attempt?.started_at
     and diary.lost_at == episode.dropout?.at
     and diary.overruled_at == episode.stay.overruled_at
-    and (if episode.dropout is none { diary.last_quality == last_known_quality(tuner) })
+    and (if episode.dropout is none { diary.last_quality == episode.stay.last_quality })
     and heard_the_same(diary.arrived, episode.stay.arrival?.switch, watched)
     and heard_the_same(diary.leaving, episode.attempt, watched)
     and (if episode.dropout is some(dropout) and diary.arrived?.route is some(route) {
