@@ -72,27 +72,10 @@ spec fn has_stayed(tuner: Tuner, route: Route, arrived_at: Duration) -> Bool {
 }
 
 // With no switch in progress, a dropout that ends on a rival that was barred or far behind lowers
-// no margin.
+// no margin. That goes by the last reading of the provider in use, however many scans have missed
+// it since, and however slowly the loss is reported. If there's none, an unusable rival is still
+// barred.
 pub fn a_power_cut_lowers_no_margin(
-  edit tuner: Tuner,
-  lost_at: Duration,
-  back_at: Duration,
-  rival: Text,
-  route: Route,
-) -> Bool {
-  require settled_on(tuner) is not none, is_ruled_out(tuner, rival, lost_at)
-
-  claim if succeeds { result }
-
-  before = tuner.tuning(route.from, route.to).margin
-  tuner.lost(lost_at)
-  _ = tuner.connected(back_at, rival)
-  tuner.tuning(route.from, route.to).margin >= before
-}
-
-// The same goes by the last reading of the provider in use, however many scans have missed it
-// since, and however slowly the loss is reported.
-pub fn a_slow_report_lowers_no_margin(
   edit tuner: Tuner,
   calls: [Call],
   lost_at: Duration,
@@ -103,9 +86,10 @@ pub fn a_slow_report_lowers_no_margin(
   claim if succeeds { result }
 
   current = tuner.provider() else return true
-  var ours = tuner.quality(current) else return true
+  var ours = tuner.quality(current)
   for call in calls {
-    invariant tuner.provider() == current and tuner.episode?.stay.last_quality == ours
+    invariant tuner.provider() == current
+    invariant ours is none or ours == tuner.episode?.stay.last_quality
 
     if call is not (:connected(_, _) | :lost(_)) { _ = make_call(edit tuner, call) }
     ours = tuner.quality(current) else ours
@@ -118,11 +102,4 @@ pub fn a_slow_report_lowers_no_margin(
   tuner.lost(lost_at)
   _ = tuner.connected(back_at, rival)
   tuner.tuning(route.from, route.to).margin >= before
-}
-
-// Whether the readings that are still live now show that no margin would lead to this rival.
-fn is_ruled_out(tuner: Tuner, rival: Text, now: Duration) -> Bool {
-  tuner.provider() is some(current)
-    and live_quality(tuner, rival, now) is some(theirs)
-    and rules_out(live_quality(tuner, current, now), theirs, tuner.settings())
 }
