@@ -1,7 +1,7 @@
 // Verdicts fit what the caller reported, in any run of calls.
 
 import /handover { Adjustment, Blame, Evidence, Route, Settings, Tuner, Verdict }
-import /src/episode { Episode, Switch }
+import /src/episode { Dropout, Switch }
 
 import ./calls { Call, Reply, make_call }
 import ./levels { rules_out }
@@ -10,10 +10,28 @@ import ./readings { is_passing, live_quality, shows_passing }
 // `could_hear` is whether the watched provider had a live reading when the switch was advised.
 data Move { route: Route, at: Duration, could_hear: Bool, is_rescue: Bool }
 
-// What a caller could note down, from its own calls and the advice that it got.
+// What the readings showed of the watched provider, just before a call.
+data View {
+  // It had a live reading.
+  could_hear: Bool,
+
+  // That reading was barred, or led by less than `min_margin`.
+  is_ruled_out: Bool,
+
+  // The device was passing through on its way there.
+  is_passing: Bool,
+}
+
+data Loss { at: Duration, view: View }
+
+// What a caller could note down, from its own calls and the advice that it got. Only `note` and its
+// helper write in it.
 data Diary {
-  // Where the device last connected.
-  provider: Text,
+  // The one provider whose readings are noted, besides the one in use.
+  watched: Text,
+
+  // Where the device last connected, if it ever has.
+  provider: Text? = none,
 
   // The advised switch that brought it there, and when that ended.
   arrived: Move? = none,
@@ -27,14 +45,8 @@ data Diary {
   // The last reading of that provider to have been live during this stay.
   last_quality: Int? = none,
 
-  // When the connection dropped, and what the readings then showed of the watched provider.
-  lost_at: Duration? = none,
-  could_hear_when_lost: Bool = false,
-  was_ruled_out_when_lost: Bool = false,
-
-  // Whether the live readings showed the device to be passing through to the watched provider, at
-  // the dropout if there was one, and otherwise at the latest call.
-  was_passing: Bool = false,
+  // The dropout that ended the stay.
+  loss: Loss? = none,
 
   // When the caller last canceled a switch, or made one that wasn't advised.
   overruled_at: Duration? = none,
@@ -45,65 +57,93 @@ data Diary {
 pub fn verdicts_fit_what_happened(settings: Settings, calls: [Call], watched: Text) -> Bool {
   claim if succeeds { result }
 
-  var tuner = Tuner.new(settings), kept: Diary? = none
+  var tuner = Tuner.new(settings), diary = Diary { watched }
   for call in calls {
-    if not check_call(edit tuner, edit kept, call, watched) { return false }
+    if not check_call(edit tuner, edit diary, call) { return false }
   }
 
   true
 }
 
-// The diary is none until the device first connects.
-fn check_call(edit tuner: Tuner, edit kept: Diary?, call: Call, watched: Text) -> Bool {
-  proved require is_up_to_date(kept, tuner, watched)
+fn check_call(edit tuner: Tuner, edit diary: Diary, call: Call) -> Bool {
+  proved require diary.agrees_with(tuner)
 
   claim result
-  claim tuner.settings() == (old tuner).settings() and is_up_to_date(kept, tuner, watched)
+  claim tuner.settings() == (old tuner).settings() and diary.agrees_with(tuner)
 
-  window = tuner.settings().judging_window
-  was_ruled_out = call is :lost(now)
-    and live_quality(tuner, watched, now) is some(theirs)
-    and rules_out(kept?.last_quality, theirs, tuner.settings())
-  was_passing = call.time() is some(now)
-    and kept?.arrived?.route is some(route)
-    and is_passing(tuner, route, watched, now)
+  view = call.time().map(now => diary.view_of(tuner, now))
   reply = make_call(edit tuner, call)
   if reply is :refused { return true }
+  before = view else return reply is not :adjusted(_)
 
-  // This shortens the search. A new dropout holds the readings that were live.
-  prove if call is :lost(_) and (old tuner).provider() is some(from) and watched != from {
-    tuner.episode is some(episode)
-      and episode.dropout is some(dropout)
-      and (dropout.live_quality(watched) is not none) == (tuner.quality(watched) is not none)
-      and was_ruled_out == shows_ruled_out(episode, watched, tuner.settings())
-  }
-
-  blame: Blame? = if reply is :adjusted(made) { made.blame } else { none }
-  edit diary = kept else {
-    if call is :connected(_, provider) {
-      kept = Diary { provider, last_quality: tuner.quality(provider) }
-    }
-
-    return blame is none
-  }
-
-  if diary.lost_at is none { diary.was_passing = was_passing }
-
-  var is_right = true
-  if call is :connected(now, ended_on) {
-    is_right = diary.is_vigilant(blame, ended_on, now, window, watched)
-    if blame is some(given) and not diary.is_fair(given, ended_on, now, window) { is_right = false }
-    if reply is :adjusted(made) and made.pause != diary.pause_for(made, tuner.settings()) {
-      is_right = false
-    }
-  }
-
-  diary.note(call, reply, tuner.quality(watched) is not none, was_ruled_out, tuner.is_rescuing())
-  if tuner.provider() is some(current) {
-    diary.last_quality = tuner.quality(current) else diary.last_quality
-  }
-
+  is_right = diary.approves(call, reply, before, tuner.settings())
+  diary.note(call, reply, before, tuner)
   is_right
+}
+
+fn Diary.view_of(self, tuner: Tuner, now: Duration) -> View {
+  theirs = live_quality(tuner, @watched, now)
+  View {
+    could_hear: theirs is not none,
+    is_ruled_out: theirs is some(quality) and rules_out(@last_quality, quality, tuner.settings()),
+    is_passing: @arrived?.route is some(route) and is_passing(tuner, route, @watched, now),
+  }
+}
+
+// Notes a call that was accepted, given the view before it and the tuner after it.
+fn Diary.note(edit self, call: Call, reply: Reply, view: View, tuner: Tuner) {
+  match call {
+    :observe(now, _) => if reply is :advice(:switch_to(to)) and @provider is some(from) {
+      @leaving = Move {
+        route: Route { from, to },
+        at: now,
+        could_hear: tuner.quality(@watched) is not none,
+        is_rescue: tuner.is_rescuing(),
+      }
+
+      @was_told_to_leave = true
+    }
+    :connected(now, provider) => @note_connection(now, provider)
+    :lost(now) => if @provider is not none and @loss is none { @loss = Loss { at: now, view } }
+    :cancel(now) => if @leaving is not none and @loss is none {
+      @leaving = none
+      @overruled_at = now
+    }
+    :restore(_) | :reset(_) => {}
+  }
+
+  if tuner.provider() is some(current) { @last_quality = tuner.quality(current) else @last_quality }
+}
+
+fn Diary.note_connection(edit self, now: Duration, provider: Text) {
+  if @loss is not none or provider != @provider { @last_quality = none }
+  if @provider is none or @loss is not none {
+    @arrived = none
+  } else if @leaving is some(switch) and switch.route.to == provider {
+    @arrived = Move { ..switch, at: now }
+    @was_told_to_leave = false
+  } else if provider != @provider {
+    @arrived = none
+    @overruled_at = now
+  }
+
+  @provider = provider
+  @leaving = none
+  @loss = none
+}
+
+// Whether a call that was accepted gave the right verdict and pause, or rightly gave none.
+fn Diary.approves(self, call: Call, reply: Reply, view: View, settings: Settings) -> Bool {
+  :connected(now, ended_on) = call else return reply is not :adjusted(_)
+  if @provider is none { return reply is not :adjusted(_) }
+
+  // After a dropout, it's the readings at the time that count.
+  last_view = @loss?.view else view
+  window = settings.judging_window
+  :adjusted(made) = reply else return @is_vigilant(none, ended_on, now, window, last_view)
+  @is_vigilant(made.blame, ended_on, now, window, last_view)
+    and @is_fair(made.blame, ended_on, now, window)
+    and made.pause == @pause_for(made, settings)
 }
 
 // Whether a verdict's evidence is true, and is about the route that's blamed.
@@ -134,7 +174,7 @@ fn is_about(blame: Blame, switch: Move?) -> Bool {
 }
 
 // Whether the tuner advised leaving, and the stay didn't end in a dropout.
-fn Diary.is_spared(self) -> Bool { @was_told_to_leave and @lost_at is none }
+fn Diary.is_spared(self) -> Bool { @was_told_to_leave and @loss is none }
 
 fn Diary.is_spared_rescue(self) -> Bool { @arrived?.is_rescue == true and @is_spared() }
 
@@ -153,7 +193,7 @@ fn Diary.is_vigilant(
   ended_on: Text,
   now: Duration,
   window: Duration,
-  watched: Text,
+  view: View,
 ) -> Bool {
   if @leaving?.route is some(route) and route.to != ended_on { return blame?.route == route }
 
@@ -164,17 +204,17 @@ fn Diary.is_vigilant(
   // The rest turns on whether one provider could be heard, so it's checked when that one is
   // watched.
   if ended_on == @provider {
-    if @brief_stay(now, window) is none or @lost_at is none { return blame is none }
-    if @arrived?.route.from != watched { return true }
-    return if @could_hear_when_lost { @falls_on_arrival(blame, :early) } else { blame is none }
+    if @brief_stay(now, window) is none or @loss is none { return blame is none }
+    if @arrived?.route.from != @watched { return true }
+    return if view.could_hear { @falls_on_arrival(blame, :early) } else { blame is none }
   }
 
-  if ended_on != watched { return true }
-  if @brief_stay(now, window) is not none and @arrived?.could_hear == true and not @was_passing {
+  if ended_on != @watched { return true }
+  if @brief_stay(now, window) is not none and @arrived?.could_hear == true and not view.is_passing {
     return @falls_on_arrival(blame, :misdirected)
   }
 
-  was_in_reach = @leaving is not none or (@could_hear_when_lost and not @was_ruled_out_when_lost)
+  was_in_reach = @leaving is not none or (view.could_hear and not view.is_ruled_out)
   is_late = was_in_reach and @was_briefly_lost_under_advice(now, window)
   if is_late { blame?.verdict == :late } else { blame is none }
 }
@@ -188,104 +228,57 @@ fn Diary.pause_for(self, made: Adjustment, settings: Settings) -> Duration? {
 
 // Whether there was a short outage, and the caller hadn't just overruled the tuner.
 fn Diary.was_briefly_lost_under_advice(self, now: Duration, window: Duration) -> Bool {
-  lost_at = @lost_at else return false
+  lost_at = @loss?.at else return false
   now - lost_at <= window and not (@overruled_at is some(at) and lost_at - at <= window)
 }
 
 // Returns how the stay ended, if that was soon after the end of the switch that began it.
 fn Diary.brief_stay(self, now: Duration, window: Duration) -> Evidence? {
-  stayed = (@leaving?.at else @lost_at else now) - try @arrived?.at
+  stayed = (@leaving?.at else @loss?.at else now) - try @arrived?.at
   if stayed > window { return none }
-  if @leaving is none and @lost_at is not none {
-    :dropped_after(stayed)
-  } else {
-    :left_after(stayed)
-  }
+  if @leaving is none and @loss is not none { :dropped_after(stayed) } else { :left_after(stayed) }
 }
 
-fn Diary.note(
-  edit self,
-  call: Call,
-  reply: Reply,
-  could_hear: Bool,
-  was_ruled_out: Bool,
-  is_rescue: Bool,
-) {
-  match call {
-    :observe(now, _) => if reply is :advice(:switch_to(to)) {
-      @leaving = Move { route: Route { from: @provider, to }, at: now, could_hear, is_rescue }
-      @was_told_to_leave = true
-    }
-    :connected(now, provider) => @note_connection(now, provider)
-    :lost(now) => if @lost_at is none {
-      @lost_at = now
-      @could_hear_when_lost = could_hear
-      @was_ruled_out_when_lost = was_ruled_out
-    }
-    :cancel(now) => if @leaving is not none and @lost_at is none {
-      @leaving = none
-      @overruled_at = now
-    }
-    :restore(_) | :reset(_) => {}
-  }
-}
-
-fn Diary.note_connection(edit self, now: Duration, provider: Text) {
-  if @lost_at is not none or provider != @provider { @last_quality = none }
-  if @lost_at is not none {
-    @arrived = none
-  } else if @leaving is some(switch) and switch.route.to == provider {
-    @arrived = Move { ..switch, at: now }
-    @was_told_to_leave = false
-  } else if provider != @provider {
-    @arrived = none
-    @overruled_at = now
-  }
-
-  @provider = provider
-  @leaving = none
-  @lost_at = none
-}
-
-spec fn is_up_to_date(kept: Diary?, tuner: Tuner, watched: Text) -> Bool {
-  episode = tuner.episode else return kept is none
-  kept is some(diary)
-    and diary.provider == episode.stay.provider
-    and diary.arrived?.route == episode.stay.arrival?.switch.route
-    and diary.arrived?.is_rescue == episode.stay.arrival?.switch.is_rescue
-    and diary.arrived?.at == episode.stay.arrival?.at
-    and (if episode.stay.arrival is some(came) {
-      diary.was_told_to_leave == came.was_told_to_leave
-    })
-    and diary.leaving?.route == episode.attempt?.route
-    and diary.leaving?.is_rescue == episode.attempt?.is_rescue
-    and diary.leaving?.at == episode.attempt?.started_at
-    and diary.lost_at == episode.dropout?.at
-    and diary.overruled_at == episode.stay.overruled_at
-    and (if episode.dropout is none { diary.last_quality == episode.stay.last_quality })
-    and heard_the_same(diary.arrived, episode.stay.arrival?.switch, watched)
-    and heard_the_same(diary.leaving, episode.attempt, watched)
-    and (if episode.dropout is some(dropout) and diary.arrived?.route is some(route) {
-      diary.was_passing == shows_passing(
-        dropout.live_quality(route.from),
-        dropout.live_quality(route.to),
-        dropout.live_quality(watched),
-      )
-    })
-    and if episode.dropout is some(dropout) and watched != diary.provider {
-      diary.could_hear_when_lost == (dropout.live_quality(watched) is not none)
-        and diary.was_ruled_out_when_lost == shows_ruled_out(episode, watched, tuner.settings())
+spec fn Diary.agrees_with(self, tuner: Tuner) -> Bool {
+  episode = tuner.episode else return self == Diary { watched: @watched }
+  @provider == episode.stay.provider
+    and is_same_switch(@arrived, episode.stay.arrival?.switch, @watched)
+    and @arrived?.at == episode.stay.arrival?.at
+    and (if episode.stay.arrival is some(came) { @was_told_to_leave == came.was_told_to_leave })
+    and is_same_switch(@leaving, episode.attempt, @watched)
+    and @leaving?.at == episode.attempt?.started_at
+    and @overruled_at == episode.stay.overruled_at
+    and @loss?.at == episode.dropout?.at
+    and if episode.dropout is some(dropout) and @loss is some(loss) {
+      @saw_the_same(loss.view, dropout, episode.stay.provider, tuner.settings())
+    } else {
+      @last_quality == episode.stay.last_quality
     }
 }
 
-spec fn heard_the_same(noted: Move?, recorded: Switch?, watched: Text) -> Bool {
-  if recorded is some(switch) and watched != switch.route.from and watched != switch.route.to {
-    noted?.could_hear == switch.alternatives.has(watched)
-  }
+spec fn is_same_switch(noted: Move?, recorded: Switch?, watched: Text) -> Bool {
+  noted?.route == recorded?.route
+    and noted?.is_rescue == recorded?.is_rescue
+    and if recorded is some(switch)
+        and watched != switch.route.from
+        and watched != switch.route.to {
+          noted?.could_hear == switch.alternatives.has(watched)
+        }
 }
 
-spec fn shows_ruled_out(episode: Episode, rival: Text, settings: Settings) -> Bool {
-  episode.dropout is some(dropout)
-    and dropout.live_quality(rival) is some(theirs)
-    and rules_out(dropout.last_quality(episode.stay.provider), theirs, settings)
+spec fn Diary.saw_the_same(
+  self,
+  view: View,
+  dropout: Dropout,
+  lost: Text,
+  settings: Settings,
+) -> Bool {
+  theirs = dropout.live_quality(@watched)
+  view.could_hear == (theirs is not none)
+    and view.is_ruled_out
+      == (theirs is some(quality) and rules_out(dropout.last_quality(lost), quality, settings))
+    and if @arrived?.route is some(route) {
+      view.is_passing
+        == shows_passing(dropout.live_quality(route.from), dropout.live_quality(route.to), theirs)
+    }
 }
