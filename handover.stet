@@ -309,7 +309,9 @@ fn Tuner.advance_to(edit self, now: Duration) {
   @pauses.expire(now, @tunings.settings.retry_pause)
 
   // Nobody can be said to have led a provider while it went unheard.
-  if @provider() is some(current) and @signals.quality(current) is none { @signals.restart_leads() }
+  if if_connected(@episode) is some(episode) and @signals.quality(episode.stay.provider) is none {
+    @signals.restart_leads()
+  }
 }
 
 fn Tuner.take_in(edit self, now: Duration, readings: [Reading]) {

@@ -47,45 +47,36 @@ fn Contest.due_rival(self, signals: Signals) -> Text? {
 
 // Whether the rival has led for long enough.
 pub fn Contest.is_due(self, rival: Str, signals: Signals) -> Bool {
-  @leads(rival, signals) and signals.led_for(rival, @current) >= @tunings.get(@route_to(rival)).wait
-}
-
-fn Contest.leads(self, rival: Str, signals: Signals) -> Bool {
-  ours = signals.quality(@current) else return false
   theirs = signals.quality(rival) else return false
-  if @tunings.settings.bars(ours, theirs) { return false }
-  if @rings.holds_back(@current, ours, theirs) { return false }
-  route = @route_to(rival)
-  rival != @current and i128(theirs) - ours >= @tunings.get(route).margin and not @pauses.has(route)
+  @leads(rival, theirs, signals.quality(@current))
+    and signals.led_for(rival, @current) >= @tunings.get(@route_to(rival)).wait
 }
 
-// Starts the clock for each rival that has just taken the lead, and resets it for each that lost
-// it.
 pub fn Contest.track_leads(self, edit signals: Signals, now: Duration) {
   claim signals.has_same_readings(old signals)
   claim every rival, signal in signals.heard {
     signal.leading_since == @lead_start(rival, old signals, now)
   }
 
-  rivals = signals.heard.keys()
-  for at, rival in rivals {
-    invariant signals.has_same_readings(old signals)
-    invariant every other, signal in signals.heard {
-      signal.leading_since
-        == if rivals[..at].has(other) {
-          @lead_start(other, old signals, now)
-        } else {
-          (old signals).heard.get(other)?.leading_since
-        }
-    }
+  ours = signals.quality(@current)
+  signals.time_leads(now, (rival, theirs) => @leads(rival, theirs, ours))
+}
 
-    if @leads(rival, signals) { signals.note_lead(rival, now) } else { signals.restart_lead(rival) }
-  }
+// Whether a rival that reads `theirs` has a lead that counts. `live` is the live reading of the
+// provider in use.
+fn Contest.leads(self, rival: Str, theirs: Int, live: Int?) -> Bool {
+  ours = live else return false
+  if @tunings.settings.bars(ours, theirs) { return false }
+  if @rings.holds_back(@current, ours, theirs) { return false }
+  route = @route_to(rival)
+  rival != @current and i128(theirs) - ours >= @tunings.get(route).margin and not @pauses.has(route)
 }
 
 fn Contest.route_to(self, rival: Str) -> Route { Route { from: @current, to: rival } }
 
 // When the rival's lead began, if it's leading now.
 spec fn Contest.lead_start(self, rival: Str, signals: Signals, now: Duration) -> Duration? {
-  if @leads(rival, signals) { signals.heard.get(rival)?.leading_since else now } else { none }
+  signal = try signals.heard.get(rival)
+  is_leading = @leads(rival, signal.quality, signals.quality(@current))
+  if is_leading { signal.leading_since else now } else { none }
 }

@@ -26,9 +26,16 @@ pub fn Signals.record(edit self, now: Duration, readings: [Reading]) {
   }
 }
 
-// Starts the clock for this rival's lead, unless it's already running.
-pub fn Signals.note_lead(edit self, rival: Str, now: Duration) {
-  if edit @heard.get(rival) is some(signal) { signal.leading_since = signal.leading_since else now }
+// Starts the clock for each rival that has just taken the lead, and resets it for each that lost
+// it. `is_leading` is given a provider and its quality.
+pub fn Signals.time_leads(edit self, now: Duration, is_leading: fn(Str, Int) -> Bool) {
+  for rival, edit signal in @heard {
+    signal.leading_since = if is_leading(rival, signal.quality) {
+      signal.leading_since else now
+    } else {
+      none
+    }
+  }
 }
 
 pub fn Signals.restart_lead(edit self, rival: Str) {
