@@ -323,6 +323,8 @@ fn Tuner.take_in(edit self, now: Duration, readings: [Reading]) {
 }
 
 fn Tuner.begin_episode(edit self, take stay: Stay) {
+  proved require Episode { stay }.is_consistent()
+
   stay.note_reading(@signals)
   @episode = Episode { stay }
 }

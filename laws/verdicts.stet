@@ -76,8 +76,15 @@ fn check_call(edit tuner: Tuner, edit diary: Diary, call: Call) -> Bool {
   if reply is :refused { return true }
   before = view else return reply is not :adjusted(_)
 
+  // This shortens the search. A new dropout holds the readings that the view was taken from.
+  prove if call is :lost(_) and (old tuner).provider() is some(from) {
+    tuner.episode?.dropout is some(dropout)
+      and diary.saw_the_same(before, dropout, from, tuner.settings())
+  }
+
   is_right = diary.approves(call, reply, before, tuner.settings())
   diary.note(call, reply, before, tuner)
+  prove diary.agrees_with(tuner) by { cases call }
   is_right
 }
 

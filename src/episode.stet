@@ -101,6 +101,11 @@ fn last_readings(stay: Stay, signals: Signals) -> Map<Text, LastReading> {
 
   var readings = Map<Text, LastReading>()
   for provider, signal in signals.heard {
+    invariant every other: Text {
+      live: Int? = if _rest.has(other) { none } else { signals.quality(other) }
+      readings.get(other)?.quality == live and readings.get(other)?.is_live != false
+    }
+
     readings[provider] = LastReading { quality: signal.quality, is_live: true }
   }
 
