@@ -101,7 +101,7 @@ test "a scan that hears nothing forgets failed joins, and a loss after it means 
   expect tuner.observe(1m, three) == :disconnected("b")
 }
 
-// This shows where rule 15 in NOTES.md stops.
+// This shows where rule 12 in NOTES.md stops.
 test "slow joins take turns if a scan's readings are passed together, and not if they're split" {
   is_split = each(false, true)
   var tuner = failed_to_join_b()

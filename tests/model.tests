@@ -280,7 +280,7 @@ fn Model.end_leg(edit self, ended_on: Text) {
   }
 }
 
-// Lists every decision that could be blamed, in the order that NOTES.md ranks them.
+// Lists every decision that could be blamed, in the order that README.md ranks them.
 fn Model.suspects(self, now: Duration, ended_on: Text) -> List<Suspect> {
   settled = @events.find_last_where(event => event.what is not (:advised(_) | :dropped(_, _)))
     else return []
