@@ -145,7 +145,7 @@ pub fn Tuner.connected(edit self, now: Duration, provider: Str) -> Adjustment? f
     identical(@tunings, old @tunings)
   }
 
-  // This is for laws/steady_readings.stet too.
+  // This is for laws/steady_readings.stet.
   claim @signals.only_learned([], old @signals)
 
   @advance_to(now)

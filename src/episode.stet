@@ -1,5 +1,5 @@
-// What has happened to the device since it last connected, kept until it connects again and that
-// can be judged.
+// What has happened to the device since it last connected. It's kept until the device connects
+// again, and is then judged by blame.stet.
 
 import ./signals { Signals }
 import ./tunings { Route }
