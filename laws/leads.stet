@@ -85,6 +85,9 @@ fn watch_call(edit tuner: Tuner, edit watch: Watch, call: Call, route: Route) ->
   if call is :lost(_) and was_on == route.from { watch.ours = none }
   if call is :lost(_) and was_on == route.to { watch.theirs = none }
   if call.clears(route) or settled_on(tuner) != route.from { watch.led_since = none }
+
+  // Taking one kind of call at a time keeps this from needing the longer search.
+  prove watch.agrees_with(tuner, route) by { cases call }
   true
 }
 
